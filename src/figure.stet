@@ -1,0 +1,155 @@
+// A figure is any number that a planner can point at, from one cell to the grand total. It's
+// written as conditions on a row's key, such as `site=Nordvik,month=2027-03`.
+import csv
+import time
+import unicode
+import ./week { Week, read_year }
+
+// The name of a site, a pen, a feed, a lock or a limit.
+pub type Name = Text where is_name(it)
+
+fn is_name(text: Str) -> Bool {
+  not text.is_blank() and not text.chars.any(c => c.is_unsafe_to_print())
+}
+
+// Names are normalized, so that an å matches however it was typed.
+pub fn read_name(typed: Str) -> Name? { Name.of(unicode.nfc(unicode.trim(typed))) }
+
+// What tells one row from another. Two sites may each have a pen of the same name.
+pub data Key { site: Name, pen: Name, week: Week, feed: Name }
+
+pub Key is Ordered
+
+pub Key is Shown {
+  fn text(self) -> Text { "site={@site},pen={@pen},week={@week},feed={@feed}" }
+}
+
+pub type Dimension = site | pen | feed | week | month | year
+
+// One value of one dimension.
+pub type Member =
+  | site(Name)
+  | pen(Name)
+  | feed(Name)
+  | week(Week)
+  | month(time.YearMonth)
+  | year(time.Year)
+
+pub Member is Shown {
+  fn text(self) -> Text { "{@dimension().name}={@label()}" }
+}
+
+fn Member.dimension(self) -> Dimension {
+  match self {
+    :site(_) => :site
+    :pen(_) => :pen
+    :feed(_) => :feed
+    :week(_) => :week
+    :month(_) => :month
+    :year(_) => :year
+  }
+}
+
+pub fn Member.label(self) -> Text {
+  match self {
+    :site(name) | :pen(name) | :feed(name) => name
+    :week(week) => week.text()
+    :month(month) => "{month}"
+    :year(year) => year.zero_pad(4)
+  }
+}
+
+pub fn Member.covers(self, key: Key) -> Bool {
+  match self {
+    :site(name) => key.site == name
+    :pen(name) => key.pen == name
+    :feed(name) => key.feed == name
+    :week(week) => key.week == week
+    :month(month) => key.week.month() == month
+    :year(year) => key.week.year() == year
+  }
+}
+
+pub fn Key.member(self, dimension: Dimension) -> Member {
+  claim result.dimension() == dimension and result.covers(self)
+
+  match dimension {
+    :site => :site(@site)
+    :pen => :pen(@pen)
+    :feed => :feed(@feed)
+    :week => :week(@week)
+    :month => :month(@week.month())
+    :year => :year(@week.year())
+  }
+}
+
+// Each condition lists members of one dimension. A row has to match a member of every condition.
+pub data Figure { conditions: List<List<Member>> }
+
+pub fn Figure.all() -> Figure { Figure { conditions: [] } }
+
+pub fn Figure.covers(self, key: Key) -> Bool {
+  @conditions.all(members => members.any(member => member.covers(key)))
+}
+
+pub fn Figure.members(self) -> List<Member> { @conditions.flat_map(members => members) }
+
+// The text is one row of CSV, so a condition is put in double quotes if its name has a comma.
+pub Figure is Shown {
+  fn text(self) -> Text {
+    if @conditions.is_empty() { return "all" }
+    var row = csv.Writer.for_programs(',', line_ending: :lf)
+    row.write_row(@members().map(member => member.text()))
+    row.take_text().trim_suffix("\n")
+  }
+}
+
+pub type BadFigure = not_conditions(Text) | unknown_dimension(Text) | bad_member(Dimension, Text)
+
+pub BadFigure is Shown {
+  fn text(self) -> Text {
+    match self {
+      :not_conditions(text) => "'{text}' isn't a figure, such as site=Nordvik,month=2027-03 or all"
+      :unknown_dimension(word) => "'{word}' isn't one of site, pen, feed, week, month and year"
+      :bad_member(dimension, label) => "'{label}' isn't {expected(dimension)}"
+    }
+  }
+}
+
+table expected(dimension: Dimension) -> Str {
+  :site or :pen or :feed => "a name"
+  :week                  => "an ISO week, such as 2027-W09"
+  :month                 => "a month, such as 2027-03"
+  :year                  => "a year, such as 2027"
+}
+
+pub fn Dimension.parse(word: Str) -> Dimension {
+  Dimension.from_name(word.trim()) else fail BadFigure.unknown_dimension(word)
+}
+
+fn read_member(dimension: Dimension, label: Str) -> Member? {
+  match dimension {
+    :site => :site(try read_name(label))
+    :pen => :pen(try read_name(label))
+    :feed => :feed(try read_name(label))
+    :week => :week(try Week.read(label))
+    :month => :month(try time.YearMonth.parse(label))
+    :year => :year(try read_year(label))
+  }
+}
+
+pub fn Figure.parse(text: Str) -> Figure {
+  if text == "all" { return Figure.all() }
+  rows = csv.rows(text, ',') catch _ { fail BadFigure.not_conditions(text) }
+  [terms] = rows else fail BadFigure.not_conditions(text)
+
+  var conditions = Map<Dimension, List<Member>>()
+  for term in terms {
+    (word, some(label)) = term.cut('=') else fail BadFigure.not_conditions(text)
+    dimension = Dimension.parse(word)
+    member = read_member(dimension, label.trim()) else fail BadFigure.bad_member(dimension, label)
+    conditions.get_or_insert(dimension, []).push(member)
+  }
+
+  Figure { conditions: conditions.values() }
+}
