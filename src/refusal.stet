@@ -1,0 +1,42 @@
+// The reasons for which the plan refuses a request that is well formed.
+import ./figure { Figure, Member, Name }
+import ./sharing { Kg }
+
+// What kind of thing a name belongs to.
+pub type Kind = lock | limit
+
+// A lock or a limit, as a message names it.
+pub data Label { kind: Kind, name: Text }
+
+pub Label is Shown {
+  fn text(self) -> Text { "{@kind.name} '{@name}'" }
+}
+
+pub type Refusal =
+  | no_rows(Figure)
+  | unused_member(Figure, Member)
+  | not_empty(Figure, kg: Kg)
+  | too_many_kg
+  | name_taken(Name)
+  | unknown_name(Label)
+  | overlap(Label, Label)
+  | lock_broken(Label, locked: Kg, kg: Kg)
+  | below_limit(Label, min: Kg, kg: Kg)
+  | above_limit(Label, max: Kg, kg: Kg)
+
+pub Refusal is Shown {
+  fn text(self) -> Text {
+    match self {
+      :no_rows(figure) => "no row matches {figure}"
+      :unused_member(figure, member) => "no row of {figure} has {member}"
+      :not_empty(figure, kg) => "{figure} still has {kg} kg, so set it to 0 first"
+      :too_many_kg => "the whole plan can't have more than {Int.max_value()} kg"
+      :name_taken(name) => "the name '{name}' is in use for another figure"
+      :unknown_name(label) => "there is no {label}"
+      :overlap(first, second) => "{first} and {second} overlap without nesting"
+      :lock_broken(label, locked, kg) => "{label} is fixed at {locked} kg, but would be {kg} kg"
+      :below_limit(label, min, kg) => "{label} needs at least {min} kg, but would have {kg} kg"
+      :above_limit(label, max, kg) => "{label} allows at most {max} kg, but would have {kg} kg"
+    }
+  }
+}
