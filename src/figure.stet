@@ -1,5 +1,6 @@
 // A figure is any number that a planner can point at, from one cell to the grand total. It's
 // written as conditions on a row's key, such as `site=Nordvik,month=2027-03`.
+import bytes { Bytes }
 import csv
 import time
 import unicode
@@ -18,7 +19,7 @@ pub fn read_name(typed: Str) -> Name? { Name.of(unicode.nfc(unicode.trim(typed))
 // What tells one row from another. Two sites may each have a pen of the same name.
 pub data Key { site: Name, pen: Name, week: Week, feed: Name }
 
-pub Key is Ordered
+pub Key is Ordered, Bytes
 
 pub Key is Shown {
   fn text(self) -> Text { "site={@site},pen={@pen},week={@week},feed={@feed}" }
@@ -34,6 +35,8 @@ pub type Member =
   | week(Week)
   | month(time.YearMonth)
   | year(time.Year)
+
+pub Member is Bytes
 
 pub Member is Shown {
   fn text(self) -> Text { "{@dimension().name}={@label()}" }
@@ -85,6 +88,8 @@ pub fn Key.member(self, dimension: Dimension) -> Member {
 
 // Each condition lists members of one dimension. A row has to match a member of every condition.
 pub data Figure { conditions: List<List<Member>> }
+
+pub Figure is Bytes
 
 pub fn Figure.all() -> Figure { Figure { conditions: [] } }
 

@@ -2,7 +2,7 @@
 import time
 
 // A week is known by its Thursday, because that day decides which month and year it belongs to.
-pub data Week { thursday: time.Date }
+pub data Week { thursday: time.Date } where thursday.weekday() == 4
 
 pub Week is Ordered
 
