@@ -1,0 +1,60 @@
+import ./samples { row_of }
+
+// The writer quotes every cell of a row in which it escapes a formula.
+const sample = """
+  site,pen,week,feed,kg,biomass,fish
+  "Våg, north","007","2026-W53","'=Grower","0","12.5",""
+  Nordvik,P1,2027-W09,Grower,100,,9000
+
+  """
+
+test "a sheet is written as it was read" {
+  sheet = parse(sample)
+  expect sheet.rows[0].key.feed == "=Grower" and sheet.rows[0].measure("fish") is none
+  expect format(sheet.rows) == sample
+}
+
+test "a spreadsheet's own CSV is read" {
+  expect parse("\u{feff}KG;Feed;Week; Pen;Site\r\n5 ;Grower;2027-W09; P1;Nordvik\r\n").rows
+    == [row_of("P1", 9, 5)]
+}
+
+fn problem(text: Str) -> Text {
+  _ = parse(text) catch e { return e.text() }
+  "none"
+}
+
+test "a mistake is reported with its line" {
+  (line, expected) = each(
+    ("a,b,2027-W09,c,1.5,,", "kg '1.5' isn't a whole number, 0 or more"),
+    ("a,b,2027-W09,c,-1,,", "kg '-1' isn't a whole number, 0 or more"),
+    ("a,b,2027-W53,c,1,,", "week '2027-W53' isn't an ISO week, such as 2027-W09"),
+    ("a, ,2027-W09,c,1,,", "pen '' isn't a name"),
+    ("a,b,2027-W09,c,1,,-2", "fish '-2' isn't a number, 0 or more, with up to 6 decimals"),
+    (
+      "Nordvik,P1,2027-W09,Grower,1,,",
+      "site=Nordvik,pen=P1,week=2027-W09,feed=Grower is also on line 3",
+    ),
+    ("\"a,b", "a quote isn't closed"),
+  )
+  expect problem(sample + line) == "line 4: {expected}"
+}
+
+test "the headings have to be complete" {
+  expect problem("") == "line 1: the column site is missing"
+  expect problem("site,pen,week,feed\n") == "line 1: the column kg is missing"
+  expect problem("site,pen,week,feed,kg,\n") == "line 1: a column needs a name"
+}
+
+test "a damaged sheet is refused, or else survives a round trip" (position: u16, byte: u8?) {
+  var input = copy sample.bytes
+  at = Int(position) % input.size
+  if byte is some(new) { input[at] = new } else { input.truncate(at) }
+  sheet = parse(input.utf8_lossy()) catch _ { return }
+  expect parse(format(sheet.rows)).rows == sheet.rows
+}
+
+test "any name survives a round trip" (typed: Text) {
+  pen = read_name(typed) else return
+  expect parse(format([row_of(pen, 9, 1)])).rows == [row_of(pen, 9, 1)]
+}
