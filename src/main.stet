@@ -1,45 +1,105 @@
-// program [FILE]
-//
-// Reads the named file, or standard input if there's none, and writes it to standard output.
+// The feedplan command. Each subcommand returns the text to print.
 import cli
 import io
 import system
+import ./figure { BadFigure, Dimension, Figure }
+import ./plan { Plan }
+import ./refusal { Refusal }
+import ./report
+import ./sheet
+import ./store
 
-// Reads a file, and writes the result.
-data Options { file: cli.File? }
+// Keeps a feed plan in FOLDER. A FIGURE is `all`, or conditions on site, pen, feed, week, month and
+// year, such as site=Nordvik,month=2027-03 or pen=P1,pen=P2,week=2027-W09.
+data Options { folder: cli.File, command: Command }
 
-Options is cli.Cli { file as "FILE" }
+Options is cli.Cli { folder as "FOLDER", command as "COMMAND" }
 
-// The ways that a run can fail. Each one holds the message for the user.
-type Failure = read_failed(Text) | write_failed(Text)
+type Command =
+  | init                              // make an empty plan
+  | import_rows(file: cli.File)       // add or replace rows from a CSV file
+  | export                            // print every row as CSV
+  | remove(figure: Text)              // remove rows that have no feed
+  | show(figure: Text?, ShowOptions)  // print a total
+  | history                           // list the changes so far
 
-// This keeps the whole input in memory. If it may be large, use the reader's `each_line` instead.
-fn read_input(file: cli.File?) -> List<u8> {
-  reader = if file is some(named) { io.reader(named.path()) } else { io.stdin() }
-  reader.read_all()
+Command is cli.Cli { import_rows as "import" }
+
+data ShowOptions {
+  by: Text?,  // print subtotals too, as in --by pen,month
 }
 
-// If you add commands that change saved data, have them all save through one function, and check
-// your rules about that data there (`stet doc PROVE-MORE.change`).
-fn run(options: Options) {
-  input = read_input(options.file) catch e { fail Failure.read_failed("{e}") }
-  io.with_stdout(printer => printer(input)) catch e {
-    fail Failure.write_failed("the output is incomplete: {e.text()}")
+ShowOptions is cli.Cli { by as "--by DIMENSIONS" }
+
+fn run(folder: Path, command: Command) -> Text {
+  match command {
+    :init => {
+      store.create(folder)
+      "Made an empty plan.\n"
+    }
+    :import_rows(file) => import_rows(folder, file)
+    :export => sheet.format(store.load(folder).plan.rows)
+    :remove(figure) => remove(folder, Figure.parse(figure))
+    :show(figure, options) => show(folder, Figure.parse(figure else "all"), options)
+    :history => report.history(store.load(folder).history)
   }
 }
 
-// Prints the message on standard error, with any control characters escaped, and returns the code.
-fn report_error(exit_code: u8, message: Str) -> u8 {
-  io.report(exit_code, "program: {system.unquoted_line(message)}")
+fn commit<E>(folder: Path, summary: Str, make: fn(edit Plan) fails E) -> Text {
+  report.outcome(store.change(folder, (edit plan, _) => {
+    make(edit plan)
+    summary
+  }))
+}
+
+data BadInput { message: Text }
+
+fn import_rows(folder: Path, file: cli.File) -> Text {
+  text = io.read_text(file.path()) catch e { fail BadInput { message: "{e.unquoted()}" } }
+  imported = sheet.parse(text) catch e { fail BadInput { message: "{file.text()}: {e}" } }
+  summary = "import {imported.rows.size.with_noun("row", "rows")}"
+  commit(folder, summary, (edit plan) => plan.put_rows(imported.rows, imported.measure_names))
+}
+
+fn remove(folder: Path, figure: Figure) -> Text {
+  commit(folder, "remove {figure}", (edit plan) => plan.remove_rows(figure))
+}
+
+fn show(folder: Path, figure: Figure, options: ShowOptions) -> Text {
+  dimensions = if options.by is some(words) {
+    words.split(',').map(word => Dimension.parse(word))
+  } else {
+    []
+  }
+
+  report.totals(store.load(folder).plan, figure, dimensions)
+}
+
+table Exit       | code: u8 {
+  refused        | 1
+  bad_input      | 2
+  storage_failed | 3
+  output_lost    | 4
+}
+
+fn stop(exit: Exit, message: Str) -> u8 {
+  io.report(exit.code, "feedplan: {system.unquoted_line(message)}")
 }
 
 fn main() -> u8 {
-  options = cli.read<Options>("program") catch e { return cli.report(e) }
-  run(options) catch failure {
+  options = cli.read<Options>("feedplan") catch e { return cli.report(e) }
+  output = run(options.folder.path(), options.command) catch failure {
     return match failure {
-      :read_failed(message) => report_error(2, message)
-      :write_failed(message) => report_error(3, message)
+      Refusal(refusal) => stop(:refused, "refused, and nothing was written: {refusal}")
+      BadFigure(e) => stop(:bad_input, e.text())
+      BadInput(e) => stop(:bad_input, e.message)
+      store.Problem(problem) => stop(:storage_failed, "{options.folder.text()} {problem.message}")
+      io.Error(e) => stop(:storage_failed, "{e.unquoted()}")
     }
+  }
+
+  io.with_stdout(print => print(output)) catch e {
+    return stop(:output_lost, "the command finished, but its output was lost: {e.unquoted()}")
   }
 
   0

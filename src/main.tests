@@ -1,68 +1,103 @@
-// These tests run the real main on a simulated machine. Add your spec's examples here.
-import server/scenarios { CommandResult, check_concurrent, run_command, start_command }
-
-// Runs a test's commands on a machine that starts with these files.
-fn with_tool(scene: fn()) {
-  scenarios.run(main, autostart: false, files: [("in", "a\nb\n")], scene)
+// These tests run the real main on a simulated machine.
+import server/scenarios {
+  CommandResult, check_all_or_nothing, check_concurrent, read_file_bytes, run_command,
+  start_command, write_file,
 }
 
-// Commands that may run at the same time on the same files. List every command that writes, and one
-// that reads. The test pauses one command at each of its file operations in turn, and runs the
-// other meanwhile. If two runs never share a file, delete this table and its test.
+const farm_csv: Str = embed "../demo/farm.csv"
+const new_pen_csv = "site,pen,week,feed,kg\nNordvik,P5,2027-W09,Starter,0\n"
+
+// Runs a test's commands where the folder `farm` has the demo's rows, at revision 1.
+fn with_farm(scene: fn()) {
+  scenarios.run(
+    main,
+    autostart: false,
+    files: [("farm.csv", farm_csv), ("pen.csv", new_pen_csv)],
+    () => {
+      expect printed("init") == "Made an empty plan."
+      expect printed("import farm.csv") == "Committed as revision 1."
+      scene()
+    },
+  )
+}
+
+// Runs a command that should succeed.
+fn printed(arguments: Str) -> Text {
+  ran = run_command("farm {arguments}")
+  expect ran.stderr == "" and ran.exit_code == 0
+  ran.stdout.trim_suffix("\n")
+}
+
+// Runs a command that should fail and leave the file as it was, and returns its message.
+fn failure(arguments: Str, exit_code: Int) -> Text {
+  before = read_file_bytes("farm/plan")
+  ran = run_command("farm {arguments}")
+  expect ran.stdout == "" and ran.exit_code == exit_code and read_file_bytes("farm/plan") == before
+  ran.stderr.trim_prefix("feedplan: ").trim_prefix("refused, and nothing was written: ").trim_end()
+}
+
+test "imported rows are shown as totals and exported again" with scenarios {
+  with_farm(() => {
+    expect printed("export") == farm_csv.trim_end()
+    expect printed("show") == "all: 24900 kg"
+    expect printed("show pen=P1 --by month,site") == """
+      month    site       kg
+      2027-02  Nordvik   900
+      2027-02  Sandvik   720
+      2027-03  Nordvik  2100
+      2027-03  Sandvik  1680
+      pen=P1: 5400 kg
+      """
+  })
+}
+
+test "the history has a line for each change" with scenarios {
+  with_farm(() => {
+    expect printed("import farm.csv") == "Nothing to change. The plan stays at revision 1."
+    expect printed("import pen.csv") == "Committed as revision 2."
+    expect printed("remove pen=P5") == "Committed as revision 3."
+    expect printed("history") == "1: import 15 rows\n2: import 1 row\n3: remove pen=P5"
+  })
+}
+
+test "each kind of failure has its exit code" with scenarios {
+  with_farm(() => {
+    expect run_command("--help").stdout.contains("usage")
+    expect failure("remove pen=P2", 1) == "pen=P2 still has 4500 kg, so set it to 0 first"
+    expect failure("show site=Nordvk", 1) == "no row matches site=Nordvk"
+    expect failure("show month=3", 2) == "'3' isn't a month, such as 2027-03"
+    expect failure("import x.csv", 2) == "x.csv: no such file or folder"
+    write_file("x.csv", "{new_pen_csv}Nordvik,P6,2027-W09,Starter,1.5\n")
+    expect failure("import x.csv", 2) == "x.csv: line 3: kg '1.5' isn't a whole number, 0 or more"
+    expect failure("init", 3) == "farm already has a plan"
+    write_file("farm/plan", "junk")
+    expect failure("import farm.csv", 3) == "farm has a plan file that is damaged"
+  })
+}
+
+test "a reader that goes away ends the tool with 141" with scenarios {
+  with_farm(() => {
+    process = start_command("farm export")
+    process.close_output()
+    expect process.wait_for_exit(1m) == 141
+  })
+}
+
+const state_commands: List<Text> = ["farm export", "farm history"]
+
 table Concurrent | arguments: Str {
-  read           | "in"
+  import_pen     | "farm import pen.csv"
+  remove_pen     | "farm remove pen=P5"
+  show           | "farm show --by pen"
 }
 
 test "two commands at once act as if one ran after the other" (
   first: Concurrent,
   second: Concurrent,
 ) with scenarios {
-  // `busy` lists the messages with which a command refuses to run beside another on purpose.
-  with_tool(() => check_concurrent(first.arguments, second.arguments, busy: ["it's busy"]))
+  with_farm(() => check_concurrent(first.arguments, second.arguments, reads: state_commands))
 }
 
-// A test like this one suits a command that writes files. It tries a kill, a power loss and a
-// failing disk at each of the command's file operations, and then runs the command again. `reads`
-// are commands that print the state. Without them, it compares the files.
-//
-//   test "whatever fails, the state is the old one or the new one" with scenarios {
-//     with_tool(() => check_all_or_nothing("append in c", reads: ["show c"]))
-//   }
-
-// The generated input uses only a few words, so that the same word often appears more than once.
-table Word | text: Str {
-  a        | "a"
-  b        | "b"
-  blank    | ""
-}
-
-// Replace this with a model of your spec: work out the answer in a slow and obvious way, and
-// compare the whole output.
-test "matches a simple model" (words: List<Word>, ends_with_newline: Bool) with scenarios {
-  var input = words.map(word => word.text).join("\n")
-  if ends_with_newline { input += "\n" }
-  expected = input  // Compute this from `words`, as the spec describes.
-  with_tool(() => {
-    expect run_command("", input: input) == CommandResult { stdout: expected }
-  })
-}
-
-// Write one line for each case. Keep long output in a file:
-// `const expected: [u8] = embed "../test/a.out"`.
-test "the spec's examples, and each exit code" with scenarios {
-  with_tool(() => {
-    expect run_command("in") == CommandResult { stdout: "a\nb\n" }
-    expect run_command("x")
-      == CommandResult { exit_code: 2, stderr: "program: \"x\": no such file or folder\n" }
-    expect run_command("--help").stdout.contains("usage")
-  })
-}
-
-// To choose another code, print with `io.write_stdout`.
-test "a reader that goes away ends the tool with 141" with scenarios {
-  with_tool(() => {
-    process = start_command("in")
-    process.close_output()
-    expect process.wait_for_exit(1m) == 141
-  })
+test "whatever fails, an import is saved whole or not at all" with scenarios {
+  with_farm(() => check_all_or_nothing("farm import pen.csv", reads: state_commands))
 }
