@@ -2,10 +2,11 @@
 import cli
 import io
 import system
-import ./figure { BadFigure, Dimension, Figure }
-import ./plan { Plan }
+import ./figure { BadFigure, Dimension, Figure, Name, read_name }
+import ./plan { Limit, Plan }
 import ./refusal { Refusal }
 import ./report
+import ./sharing { Kg }
 import ./sheet
 import ./store
 
@@ -16,12 +17,17 @@ data Options { folder: cli.File, command: Command }
 Options is cli.Cli { folder as "FOLDER", command as "COMMAND" }
 
 type Command =
-  | init                              // make an empty plan
-  | import_rows(file: cli.File)       // add or replace rows from a CSV file
-  | export                            // print every row as CSV
-  | remove(figure: Text)              // remove rows that have no feed
-  | show(figure: Text?, ShowOptions)  // print a total
-  | history                           // list the changes so far
+  | init                                     // make an empty plan
+  | import_rows(file: cli.File)              // add or replace rows from a CSV file
+  | export                                   // print every row as CSV
+  | remove(figure: Text)                     // remove rows that have no feed
+  | show(figure: Text?, ShowOptions)         // print a total
+  | lock(name: Text, figure: Text)           // keep a figure as it is
+  | unlock(name: Text)                       // remove a lock
+  | limit(name: Text, figure: Text, Bounds)  // keep a figure within bounds
+  | unlimit(name: Text)                      // remove a limit
+  | locks                                    // list the locks and limits
+  | history                                  // list the changes so far
 
 Command is cli.Cli { import_rows as "import" }
 
@@ -30,6 +36,13 @@ data ShowOptions {
 }
 
 ShowOptions is cli.Cli { by as "--by DIMENSIONS" }
+
+data Bounds {
+  min: Kg?,  // the least that the figure may be
+  max: Kg?,  // the most that the figure may be
+} where min is not none or max is not none, "--min or --max is needed"
+
+Bounds is cli.Cli { min as "--min KG", max as "--max KG" }
 
 fn run(folder: Path, command: Command) -> Text {
   match command {
@@ -41,6 +54,11 @@ fn run(folder: Path, command: Command) -> Text {
     :export => sheet.format(store.load(folder).plan.rows)
     :remove(figure) => remove(folder, Figure.parse(figure))
     :show(figure, options) => show(folder, Figure.parse(figure else "all"), options)
+    :lock(name, figure) => lock(folder, parse_name(name), Figure.parse(figure))
+    :unlock(name) => unlock(folder, parse_name(name))
+    :limit(name, figure, bounds) => limit(folder, parse_name(name), Figure.parse(figure), bounds)
+    :unlimit(name) => unlimit(folder, parse_name(name))
+    :locks => report.locks_and_limits(store.load(folder).plan)
     :history => report.history(store.load(folder).history)
   }
 }
@@ -73,6 +91,32 @@ fn show(folder: Path, figure: Figure, options: ShowOptions) -> Text {
   }
 
   report.totals(store.load(folder).plan, figure, dimensions)
+}
+
+fn parse_name(typed: Str) -> Name {
+  read_name(typed) else fail BadInput { message: "'{typed}' isn't a name" }
+}
+
+fn lock(folder: Path, name: Name, figure: Figure) -> Text {
+  commit(folder, "lock '{name}' on {figure}", (edit plan) => plan.lock(name, figure))
+}
+
+fn unlock(folder: Path, name: Name) -> Text {
+  commit(folder, "unlock '{name}'", (edit plan) => plan.unlock(name))
+}
+
+fn limit(folder: Path, name: Name, figure: Figure, bounds: Bounds) -> Text {
+  wanted = Limit { name, figure, min: bounds.min else 0, max: bounds.max }
+  if wanted.max is some(max) and wanted.min > max {
+    fail BadInput { message: "--min is above --max" }
+  }
+
+  summary = "limit '{name}' on {figure}, {report.bounds(wanted)}"
+  commit(folder, summary, (edit plan) => plan.limit(wanted))
+}
+
+fn unlimit(folder: Path, name: Name) -> Text {
+  commit(folder, "unlimit '{name}'", (edit plan) => plan.unlimit(name))
 }
 
 table Exit       | code: u8 {

@@ -60,6 +60,42 @@ test "the history has a line for each change" with scenarios {
   })
 }
 
+test "locks and limits are kept until they're removed" with scenarios {
+  with_farm(() => {
+    _ = printed("lock vet site=Nordvik,pen=P1")
+    _ = printed("limit silo month=2027-03 --min 100 --max 20000")
+    expect printed("locks") == """
+      name  figure               rule                  kg
+      vet   site=Nordvik,pen=P1  locked              3000
+      silo  month=2027-03        from 100 to 20000  17430
+      """
+    expect failure("unlock silo", 1) == "there is no lock 'silo'"
+    _ = printed("unlock vet")
+    _ = printed("unlimit silo")
+    expect printed("locks") == "There are no locks or limits."
+  })
+}
+
+test "a lock that crosses another, or a limit that isn't met, is refused by name" with scenarios {
+  with_farm(() => {
+    _ = printed("lock vet pen=P2")
+    expect failure("lock 'March order' month=2027-03", 1)
+      == "lock 'vet' and lock 'March order' overlap without nesting"
+    expect failure("limit silo pen=P2 --max 4499", 1)
+      == "limit 'silo' allows at most 4499 kg, but would have 4500 kg"
+    expect failure("limit silo pen=P2 --min 2 --max 1", 2) == "--min is above --max"
+    expect failure("limit silo pen=P2", 2).contains("--min or --max is needed")
+  })
+}
+
+test "an import can't change a locked figure" with scenarios {
+  with_farm(() => {
+    _ = printed("lock vet pen=P2")
+    write_file("x.csv", farm_csv.replace("1500", "1501"))
+    expect failure("import x.csv", 1) == "lock 'vet' is fixed at 4500 kg, but would be 4501 kg"
+  })
+}
+
 test "each kind of failure has its exit code" with scenarios {
   with_farm(() => {
     expect run_command("--help").stdout.contains("usage")
@@ -88,6 +124,8 @@ const state_commands: List<Text> = ["farm export", "farm history"]
 table Concurrent | arguments: Str {
   import_pen     | "farm import pen.csv"
   remove_pen     | "farm remove pen=P5"
+  lock_pen       | "farm lock vet pen=P2"
+  lock_march     | "farm lock order month=2027-03"
   show           | "farm show --by pen"
 }
 

@@ -1,7 +1,7 @@
 // Words and tables for the planner to read.
 import unicode
 import ./figure { Dimension, Figure }
-import ./plan { Plan }
+import ./plan { Limit, Plan }
 import ./store { Outcome }
 
 // A figure's total, after its subtotals if there are dimensions to group by.
@@ -19,6 +19,25 @@ pub fn totals(plan: Plan, figure: Figure, dimensions: [Dimension]) -> Text {
   headings: List<Text> = dimensions.map(dimension => "{dimension.name}")
   lines = subtotals.map((labels, kg) => labels + ["{kg}"]).sorted()
   table_of(headings, ["kg"], lines) + total
+}
+
+pub fn locks_and_limits(plan: Plan) -> Text {
+  var lines = List<List<Text>>()
+  for lock in plan.locks {
+    lines.push([lock.name, lock.figure.text(), "locked", "{lock.kg}"])
+  }
+
+  for limit in plan.limits {
+    lines.push([limit.name, limit.figure.text(), bounds(limit), "{plan.total(limit.figure)}"])
+  }
+
+  if lines.is_empty() { return "There are no locks or limits.\n" }
+  table_of(["name", "figure", "rule"], ["kg"], lines)
+}
+
+pub fn bounds(limit: Limit) -> Text {
+  max = limit.max else return "at least {limit.min}"
+  if limit.min == 0 { "at most {max}" } else { "from {limit.min} to {max}" }
 }
 
 pub fn history(summaries: [Text]) -> Text {
