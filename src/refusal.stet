@@ -1,11 +1,11 @@
 // The reasons for which the plan refuses a request that is well formed.
-import ./figure { Figure, Member, Name }
+import ./figure { Figure, Key, Member, Name }
 import ./sharing { Kg }
 
-// What kind of thing a name belongs to.
-pub type Kind = lock | limit
+// A hold is a lock that lasts for one edit, and its name is its figure.
+pub type Kind = lock | hold | limit
 
-// A lock or a limit, as a message names it.
+// A lock, a hold or a limit, as a message names it.
 pub data Label { kind: Kind, name: Text }
 
 pub Label is Shown {
@@ -23,6 +23,10 @@ pub type Refusal =
   | lock_broken(Label, locked: Kg, kg: Kg)
   | below_limit(Label, min: Kg, kg: Kg)
   | above_limit(Label, max: Kg, kg: Kg)
+  | total_locked(Figure, Label)
+  | idle_hold(Label)
+  | no_measure(Key, name: Text)
+  | cannot_absorb(Shortfall)
 
 pub Refusal is Shown {
   fn text(self) -> Text {
@@ -37,6 +41,30 @@ pub Refusal is Shown {
       :lock_broken(label, locked, kg) => "{label} is fixed at {locked} kg, but would be {kg} kg"
       :below_limit(label, min, kg) => "{label} needs at least {min} kg, but would have {kg} kg"
       :above_limit(label, max, kg) => "{label} allows at most {max} kg, but would have {kg} kg"
+      :total_locked(figure, label) => "{figure} is fixed by {label}"
+      :idle_hold(label) => "{label} has none of this edit's rows"
+      :no_measure(key, name) => "the row {key} has no '{name}' to share by"
+      :cannot_absorb(shortfall) => shortfall.text()
     }
   }
+}
+
+// Why a total can't be reached. `nearest` is the closest that the same request could make it.
+pub data Shortfall {
+  figure: Figure,
+  wanted: Kg,
+  nearest: Kg,
+  obstacles: List<Label>,
+  weightless_rows: Int,
+}
+
+fn Shortfall.text(self) -> Text {
+  var causes = @obstacles.map(label => label.text())
+  if @weightless_rows > 0 {
+    causes.push("{@weightless_rows.with_noun("row", "rows")} with nothing to share by")
+  }
+
+  further = if @wanted > @nearest { "higher" } else { "lower" }
+  because = if causes.is_empty() { "" } else { ", because of {causes.join(", ")}" }
+  "the free rows can take {@figure} no {further} than {@nearest} kg{because}"
 }

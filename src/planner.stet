@@ -1,0 +1,193 @@
+// The write planner, which turns a new value for a total into writes to its rows.
+import ./figure { Figure }
+import ./plan { Limit, Plan, Row }
+import ./refusal { Label, Refusal, Shortfall }
+import ./rules { Region, kg_of }
+import ./sharing { Cap, Kg, Part, Pool, Weight }
+
+// What the change is shared in proportion to.
+pub type Basis = amounts | even | measure(Text)
+
+pub data Request { figure: Figure, kg: Kg, basis: Basis = :amounts, holds: List<Figure> = [] }
+
+pub data Write { row: Size, before: Kg, after: Kg }
+
+// Changes the plan in memory, and returns the writes that it made.
+pub fn set_total(edit plan: Plan, request: Request) -> List<Write> {
+  claim if succeeds { kg_of(plan.rows, request.figure) == request.kg }
+  claim every hold in request.holds { kg_of(plan.rows, hold) == kg_of(old plan.rows, hold) }
+  claim plan.locks == old plan.locks and plan.limits == old plan.limits
+  claim if fails { identical(plan, old plan) }
+
+  writes = plan_writes(plan, request)
+  held = request.holds.map(hold => plan.total(hold))
+  for write in writes { plan.rows[write.row].kg = write.after }
+
+  if plan.total(request.figure) != request.kg { panic("the writes miss the total") }
+  for at, hold in request.holds {
+    if plan.total(hold) != held[at] { panic("the writes change a held figure") }
+  }
+
+  writes
+}
+
+fn plan_writes(plan: Plan, request: Request) -> List<Write> {
+  scope = Scope(plan, request)
+  current = plan.total(request.figure)
+  change = request.kg - current
+  if change == 0 { return [] }
+  if scope.around is some(label) { fail Refusal.total_locked(request.figure, label) }
+  if plan.total(Figure.all()).checked_add(change) is none { fail Refusal.too_many_kg }
+
+  direction: Direction = if change > 0 { :up } else { :down }
+  side = Side(plan, scope.free, direction, request.basis, plan.limits)
+  if side.pool.capacity() < change.abs() {
+    fail Refusal.cannot_absorb(Shortfall {
+      figure: request.figure,
+      wanted: request.kg,
+      nearest: current + direction.sign * side.pool.capacity(),
+      obstacles: scope.fixed + side.full_limits(),
+      weightless_rows: side.weightless_rows,
+    })
+  }
+
+  side.writes(plan, change.abs())
+}
+
+// What the locks and holds leave of an edit's rows.
+data Scope {
+  free: List<Size>,
+  fixed: List<Label>,  // those that keep the other rows as they are
+  around: Label?,      // the smallest that has every row of the total
+}
+
+fn Scope.new(plan: Plan, request: Request) -> Scope {
+  rows = plan.find(request.figure)
+  regions = locks_and_holds(plan, request)
+  enclosing = regions.filter(region => {
+    region.rows.count(at => request.figure.covers(plan.rows[at].key)) == rows.size
+  })
+
+  around = enclosing.min_by(region => region.rows.size)
+
+  fixed = cut_down(regions, rows, plan.rows.size)
+  Scope {
+    free: rows_outside(fixed, rows),
+    fixed: fixed.map(region => region.label),
+    around: around?.label,
+  }
+}
+
+fn locks_and_holds(plan: Plan, request: Request) -> List<Region> {
+  var regions = plan.locks.map(lock => Region(plan, lock.label(), lock.figure))
+  for hold in request.holds {
+    regions.push(Region { label: Label { kind: :hold, name: hold.text() }, rows: plan.find(hold) })
+  }
+
+  regions
+}
+
+// Returns the part of each region that's among `rows`. Nothing else moves, so only those parts have
+// to nest.
+fn cut_down(regions: [Region], rows: [Size], row_count: Size) -> List<Region> {
+  wanted = Set.of(rows)
+  var parts = List<Region>()
+  for region in regions {
+    shared = region.rows.filter(at => wanted.has(at))
+    if not shared.is_empty() {
+      parts.push(Region { label: region.label, rows: shared })
+    } else if region.label.kind is :hold {
+      fail Refusal.idle_hold(region.label)
+    }
+  }
+
+  rules.verify_nesting(parts, row_count)
+  parts
+}
+
+fn rows_outside(regions: [Region], rows: [Size]) -> List<Size> {
+  var taken = Set<Size>()
+  for region in regions { taken.extend(region.rows) }
+  rows.filter(at => not taken.has(at))
+}
+
+table Direction | sign: Int {
+  up            | 1
+  down          | -1
+}
+
+// Free rows that all move the same way. The pool has a part for each row and a cap for each limit.
+data Side {
+  rows: List<Size>,
+  direction: Direction,
+  pool: Pool,
+  limits: List<Label>,
+  weightless_rows: Int,
+}
+
+fn Side.new(
+  plan: Plan,
+  take rows: List<Size>,
+  direction: Direction,
+  basis: Basis,
+  limits: [Limit],
+) -> Side {
+  parts = rows.map(at => part_for(plan.rows[at], direction, basis))
+  relevant = limits.filter(limit => {
+    has_bound(limit, direction) and rows.any(at => limit.figure.covers(plan.rows[at].key))
+  })
+
+  caps = relevant.map(limit => cap_for(plan, limit, rows, direction))
+  weightless_rows = parts.count(part => part.weight == 0 and part.room > 0)
+  pool = Pool(parts, caps) catch _ { panic("a saved plan's limits nest") }
+  Side { rows, direction, pool, limits: relevant.map(limit => limit.label()), weightless_rows }
+}
+
+fn part_for(row: Row, direction: Direction, basis: Basis) -> Part {
+  weight: Weight = match basis {
+    :amounts => row.kg
+    :even => 1
+    :measure(name) => (row.measure(name) else fail Refusal.no_measure(row.key, name)).units
+  }
+
+  Part { weight, room: room(row.kg, 0, none, direction) }
+}
+
+fn has_bound(limit: Limit, direction: Direction) -> Bool {
+  match direction {
+    :up => limit.max is not none
+    :down => limit.min > 0
+  }
+}
+
+fn cap_for(plan: Plan, limit: Limit, rows: [Size], direction: Direction) -> Cap {
+  var parts = List<Size>()
+  for part, at in rows {
+    if limit.figure.covers(plan.rows[at].key) { parts.push(part) }
+  }
+
+  Cap { parts, room: room(plan.total(limit.figure), limit.min, limit.max, direction) }
+}
+
+// How far an amount can move before it meets a bound.
+fn room(kg: Kg, min: Kg, max: Kg?, direction: Direction) -> Kg {
+  match direction {
+    :up => (max else Int.max_value()) - kg
+    :down => kg - min
+  }
+}
+
+fn Side.full_limits(self) -> List<Label> { @pool.full_caps().map(at => @limits[at]) }
+
+fn Side.writes(self, plan: Plan, amount: Kg) -> List<Write> {
+  var writes = List<Write>()
+  for part, share in @pool.share(amount) {
+    row = @rows[part]
+    before = plan.rows[row].kg
+    if share > 0 {
+      writes.push(Write { row, before, after: before + @direction.sign * share })
+    }
+  }
+
+  writes
+}

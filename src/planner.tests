@@ -1,0 +1,92 @@
+import ./plan { Measure }
+import ./samples { figure_of, row_of, small_plan }
+
+fn march(kg: Int, holds: [Str] = []) -> Request {
+  Request { figure: figure_of("month=2027-03"), kg, holds: holds.map(figure_of) }
+}
+
+// Returns the refusal, or else each pen's weeks after the edit.
+fn edited(take plan: Plan, request: Request) -> Text {
+  _ = set_total(edit plan, request) catch refusal { return refusal.text() }
+  rules.verify(plan)
+  plan.rows.chunks(3).map(pen => pen.map(row => "{row.kg}").join(" ")).join(", ")
+}
+
+test "a change is shared in proportion to the amounts, and comes out exact" {
+  expect edited(small_plan(), march(1800)) == "100 150 150, 200 300 300, 300 450 450"
+  expect edited(small_plan(), march(1203)) == "100 100 100, 200 201 200, 300 301 301"
+  expect edited(small_plan(), march(0)) == "100 0 0, 200 0 0, 300 0 0"
+}
+
+test "a change can be shared evenly, or by a measure" {
+  var plan = small_plan()
+  expect edited(plan, Request { ..march(1260), basis: :even })
+    == "100 110 110, 200 210 210, 300 310 310"
+
+  for edit row in plan.rows[..6] {
+    row.measures.push(Measure { name: "fish", value: if row.key.pen == "P1" { 1.5 } else { 0.5 } })
+  }
+
+  expect edited(plan, Request { ..march(1280, ["pen=P3"]), basis: :measure("fish") })
+    == "100 130 130, 200 210 210, 300 300 300"
+  expect edited(plan, Request { ..march(1280), basis: :measure("fish") })
+    == "the row site=Nordvik,pen=P3,week=2027-W09,feed=Grower has no 'fish' to share by"
+}
+
+test "a row stops at zero, and the others give the rest" {
+  expect edited(small_plan(), Request { ..march(400), basis: :even })
+    == "100 0 0, 200 50 50, 300 150 150"
+}
+
+test "an empty row stays empty, unless the change is shared some other way" {
+  plan = Plan { rows: [row_of("P1", 9, 0), row_of("P1", 10, 0)] }
+  expect edited(plan, march(5))
+    == "the free rows can take month=2027-03 no higher than 0 kg, because of 2 rows with nothing to share by"
+  expect edited(plan, Request { ..march(5), basis: :even }) == "3 2"
+}
+
+test "locked cells and subtotals stay, even one that reaches beyond the total" {
+  var plan = small_plan()
+  plan.lock("vet", figure_of("pen=P1"))
+  plan.lock("cell", figure_of("pen=P3,week=2027-W09"))
+  expect edited(plan, march(1900)) == "100 100 100, 200 400 400, 300 300 600"
+  expect edited(plan, march(499))
+    == "the free rows can take month=2027-03 no lower than 500 kg, because of lock 'vet', lock 'cell'"
+}
+
+test "a locked total can only be set to what it is" {
+  var plan = small_plan()
+  plan.lock("year", Figure.all())
+  plan.lock("order", figure_of("month=2027-03"))
+  expect edited(plan, march(1201)) == "month=2027-03 is fixed by lock 'order'"
+  expect set_total(edit plan, march(1200)) == []
+}
+
+test "a hold that crosses a lock or another hold, or misses the total, is refused by name" {
+  var plan = small_plan()
+  expect edited(plan, march(1300, ["pen=P2", "week=2027-W09"]))
+    == "hold 'pen=P2' and hold 'week=2027-W09' overlap without nesting"
+  expect edited(plan, march(1300, ["week=2027-W08"]))
+    == "hold 'week=2027-W08' has none of this edit's rows"
+  plan.lock("vet", figure_of("pen=P1"))
+  expect edited(plan, march(1300, ["week=2027-W09"]))
+    == "lock 'vet' and hold 'week=2027-W09' overlap without nesting"
+}
+
+test "nested limits pass on what they can't take, and count their rows outside the total" {
+  var plan = small_plan()
+  plan.limit(Limit { name: "barge", figure: figure_of("pen=P2,pen=P3"), max: 1600 })
+  plan.limit(Limit { name: "feeder", figure: figure_of("pen=P3"), min: 890, max: 920 })
+  expect edited(plan, march(1500)) == "100 200 200, 200 240 240, 300 310 310"
+  expect edited(plan, march(890)) == "100 50 50, 200 100 100, 300 295 295"
+  expect edited(plan, march(1301, ["pen=P1"]))
+    == "the free rows can take month=2027-03 no higher than 1300 kg, because of hold 'pen=P1', limit 'barge'"
+}
+
+test "a total may be as large as the plan can add up" {
+  var plan = small_plan()
+  expect set_total(edit plan, march(Int.max_value() - 599)) fails :too_many_kg
+  _ = set_total(edit plan, march(Int.max_value() - 600))
+  expect plan.total(Figure.all()) == Int.max_value()
+  expect edited(plan, march(1200)) == "100 100 100, 200 200 200, 300 300 300"
+}
