@@ -4,6 +4,7 @@ import io
 import system
 import ./figure { BadFigure, Dimension, Figure, Name, read_name }
 import ./plan { Limit, Plan }
+import ./planner { Basis, Request }
 import ./refusal { Refusal }
 import ./report
 import ./sharing { Kg }
@@ -22,6 +23,7 @@ type Command =
   | export                                   // print every row as CSV
   | remove(figure: Text)                     // remove rows that have no feed
   | show(figure: Text?, ShowOptions)         // print a total
+  | set(figure: Text, kg: Kg, SetOptions)    // preview or commit a new value for a total
   | lock(name: Text, figure: Text)           // keep a figure as it is
   | unlock(name: Text)                       // remove a lock
   | limit(name: Text, figure: Text, Bounds)  // keep a figure within bounds
@@ -36,6 +38,16 @@ data ShowOptions {
 }
 
 ShowOptions is cli.Cli { by as "--by DIMENSIONS" }
+
+data SetOptions {
+  hold: List<Text>,  // keep this figure as it is, for this edit
+  by: Text?,         // share in proportion to this column, and not to kg
+  evenly: Bool,      // give every free row the same share
+  commit: Bool,      // write the change, and don't just preview it
+  revision: Int?,    // refuse unless the plan is still at this revision
+} where by is none or not evenly, "--by and --evenly can't be used together"
+
+SetOptions is cli.Cli { hold as "--hold FIGURE", by as "--by MEASURE" }
 
 data Bounds {
   min: Kg?,  // the least that the figure may be
@@ -54,6 +66,7 @@ fn run(folder: Path, command: Command) -> Text {
     :export => sheet.format(store.load(folder).plan.rows)
     :remove(figure) => remove(folder, Figure.parse(figure))
     :show(figure, options) => show(folder, Figure.parse(figure else "all"), options)
+    :set(figure, kg, options) => set(folder, Figure.parse(figure), kg, options)
     :lock(name, figure) => lock(folder, parse_name(name), Figure.parse(figure))
     :unlock(name) => unlock(folder, parse_name(name))
     :limit(name, figure, bounds) => limit(folder, parse_name(name), Figure.parse(figure), bounds)
@@ -91,6 +104,47 @@ fn show(folder: Path, figure: Figure, options: ShowOptions) -> Text {
   }
 
   report.totals(store.load(folder).plan, figure, dimensions)
+}
+
+fn set(folder: Path, figure: Figure, kg: Kg, options: SetOptions) -> Text {
+  holds = options.hold.map(hold => Figure.parse(hold))
+  request = Request { figure, kg, basis: options.basis(), holds }
+  if options.commit {
+    commit_edit(folder, request, options.revision)
+  } else {
+    preview_edit(folder, request, options.revision)
+  }
+}
+
+fn SetOptions.basis(self) -> Basis {
+  if @evenly { return :even }
+  column = sheet.column_name(@by else "kg")
+  if column == "kg" { :amounts } else { :measure(column) }
+}
+
+fn preview_edit(folder: Path, request: Request, previewed: Int?) -> Text {
+  var snapshot = store.load(folder)
+  verify_revision(previewed, snapshot.revision())
+  writes = planner.set_total(edit snapshot.plan, request)
+  report.writes(snapshot.plan, request, writes) + report.previewed(snapshot.revision())
+}
+
+// The writes depend only on the plan and the request, so at the same revision they're the ones that
+// were previewed.
+fn commit_edit(folder: Path, request: Request, previewed: Int?) -> Text {
+  var written = ""
+  outcome = store.change(folder, (edit plan, revision) => {
+    verify_revision(previewed, revision)
+    writes = planner.set_total(edit plan, request)
+    written = report.writes(plan, request, writes)
+    "set {report.edit_summary(plan, request, writes)}"
+  })
+
+  written + report.outcome(outcome)
+}
+
+fn verify_revision(previewed: Int?, revision: Size) {
+  if previewed is some(expected) and expected != revision { fail Refusal.stale(expected, revision) }
 }
 
 fn parse_name(typed: Str) -> Name {

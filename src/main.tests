@@ -60,6 +60,66 @@ test "the history has a line for each change" with scenarios {
   })
 }
 
+const raise_march = "set site=Nordvik,month=2027-03 17001 --hold pen=P1 --hold pen=P2"
+
+test "a site's March is raised while two pens are held, first as a preview" with scenarios {
+  writes = """
+    site     pen  week      feed    before  after  change
+    Nordvik  P3   2027-W09  Grower    2000   2238    +238
+    Nordvik  P3   2027-W10  Grower    2200   2462    +262
+    Nordvik  P4   2027-W09  Grower    3000   3358    +358
+    Nordvik  P4   2027-W10  Grower    3300   3693    +393
+    site=Nordvik,month=2027-03: 15750 -> 17001 kg, in 4 writes
+    """
+  with_farm(() => {
+    before = read_file_bytes("farm/plan")
+    expect printed(raise_march)
+      == "{writes}\nThis is a preview. To write it, add: --commit --revision 1"
+    expect read_file_bytes("farm/plan") == before
+
+    expect printed("{raise_march} --commit --revision 1") == "{writes}\nCommitted as revision 2."
+    expect printed("export")
+      == farm_csv.trim_end()
+        .replace("2000", "2238")
+        .replace("2200", "2462")
+        .replace("3000", "3358")
+        .replace("3300", "3693")
+    expect printed("history")
+      == "1: import 15 rows\n2: set site=Nordvik,month=2027-03: 15750 -> 17001 kg, in 4 writes"
+  })
+}
+
+test "a preview can't be committed once a colleague has changed the plan" with scenarios {
+  with_farm(() => {
+    _ = printed("set pen=P3,week=2027-W09 1 --commit")
+    expect failure("{raise_march} --commit --revision 1", 1)
+      == "the plan is at revision 2, not 1, so preview again"
+  })
+}
+
+test "a change is shared by the column that's named, or evenly" with scenarios {
+  (option, expected) = each(("--by KG", 2400), ("--by Biomass", 2437), ("--evenly", 2350))
+  with_farm(() => {
+    _ = printed("set pen=P2,pen=P3,week=2027-W09 4200 {option} --commit")
+    expect printed("show pen=P3,week=2027-W09") == "pen=P3,week=2027-W09: {expected} kg"
+  })
+}
+
+test "nothing is written if the free rows can't absorb the change" with scenarios {
+  with_farm(() => {
+    _ = printed("lock vet pen=P3")
+    _ = printed("limit feeder pen=P4,month=2027-03 --max 7550")
+    expect failure("{raise_march} --commit", 1)
+      == "the free rows can take site=Nordvik,month=2027-03 no higher than 17000 kg, because of "
+        + "lock 'vet', hold 'pen=P1', hold 'pen=P2', limit 'feeder'"
+  })
+}
+
+test "a total has to be whole kilograms, shared in one way" with scenarios {
+  arguments = each("-1", "1.5", "9223372036854775808", "5 --by kg --evenly")
+  with_farm(() => { _ = failure("set all {arguments} --commit", 2) })
+}
+
 test "locks and limits are kept until they're removed" with scenarios {
   with_farm(() => {
     _ = printed("lock vet site=Nordvik,pen=P1")
@@ -126,6 +186,8 @@ table Concurrent | arguments: Str {
   remove_pen     | "farm remove pen=P5"
   lock_pen       | "farm lock vet pen=P2"
   lock_march     | "farm lock order month=2027-03"
+  set_march      | "farm set month=2027-03 20000 --commit"
+  set_pen        | "farm set pen=P2 4000 --commit --revision 1"
   show           | "farm show --by pen"
 }
 
@@ -138,4 +200,8 @@ test "two commands at once act as if one ran after the other" (
 
 test "whatever fails, an import is saved whole or not at all" with scenarios {
   with_farm(() => check_all_or_nothing("farm import pen.csv", reads: state_commands))
+}
+
+test "whatever fails, an edit is saved whole or not at all" with scenarios {
+  with_farm(() => check_all_or_nothing("farm {raise_march} --commit", reads: state_commands))
 }

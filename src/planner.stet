@@ -12,6 +12,8 @@ pub data Request { figure: Figure, kg: Kg, basis: Basis = :amounts, holds: List<
 
 pub data Write { row: Size, before: Kg, after: Kg }
 
+pub fn Write.change(self) -> Int { @after - @before }
+
 // Changes the plan in memory, and returns the writes that it made.
 pub fn set_total(edit plan: Plan, request: Request) -> List<Write> {
   claim if succeeds { kg_of(plan.rows, request.figure) == request.kg }

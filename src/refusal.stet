@@ -27,6 +27,7 @@ pub type Refusal =
   | idle_hold(Label)
   | no_measure(Key, name: Text)
   | cannot_absorb(Shortfall)
+  | stale(previewed: Int, revision: Size)
 
 pub Refusal is Shown {
   fn text(self) -> Text {
@@ -45,6 +46,8 @@ pub Refusal is Shown {
       :idle_hold(label) => "{label} has none of this edit's rows"
       :no_measure(key, name) => "the row {key} has no '{name}' to share by"
       :cannot_absorb(shortfall) => shortfall.text()
+      :stale(previewed, revision) =>
+        "the plan is at revision {revision}, not {previewed}, so preview again"
     }
   }
 }

@@ -1,7 +1,8 @@
 // Words and tables for the planner to read.
 import unicode
-import ./figure { Dimension, Figure }
+import ./figure { Dimension, Figure, Key }
 import ./plan { Limit, Plan }
+import ./planner { Request, Write }
 import ./store { Outcome }
 
 // A figure's total, after its subtotals if there are dimensions to group by.
@@ -19,6 +20,31 @@ pub fn totals(plan: Plan, figure: Figure, dimensions: [Dimension]) -> Text {
   headings: List<Text> = dimensions.map(dimension => "{dimension.name}")
   lines = subtotals.map((labels, kg) => labels + ["{kg}"]).sorted()
   table_of(headings, ["kg"], lines) + total
+}
+
+// `edited` is the plan after the writes.
+pub fn writes(edited: Plan, request: Request, made: [Write]) -> Text {
+  summary = "{edit_summary(edited, request, made)}\n"
+  if made.is_empty() { return summary }
+
+  lines = made.map(write => write_cells(edited.rows[write.row].key, write))
+  table_of(["site", "pen", "week", "feed"], ["before", "after", "change"], lines) + summary
+}
+
+fn write_cells(key: Key, write: Write) -> List<Text> {
+  change = if write.change() > 0 { "+{write.change()}" } else { "{write.change()}" }
+  [key.site, key.pen, key.week.text(), key.feed, "{write.before}", "{write.after}", change]
+}
+
+pub fn edit_summary(edited: Plan, request: Request, made: [Write]) -> Text {
+  after = edited.total(request.figure)
+  inside = made.filter(write => request.figure.covers(edited.rows[write.row].key))
+  before = after - inside.sum(write => write.change())
+  "{request.figure}: {before} -> {after} kg, in {made.size.with_noun("write", "writes")}"
+}
+
+pub fn previewed(revision: Size) -> Text {
+  "This is a preview. To write it, add: --commit --revision {revision}\n"
 }
 
 pub fn locks_and_limits(plan: Plan) -> Text {
