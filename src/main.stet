@@ -43,6 +43,7 @@ data SetOptions {
   hold: List<Text>,  // keep this figure as it is, for this edit
   by: Text?,         // share in proportion to this column, and not to kg
   evenly: Bool,      // give every free row the same share
+  rebalance: Bool,   // inside a locked subtotal, move its other rows the opposite way
   commit: Bool,      // write the change, and don't just preview it
   revision: Int?,    // refuse unless the plan is still at this revision
 } where by is none or not evenly, "--by and --evenly can't be used together"
@@ -108,7 +109,7 @@ fn show(folder: Path, figure: Figure, options: ShowOptions) -> Text {
 
 fn set(folder: Path, figure: Figure, kg: Kg, options: SetOptions) -> Text {
   holds = options.hold.map(hold => Figure.parse(hold))
-  request = Request { figure, kg, basis: options.basis(), holds }
+  request = Request { figure, kg, basis: options.basis(), holds, rebalance: options.rebalance }
   if options.commit {
     commit_edit(folder, request, options.revision)
   } else {

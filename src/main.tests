@@ -115,6 +115,23 @@ test "nothing is written if the free rows can't absorb the change" with scenario
   })
 }
 
+test "a pen inside a locked site is raised at the cost of the others, on request" with scenarios {
+  with_farm(() => {
+    _ = printed("lock order site=Nordvik,week=2027-W09")
+    expect failure("set pen=P2,week=2027-W09 2100 --commit", 1)
+      == "pen=P2,week=2027-W09 is inside lock 'order', whose other rows only move with --rebalance"
+    expect printed("set pen=P2,week=2027-W09 2100 --commit --rebalance") == """
+      site     pen  week      feed    before  after  change
+      Nordvik  P2   2027-W09  Grower    1500   2100    +600
+      Nordvik  P1   2027-W09  Grower    1000    900    -100
+      Nordvik  P3   2027-W09  Grower    2000   1800    -200
+      Nordvik  P4   2027-W09  Grower    3000   2700    -300
+      pen=P2,week=2027-W09: 1500 -> 2100 kg, in 4 writes
+      Committed as revision 3.
+      """
+  })
+}
+
 test "a total has to be whole kilograms, shared in one way" with scenarios {
   arguments = each("-1", "1.5", "9223372036854775808", "5 --by kg --evenly")
   with_farm(() => { _ = failure("set all {arguments} --commit", 2) })

@@ -8,7 +8,13 @@ import ./sharing { Cap, Kg, Part, Pool, Weight }
 // What the change is shared in proportion to.
 pub type Basis = amounts | even | measure(Text)
 
-pub data Request { figure: Figure, kg: Kg, basis: Basis = :amounts, holds: List<Figure> = [] }
+pub data Request {
+  figure: Figure,
+  kg: Kg,
+  basis: Basis = :amounts,
+  holds: List<Figure> = [],
+  rebalance: Bool = false,  // whether a lock around the total may be kept by moving its other rows
+}
 
 pub data Write { row: Size, before: Kg, after: Kg }
 
@@ -34,50 +40,73 @@ pub fn set_total(edit plan: Plan, request: Request) -> List<Write> {
 }
 
 fn plan_writes(plan: Plan, request: Request) -> List<Write> {
-  scope = Scope(plan, request)
   current = plan.total(request.figure)
   change = request.kg - current
+  scope = Scope(plan, request, change)
   if change == 0 { return [] }
-  if scope.around is some(label) { fail Refusal.total_locked(request.figure, label) }
-  if plan.total(Figure.all()).checked_add(change) is none { fail Refusal.too_many_kg }
+  if not scope.is_balanced and plan.total(Figure.all()).checked_add(change) is none {
+    fail Refusal.too_many_kg
+  }
 
   direction: Direction = if change > 0 { :up } else { :down }
-  side = Side(plan, scope.free, direction, request.basis, plan.limits)
-  if side.pool.capacity() < change.abs() {
+  sides = scope.sides(plan, request, direction)
+  tightest = sides.min_by(side => side.pool.capacity()) else panic("the total itself is a side")
+  if tightest.pool.capacity() < change.abs() {
     fail Refusal.cannot_absorb(Shortfall {
       figure: request.figure,
       wanted: request.kg,
-      nearest: current + direction.sign * side.pool.capacity(),
-      obstacles: scope.fixed + side.full_limits(),
-      weightless_rows: side.weightless_rows,
+      nearest: current + direction.sign * tightest.pool.capacity(),
+      obstacles: scope.fixed + tightest.full_limits(),
+      weightless_rows: tightest.weightless_rows,
     })
   }
 
-  side.writes(plan, change.abs())
+  sides.flat_map(side => side.writes(plan, change.abs()))
 }
 
-// What the locks and holds leave of an edit's rows.
+// The rows that an edit may move. They're the total's own, or when it rebalances, those of the
+// smallest lock or hold around the total.
 data Scope {
   free: List<Size>,
-  fixed: List<Label>,  // those that keep the other rows as they are
-  around: Label?,      // the smallest that has every row of the total
+  fixed: List<Label>,  // the locks and holds that keep the rest of those rows as they are
+  is_balanced: Bool,   // whether the free rows have to keep their sum
 }
 
-fn Scope.new(plan: Plan, request: Request) -> Scope {
-  rows = plan.find(request.figure)
+fn Scope.new(plan: Plan, request: Request, change: Int) -> Scope {
   regions = locks_and_holds(plan, request)
-  enclosing = regions.filter(region => {
-    region.rows.count(at => request.figure.covers(plan.rows[at].key)) == rows.size
-  })
-
-  around = enclosing.min_by(region => region.rows.size)
-
-  fixed = cut_down(regions, rows, plan.rows.size)
-  Scope {
-    free: rows_outside(fixed, rows),
-    fixed: fixed.map(region => region.label),
-    around: around?.label,
+  var rows = plan.find(request.figure), is_balanced = false
+  if change != 0 and smallest_around(regions, rows, plan.rows.size) is some(around) {
+    if around.rows.size == rows.size { fail Refusal.total_locked(request.figure, around.label) }
+    if not request.rebalance { fail Refusal.inside_lock(request.figure, around.label) }
+    (rows, is_balanced) = (around.rows, true)
   }
+
+  var fixed = cut_down(regions, rows, plan.rows.size)
+  if is_balanced { fixed.retain(region => region.rows.size < rows.size) }
+  Scope { free: rows_outside(fixed, rows), fixed: fixed.map(region => region.label), is_balanced }
+}
+
+// Each side moves by the whole change: the total's rows one way, and any others the opposite way.
+fn Scope.sides(self, plan: Plan, request: Request, direction: Direction) -> List<Side> {
+  if not @is_balanced {
+    return [Side(plan, @free, direction, request.basis, plan.limits)]
+  }
+
+  // A limit around every free row sees no change. Each side has to fit any other limit by itself.
+  limits = plan.limits.filter(limit => not @free.all(at => limit.figure.covers(plan.rows[at].key)))
+  inside = @free.filter(at => request.figure.covers(plan.rows[at].key))
+  outside = @free.filter(at => not request.figure.covers(plan.rows[at].key))
+  [
+    Side(plan, inside, direction, request.basis, limits),
+    Side(plan, outside, direction.opposite(), request.basis, limits),
+  ]
+}
+
+fn smallest_around(regions: [Region], rows: [Size], row_count: Size) -> Region? {
+  wanted = Set.of(rows)
+  enclosing = regions.filter(region => region.rows.count(at => wanted.has(at)) == rows.size)
+  rules.verify_nesting(enclosing, row_count)
+  enclosing.min_by(region => region.rows.size)
 }
 
 fn locks_and_holds(plan: Plan, request: Request) -> List<Region> {
@@ -116,6 +145,10 @@ fn rows_outside(regions: [Region], rows: [Size]) -> List<Size> {
 table Direction | sign: Int {
   up            | 1
   down          | -1
+}
+
+fn Direction.opposite(self) -> Direction {
+  if self is :up { :down } else { :up }
 }
 
 // Free rows that all move the same way. The pool has a part for each row and a cap for each limit.

@@ -90,3 +90,38 @@ test "a total may be as large as the plan can add up" {
   expect plan.total(Figure.all()) == Int.max_value()
   expect edited(plan, march(1200)) == "100 100 100, 200 200 200, 300 300 300"
 }
+
+fn rebalanced(figure: Str, kg: Int, holds: [Str] = []) -> Request {
+  Request { figure: figure_of(figure), kg, holds: holds.map(figure_of), rebalance: true }
+}
+
+test "a rebalance stays in the smallest lock around the total, and skips the locks inside that" {
+  var plan = small_plan()
+  plan.lock("year", Figure.all())
+  plan.lock("order", figure_of("month=2027-03"))
+  plan.lock("vet", figure_of("month=2027-03,pen=P2"))
+  expect edited(plan, rebalanced("pen=P2,week=2027-W09", 250))
+    == "100 100 100, 200 250 150, 300 300 300"
+  expect edited(plan, rebalanced("pen=P1,week=2027-W09", 30))
+    == "100 30 110, 200 200 200, 300 330 330"
+  expect edited(plan, rebalanced("pen=P1", 350)) == "150 100 100, 180 200 200, 270 300 300"
+  expect edited(plan, rebalanced("pen=P1,month=2027-03", 801))
+    == "the free rows can take pen=P1,month=2027-03 no higher than 800 kg, because of lock 'vet'"
+}
+
+test "a hold can be rebalanced too, unless it crosses a lock around the total" {
+  var plan = small_plan()
+  request = rebalanced("pen=P1,week=2027-W09", 120, ["pen=P1"])
+  expect edited(plan, request) == "90 120 90, 200 200 200, 300 300 300"
+  plan.lock("order", figure_of("month=2027-03"))
+  expect edited(plan, request) == "lock 'order' and hold 'pen=P1' overlap without nesting"
+}
+
+test "a full limit around a rebalance is no obstacle, but each side has to fit one inside it" {
+  var plan = small_plan()
+  plan.lock("order", figure_of("month=2027-03"))
+  plan.limit(Limit { name: "silo", figure: Figure.all(), min: 1800, max: 1800 })
+  expect edited(plan, rebalanced("week=2027-W09", 660)) == "100 110 90, 200 220 180, 300 330 270"
+  plan.limit(Limit { name: "feeder", figure: figure_of("pen=P3"), max: 900 })
+  expect edited(plan, rebalanced("week=2027-W09", 660)) == "100 120 90, 200 240 180, 300 300 270"
+}

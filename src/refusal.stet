@@ -24,6 +24,7 @@ pub type Refusal =
   | below_limit(Label, min: Kg, kg: Kg)
   | above_limit(Label, max: Kg, kg: Kg)
   | total_locked(Figure, Label)
+  | inside_lock(Figure, Label)
   | idle_hold(Label)
   | no_measure(Key, name: Text)
   | cannot_absorb(Shortfall)
@@ -43,6 +44,8 @@ pub Refusal is Shown {
       :below_limit(label, min, kg) => "{label} needs at least {min} kg, but would have {kg} kg"
       :above_limit(label, max, kg) => "{label} allows at most {max} kg, but would have {kg} kg"
       :total_locked(figure, label) => "{figure} is fixed by {label}"
+      :inside_lock(figure, label) =>
+        "{figure} is inside {label}, whose other rows only move with --rebalance"
       :idle_hold(label) => "{label} has none of this edit's rows"
       :no_measure(key, name) => "the row {key} has no '{name}' to share by"
       :cannot_absorb(shortfall) => shortfall.text()
