@@ -11,6 +11,9 @@ import ./sharing { Kg }
 import ./sheet
 import ./store
 
+// No command writes a file except through the store, which checks the rules before it saves.
+claim never uses files except [files.read, store.create, store.change]
+
 // Keeps a feed plan in FOLDER. A FIGURE is `all`, or conditions on site, pen, feed, week, month and
 // year, such as site=Nordvik,month=2027-03 or pen=P1,pen=P2,week=2027-W09.
 data Options { folder: cli.File, command: Command }
@@ -58,6 +61,8 @@ data Bounds {
 Bounds is cli.Cli { min as "--min KG", max as "--max KG" }
 
 fn run(folder: Path, command: Command) -> Text {
+  claim io.save.calls.size <= 1
+
   match command {
     :init => {
       store.create(folder)
@@ -124,6 +129,8 @@ fn SetOptions.basis(self) -> Basis {
 }
 
 fn preview_edit(folder: Path, request: Request, previewed: Int?) -> Text {
+  claim never uses files except [files.read]
+
   var snapshot = store.load(folder)
   verify_revision(previewed, snapshot.revision())
   writes = planner.set_total(edit snapshot.plan, request)
@@ -133,6 +140,9 @@ fn preview_edit(folder: Path, request: Request, previewed: Int?) -> Text {
 // The writes depend only on the plan and the request, so at the same revision they're the ones that
 // were previewed.
 fn commit_edit(folder: Path, request: Request, previewed: Int?) -> Text {
+  // An edit that's refused writes nothing.
+  claim before io.save(_, _, _) { planner.set_total returned _ }
+
   var written = ""
   outcome = store.change(folder, (edit plan, revision) => {
     verify_revision(previewed, revision)

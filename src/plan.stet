@@ -31,8 +31,17 @@ pub fn Plan.total(self, figure: Figure) -> Kg {
   @rows.sum(row => if figure.covers(row.key) { row.kg } else { 0 })
 }
 
+pub spec fn Plan.are_rows_of(self, figure: Figure, positions: [Size]) -> Bool {
+  every at in positions { at < @rows.size and figure.covers(@rows[at].key) }
+    and every at in 0..@rows.size {
+      if figure.covers(@rows[at].key) { positions.has(at) }
+    }
+}
+
 // The positions of the rows that contribute to a figure, in rising order.
 pub fn Plan.rows_of(self, figure: Figure) -> List<Size> {
+  claim @are_rows_of(figure, result)
+
   var found = List<Size>()
   for at, row in @rows {
     if figure.covers(row.key) { found.push(at) }
@@ -44,6 +53,8 @@ pub fn Plan.rows_of(self, figure: Figure) -> List<Size> {
 // The rows of a figure that a user typed. A member that matches nothing is refused, or else a
 // mistyped pen would quietly go unlocked.
 pub fn Plan.find(self, figure: Figure) -> List<Size> {
+  claim if succeeds { @are_rows_of(figure, result) }
+
   found = @rows_of(figure)
   if found.is_empty() { fail Refusal.no_rows(figure) }
   for member in figure.members() {

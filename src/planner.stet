@@ -1,5 +1,5 @@
 // The write planner, which turns a new value for a total into writes to its rows.
-import ./figure { Figure }
+import ./figure { Figure, Key }
 import ./plan { Limit, Plan, Row }
 import ./refusal { Label, Refusal, Shortfall }
 import ./rules { Region, kg_of }
@@ -20,12 +20,26 @@ pub data Write { row: Size, before: Kg, after: Kg }
 
 pub fn Write.change(self) -> Int { @after - @before }
 
+spec fn is_free(plan: Plan, request: Request, key: Key) -> Bool {
+  request.figure.covers(key)
+    and every lock in plan.locks { not lock.figure.covers(key) }
+    and every hold in request.holds { not hold.covers(key) }
+}
+
 // Changes the plan in memory, and returns the writes that it made.
 pub fn set_total(edit plan: Plan, request: Request) -> List<Write> {
   claim if succeeds { kg_of(plan.rows, request.figure) == request.kg }
   claim every hold in request.holds { kg_of(plan.rows, hold) == kg_of(old plan.rows, hold) }
   claim plan.locks == old plan.locks and plan.limits == old plan.limits
   claim if fails { identical(plan, old plan) }
+
+  // Only kilograms change, and without a rebalance, only in the total's free rows.
+  claim plan.rows.size == old plan.rows.size
+  claim every at, row in old plan.rows {
+    plan.rows[at].key == row.key
+      and plan.rows[at].measures == row.measures
+      and (plan.rows[at].kg == row.kg or request.rebalance or is_free(old plan, request, row.key))
+  }
 
   writes = plan_writes(plan, request)
   held = request.holds.map(hold => plan.total(hold))
@@ -40,6 +54,12 @@ pub fn set_total(edit plan: Plan, request: Request) -> List<Write> {
 }
 
 fn plan_writes(plan: Plan, request: Request) -> List<Write> {
+  claim if succeeds and not request.rebalance {
+    every write in result {
+      write.row < plan.rows.size and is_free(plan, request, plan.rows[write.row].key)
+    }
+  }
+
   current = plan.total(request.figure)
   change = request.kg - current
   scope = Scope(plan, request, change)
@@ -73,6 +93,12 @@ data Scope {
 }
 
 fn Scope.new(plan: Plan, request: Request, change: Int) -> Scope {
+  claim if succeeds and not request.rebalance {
+    not result.is_balanced and every at in result.free {
+      at < plan.rows.size and is_free(plan, request, plan.rows[at].key)
+    }
+  }
+
   regions = locks_and_holds(plan, request)
   var rows = plan.find(request.figure), is_balanced = false
   if change != 0 and smallest_around(regions, rows, plan.rows.size) is some(around) {
@@ -88,6 +114,10 @@ fn Scope.new(plan: Plan, request: Request, change: Int) -> Scope {
 
 // Each side moves by the whole change: the total's rows one way, and any others the opposite way.
 fn Scope.sides(self, plan: Plan, request: Request, direction: Direction) -> List<Side> {
+  claim if succeeds and not @is_balanced {
+    every side in result { side.rows == @free }
+  }
+
   if not @is_balanced {
     return [Side(plan, @free, direction, request.basis, plan.limits)]
   }
@@ -109,7 +139,19 @@ fn smallest_around(regions: [Region], rows: [Size], row_count: Size) -> Region? 
   enclosing.min_by(region => region.rows.size)
 }
 
+spec fn is_in_any(regions: [Region], row: Int) -> Bool {
+  any region in regions { region.rows.has(row) }
+}
+
 fn locks_and_holds(plan: Plan, request: Request) -> List<Region> {
+  claim if succeeds {
+    every at, row in plan.rows {
+      if request.figure.covers(row.key) and not is_free(plan, request, row.key) {
+        is_in_any(result, at)
+      }
+    }
+  }
+
   var regions = plan.locks.map(lock => Region(plan, lock.label(), lock.figure))
   for hold in request.holds {
     regions.push(Region { label: Label { kind: :hold, name: hold.text() }, rows: plan.find(hold) })
@@ -121,6 +163,12 @@ fn locks_and_holds(plan: Plan, request: Request) -> List<Region> {
 // Returns the part of each region that's among `rows`. Nothing else moves, so only those parts have
 // to nest.
 fn cut_down(regions: [Region], rows: [Size], row_count: Size) -> List<Region> {
+  claim if succeeds {
+    every at in rows {
+      if is_in_any(regions, at) { is_in_any(result, at) }
+    }
+  }
+
   wanted = Set.of(rows)
   var parts = List<Region>()
   for region in regions {
@@ -137,6 +185,8 @@ fn cut_down(regions: [Region], rows: [Size], row_count: Size) -> List<Region> {
 }
 
 fn rows_outside(regions: [Region], rows: [Size]) -> List<Size> {
+  claim every at in result { rows.has(at) and not is_in_any(regions, at) }
+
   var taken = Set<Size>()
   for region in regions { taken.extend(region.rows) }
   rows.filter(at => not taken.has(at))
@@ -215,6 +265,8 @@ fn room(kg: Kg, min: Kg, max: Kg?, direction: Direction) -> Kg {
 fn Side.full_limits(self) -> List<Label> { @pool.full_caps().map(at => @limits[at]) }
 
 fn Side.writes(self, plan: Plan, amount: Kg) -> List<Write> {
+  claim every write in result { @rows.has(write.row) }
+
   var writes = List<Write>()
   for part, share in @pool.share(amount) {
     row = @rows[part]

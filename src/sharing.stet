@@ -77,7 +77,7 @@ fn Pool.full_caps_in(self, at: Size) -> List<Size> {
 
 // Returns each part's share of `amount`.
 pub fn Pool.share(self, amount: Kg) -> List<Kg> {
-  require amount <= @capacity()
+  if amount > @capacity() { panic("callers ask for no more than the capacity") }
 
   var given = Given { parts: List.filled(@parts.size, 0), groups: List.filled(@groups.size, 0) }
   @fill(root, amount, edit given)
