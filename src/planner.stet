@@ -60,10 +60,12 @@ fn plan_writes(plan: Plan, request: Request) -> List<Write> {
     }
   }
 
+  rows = plan.find(request.figure)
   current = plan.total(request.figure)
   change = request.kg - current
-  scope = Scope(plan, request, change)
   if change == 0 { return [] }
+
+  scope = Scope(plan, request, rows)
   if not scope.is_balanced and plan.total(Figure.all()).checked_add(change) is none {
     fail Refusal.too_many_kg
   }
@@ -92,7 +94,8 @@ data Scope {
   is_balanced: Bool,   // whether the free rows have to keep their sum
 }
 
-fn Scope.new(plan: Plan, request: Request, change: Int) -> Scope {
+fn Scope.new(plan: Plan, request: Request, total_rows: [Size]) -> Scope {
+  proved require plan.are_rows_of(request.figure, total_rows)
   claim if succeeds and not request.rebalance {
     not result.is_balanced and every at in result.free {
       at < plan.rows.size and is_free(plan, request, plan.rows[at].key)
@@ -100,8 +103,8 @@ fn Scope.new(plan: Plan, request: Request, change: Int) -> Scope {
   }
 
   regions = locks_and_holds(plan, request)
-  var rows = plan.find(request.figure), is_balanced = false
-  if change != 0 and smallest_around(regions, rows, plan.rows.size) is some(around) {
+  var rows = copy total_rows, is_balanced = false
+  if smallest_around(regions, rows, plan.rows.size) is some(around) {
     if around.rows.size == rows.size { fail Refusal.total_locked(request.figure, around.label) }
     if not request.rebalance { fail Refusal.inside_lock(request.figure, around.label) }
     (rows, is_balanced) = (around.rows, true)

@@ -118,6 +118,14 @@ test "a hold can be rebalanced too, unless it crosses a lock around the total" {
   expect edited(plan, request) == "lock 'order' and hold 'pen=P1' overlap without nesting"
 }
 
+test "repeating a rebalance changes nothing, even with a hold outside the total" {
+  var plan = small_plan()
+  plan.lock("order", figure_of("month=2027-03"))
+  request = rebalanced("pen=P1,month=2027-03", 220, ["pen=P2"])
+  expect set_total(edit plan, request).size == 4
+  expect set_total(edit plan, request) == []
+}
+
 test "a full limit around a rebalance is no obstacle, but each side has to fit one inside it" {
   var plan = small_plan()
   plan.lock("order", figure_of("month=2027-03"))
