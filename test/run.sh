@@ -29,6 +29,22 @@ expect_exit 0 "$PROGRAM" farm import rows.csv
 expect_exit 0 "$PROGRAM" farm export
 diff rows.csv out
 
+cp farm/plan saved
+expect_exit 0 "$PROGRAM" farm set month=2027-03 1000 --hold pen=P1
+expect_exit 1 "$PROGRAM" farm set month=2027-03 99 --hold pen=P1 --commit
+expect_text err "no lower than 100 kg, because of hold 'pen=P1'"
+cmp saved farm/plan
+
+expect_exit 0 "$PROGRAM" farm set month=2027-03 1000 --hold pen=P1 --commit --revision 1
+expect_exit 0 "$PROGRAM" farm show pen=P3
+expect_text out 'pen=P3: 600 kg'
+
+# Three planners commit at once, and each one's change is kept.
+for pen in 1 2 3; do "$PROGRAM" farm set "pen=P$pen" "${pen}000" --commit > "out$pen" & done
+wait
+expect_exit 0 "$PROGRAM" farm show
+expect_text out 'all: 6000 kg'
+
 expect_exit 3 "$PROGRAM" missing show
 expect_text err 'has no plan'
 
