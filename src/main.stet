@@ -13,6 +13,7 @@ import ./store
 
 // No command writes a file except through the store, which checks the rules before it saves.
 claim never uses files except [files.read, store.create, store.change]
+claim never uses io.save except [store.save]
 
 // Keeps a feed plan in FOLDER. A FIGURE is `all`, or conditions on site, pen, feed, week, month and
 // year, such as site=Nordvik,month=2027-03 or pen=P1,pen=P2,week=2027-W09.
