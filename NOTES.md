@@ -14,3 +14,20 @@
 5. Locks that overlap without nesting are refused, and I'm told which ones.
 6. If the free rows can't absorb the change, or I only asked for a preview, nothing is written.
 7. A change is saved whole or not at all, and never overwrites a colleague's.
+
+## Other rules
+- It's the change that is shared by a measure, and not the new total. All of a total's rows move the same way.
+- What a full limit or an emptied row can't take is shared among all the other free rows. A limit that isn't reached makes no difference.
+- Spare kilograms go to the largest remainders. A tie goes to the first row by site, pen, week and feed.
+- A row whose kilograms or measure is zero gets no share by that column, so a fallow pen isn't fed by accident. To fill an empty total, use `--evenly` or a measure. An edit never creates a row.
+- Sharing by a measure is refused if a free row lacks it.
+- Whether two figures nest depends on the rows that they have, and not on how they're written. A hold has to nest only among the rows of its edit, and is refused if it has none of them.
+- In a rebalance, the rows of a lock inside the enclosing one don't move. A limit that has some but not all of the free rows has to fit the rise and the fall each by itself, even if they would cancel.
+- A figure is refused if any value that it names matches none of its rows.
+- Locks and limits cover rows that are imported later. An import that would break one is refused whole, and so is one that lists a row twice.
+- A limit has to be met when it's made. Giving its name and figure again replaces both of its bounds.
+- An import keeps the measures that it has no column for, and a blank cell clears one. A measure is 0 or more, with up to six decimals.
+- Case matters in names, but not in column headings. In a figure, quote a name that has a comma as CSV does: `"site=Våg, north",pen=P1`.
+- A command that changes nothing succeeds, and makes no revision.
+- After exit code 3, a change may or may not have been saved, and `history` says which.
+- The whole plan can have at most 2^63 - 1 kg.
