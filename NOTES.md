@@ -18,7 +18,7 @@
 ## Other rules
 - It's the change that is shared by a measure, and not the new total. All of a total's rows move the same way.
 - What a full limit or an emptied row can't take is shared among all the other free rows. A limit that isn't reached makes no difference.
-- Spare kilograms go to the largest remainders. A tie goes to the first row by site, pen, week and feed.
+- Spare kilograms go to the largest remainders. A tie goes to the first row by site, pen, week and feed. A limit that the exact shares reach is filled to the kilogram by its own rows, and a row is passed over if a limit around it has no room left.
 - A row whose kilograms or measure is zero gets no share by that column, so a fallow pen isn't fed by accident. To fill an empty total, use `--evenly` or a measure. An edit never creates a row.
 - Sharing by a measure is refused if a free row lacks it.
 - Whether two figures nest depends on the rows that they have, and not on how they're written. A hold has to nest only among the rows of its edit, and is refused if it has none of them.

@@ -1,4 +1,5 @@
 import random
+import ./exact_shares { Fraction, level_of, positions_of, poured, rounded }
 
 fn uncapped(weights: [Int]) -> List<Part> {
   weights.map(weight => Part { weight, room: Int.max_value() })
@@ -26,6 +27,16 @@ test "rounding doesn't overfill a cap that the exact shares fit" {
     == [1, 0, 1, 0, 0]
 }
 
+test "a cap that the exact shares reach is filled, though others have larger remainders" {
+  pool = Pool(uncapped([2, 2, 2, 3, 3]), [Cap { parts: [0, 1, 2], room: 1 }])
+  expect pool.share(2) == [1, 0, 0, 1, 0]
+}
+
+test "a spare kilogram passes over a cap that the larger remainders have filled" {
+  pool = Pool(uncapped([6, 7, 6, 5, 6]), [Cap { parts: [0, 1, 2], room: 2 }])
+  expect pool.share(3) == [1, 1, 0, 0, 1]
+}
+
 test "the caps that stop a pool from taking more are known" {
   caps = [Cap { parts: [0, 1], room: 50 }, Cap { parts: [0], room: 7 }, Cap { parts: [2], room: 3 }]
   pool = Pool(uncapped([1, 0, 1]), caps)
@@ -38,25 +49,6 @@ test "the largest amounts and weights are shared exactly" {
   expect pool.share(most) == [most / 4 - 1, most / 4 - 1, most / 4 - 2, most / 4 - 2, 9]
   expect Pool(uncapped([most, most, most, 1]), [Cap { parts: [0, 1, 2], room: 3 }]).share(most)
     == [1, 1, 1, most - 3]
-}
-
-// The model pours into all the open parts at once, and closes each part or cap as it fills. It
-// stops early if they all close.
-fn poured(parts: [Part], caps: [Cap], amount: Int) -> List<F64> {
-  var vessels = caps + [Cap { parts: List.filled_by(parts.size, at => at), room: amount }]
-  for at, part in parts { vessels.push(Cap { parts: [at], room: part.room }) }
-  var levels = List.filled(parts.size, 0.0), speeds = parts.map(part => F64(part.weight))
-  loop {
-    filling = vessels.filter(vessel => vessel.parts.any(at => speeds[at] > 0.0))
-    next = filling.min_by(vessel => time_to_fill(vessel, levels, speeds)) else return levels
-    time = time_to_fill(next, levels, speeds)
-    for at in 0..parts.size { levels[at] += speeds[at] * time }
-    for at in next.parts { speeds[at] = 0.0 }
-  }
-}
-
-fn time_to_fill(vessel: Cap, levels: [F64], speeds: [F64]) -> F64 {
-  (F64(vessel.room) - vessel.parts.sum(at => levels[at])) / vessel.parts.sum(at => speeds[at])
 }
 
 fn random_caps(parts: [Size], edit rng: random.Rng) -> List<Cap> {
@@ -75,22 +67,31 @@ fn random_caps(parts: [Size], edit rng: random.Rng) -> List<Cap> {
   caps
 }
 
-test "shares add up, fit every cap, and are less than a kilogram from the model's" {
-  var rng = random.new(1)
-  for _ in 0..5000 {
-    parts = List.filled_by(rng.below(10), _ => Part { weight: rng.below(8), room: rng.below(30) })
-    var order: List<Size> = List.filled_by(parts.size, at => at)
-    rng.shuffle(edit order)
-    caps = random_caps(order, edit rng)
-    pool = Pool(parts, caps)
-    expect F64(pool.capacity()) == poured(parts, caps, 1000).sum().round()
+fn check_random_pool(edit rng: random.Rng, weight_count: Int) {
+  parts = List.filled_by(rng.below(10), _ => {
+    Part { weight: rng.below(weight_count), room: rng.below(30) }
+  })
 
-    amount = rng.below(pool.capacity() + 1)
-    shares = pool.share(amount)
-    expect shares.sum() == amount
-    expect caps.all(cap => cap.parts.sum(at => shares[at]) <= cap.room)
-    for at, exact in poured(parts, caps, amount) {
-      expect shares[at] <= parts[at].room and (F64(shares[at]) - exact).abs() < 0.9999
-    }
+  var order = positions_of(parts)
+  rng.shuffle(edit order)
+  caps = random_caps(order, edit rng)
+  pool = Pool(parts, caps)
+  expect Fraction(pool.capacity()) == level_of(order, poured(parts, caps, 1000))
+
+  amount = rng.below(pool.capacity() + 1)
+  shares = pool.share(amount)
+  expect shares.sum() == amount
+  expect caps.all(cap => cap.parts.sum(at => shares[at]) <= cap.room)
+  for at, exact in poured(parts, caps, amount) {
+    expect shares[at] <= parts[at].room
+    expect (shares[at] * exact.bottom - exact.top).abs() < exact.bottom
   }
+
+  expect shares.map(share => Int(share)) == rounded(parts, caps, amount)
+}
+
+test "shares add up, fit every cap, and are the model's to the kilogram" {
+  weight_count = each(8, 3)  // With few weights, remainders often tie.
+  var rng = random.new(1)
+  for _ in 0..5000 { check_random_pool(edit rng, weight_count) }
 }
