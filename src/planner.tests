@@ -1,6 +1,7 @@
 import random
 import ./plan { Measure }
 import ./samples { figure_of, row_of, small_plan }
+import ./worlds { World, encloses, in_mask }
 
 fn march(kg: Int, holds: [Str] = []) -> Request {
   Request { figure: figure_of("month=2027-03"), kg, holds: holds.map(figure_of) }
@@ -135,123 +136,60 @@ test "a full limit around a rebalance is no obstacle, but each side has to fit o
   expect edited(plan, rebalanced("week=2027-W09", 660)) == "100 120 90, 200 240 180, 300 300 270"
 }
 
-// The rest of this file compares the planner with a search of every possible result. Its plans have
-// one row for each of five pens, so that a figure can be any set of rows, written as a mask.
-const pen_count = 5
-
-fn in_mask(mask: Int, pen: Int) -> Bool { ((mask >> pen) & 1) == 1 }
-
-fn pens_in(mask: Int) -> List<Int> {
-  List.filled_by(pen_count, pen => Int(pen)).filter(pen => in_mask(mask, pen))
-}
-
-fn figure_for(mask: Int) -> Figure { figure_of(pens_in(mask).map(pen => "pen=P{pen}").join(",")) }
-
-fn sum_in(mask: Int, amounts: [Int]) -> Int { pens_in(mask).sum(pen => amounts[pen]) }
-
-fn nested_masks(edit rng: random.Rng) -> List<Int> {
-  var masks = List<Int>()
-  for _ in 0..rng.below(5) {
-    mask = 1 + rng.below(31)
-    if masks.all(other => [0, mask, other].has(mask & other)) { masks.push(mask) }
-  }
-
-  masks
-}
-
-data Bound { mask: Int, min: Int, max: Int }
-data World { amounts: List<Int>, locks: List<Int>, bounds: List<Bound>, total: Int, kg: Int }
-
-fn World.new(edit rng: random.Rng) -> World {
-  amounts: List<Int> = List.filled_by(pen_count, _ => rng.below(4))
-  bounds = nested_masks(edit rng).map(mask => {
-    sum = sum_in(mask, amounts)
-    Bound { mask, min: rng.below(sum + 1), max: sum + rng.below(4) }
-  })
-
-  total = 1 + rng.below(31)
-  kg = (sum_in(total, amounts) + rng.below(7) - 3).abs()
-  World { amounts, locks: nested_masks(edit rng), bounds, total, kg }
-}
-
-fn World.plan(self) -> Plan {
-  var plan = Plan { rows: List.filled_by(pen_count, pen => row_of("P{pen}", 9, @amounts[pen])) }
-  for at, mask in @locks { plan.lock("{at}", figure_for(mask)) }
-  for at, bound in @bounds {
-    plan.limit(Limit {
-      name: "{at}",
-      figure: figure_for(bound.mask),
-      min: bound.min,
-      max: bound.max,
-    })
-  }
-
-  plan
-}
-
-fn World.accepts(self, after: [Int]) -> Bool {
-  sum_in(@total, after) == @kg
-    and after.all(kg => kg >= 0)
-    and @locks.all(mask => sum_in(mask, after) == sum_in(mask, @amounts))
-    and @bounds.all(bound => bound.min <= sum_in(bound.mask, after) <= bound.max)
-}
-
-fn World.is_free(self, pen: Int) -> Bool {
-  in_mask(@total, pen) and not @locks.any(mask => in_mask(mask, pen))
-}
-
-// Tries every way of moving the free rows toward the total, a kilogram at a time.
-fn World.can_reach(self, amounts: [Int]) -> Bool {
-  step = (@kg - sum_in(@total, amounts)).sign()
-  if step == 0 { return @accepts(amounts) }
-  for pen in 0..pen_count {
-    var next = copy amounts
-    next[pen] += step
-    if @is_free(pen) and @can_reach(next) { return true }
-  }
-
-  false
-}
-
-test "an edit succeeds just if the free rows can absorb it, and moves no others" {
-  var rng = random.new(2), successes = 0
-  for _ in 0..4000 {
-    world = World(edit rng)
-    var plan = world.plan()
-    request = Request { figure: figure_for(world.total), kg: world.kg, basis: :even }
-    writes = set_total(edit plan, request) catch refusal {
-      expect not world.can_reach(world.amounts) and plan == world.plan()
-      if refusal is :cannot_absorb(shortfall) {
-        beyond = shortfall.nearest + (world.kg - shortfall.nearest).sign()
-        expect World { ..world, kg: shortfall.nearest }.can_reach(world.amounts)
-        expect not World { ..world, kg: beyond }.can_reach(world.amounts)
-      }
-
-      continue
+// Makes a world's edit, and expects just what the model does. Returns how it ended.
+fn check_edit(world: World, searches: Bool) -> Text {
+  var plan = world.plan()
+  writes = set_total(edit plan, world.request()) catch refusal {
+    expect plan == world.plan()
+    :cannot_absorb(shortfall) = refusal else {
+      expect world.objections().has(refusal)
+      return "objection"
     }
 
-    expect world.accepts(plan.rows.map(row => Int(row.kg)))
-    expect writes.all(write => world.is_free(write.row))
-    if not writes.is_empty() { successes += 1 }
-  }
-
-  expect successes > 1000
-}
-
-test "a rebalance keeps every lock and limit, and stays inside each lock around the total" {
-  var rng = random.new(3), rebalances = 0
-  for _ in 0..6000 {
-    world = World(edit rng)
-    var plan = world.plan()
-    request = Request { figure: figure_for(world.total), kg: world.kg, rebalance: true }
-    writes = set_total(edit plan, request) catch _ { continue }
-    expect world.accepts(plan.rows.map(row => Int(row.kg)))
-    for lock in world.locks.filter(mask => (mask & world.total) == world.total) {
-      expect writes.all(write => in_mask(lock, write.row))
+    expect world.objections() == []
+    nearest = World { ..world, kg: shortfall.nearest }
+    beyond = World { ..world, kg: shortfall.nearest + (world.kg - shortfall.nearest).sign() }
+    expect world.shared_out() is none and beyond.shared_out() is none
+    expect nearest.shared_out() is not none
+    if searches {
+      expect not world.can_reach() and nearest.can_reach() and not beyond.can_reach()
     }
 
-    if writes.any(write => not in_mask(world.total, write.row)) { rebalances += 1 }
+    return "shortfall"
   }
 
-  expect rebalances > 200
+  after = plan.rows.map(row => Int(row.kg))
+  expect world.objections() == []
+  expect world.accepts(after) and world.shared_out() == after
+  expect writes.size == world.plan().rows.count(row => not plan.rows.has(row))
+  for write in writes {
+    expect in_mask(world.free(), write.row)
+    expect write.before == world.amounts[write.row] and write.after == after[write.row]
+    expect world.locks.all(mask => in_mask(mask, write.row) or not encloses(mask, world.total))
+  }
+
+  if writes.is_empty() { return "no change" }
+  if searches { expect world.can_reach() }
+  if writes.all(write => in_mask(world.total, write.row)) { "shared" } else { "rebalanced" }
+}
+
+// Checks many worlds, and that enough of them ended in each way.
+fn check_edits(scale: Int, searches: Bool) {
+  basis = each(Basis.amounts, :even, :measure("fish"))
+  rebalance = each(false, true)
+  var rng = random.new(2), endings = Map<Text, Int>()
+  for _ in 0..8000 {
+    endings.increment(check_edit(World(edit rng, scale, basis, rebalance), searches))
+  }
+
+  expect endings["shared"] > 1000 and endings["objection"] > 500 and endings["shortfall"] > 500
+  expect if rebalance { endings["rebalanced"] > 200 } else { not endings.has("rebalanced") }
+}
+
+test "an edit is refused just if a rule forbids it, or a search finds no result" {
+  check_edits(4, searches: true)
+}
+
+test "each side of an edit shares its change as the model does, to the kilogram" {
+  check_edits(60, searches: false)
 }

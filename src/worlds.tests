@@ -1,0 +1,261 @@
+// A model of an edit, written from SPEC.md and NOTES.md. Its plans have one row for each of five
+// pens, so that a figure can be any set of rows, written as a mask.
+import random
+import ./exact_shares { Fraction, level_of, positions_of, poured, rounded }
+import ./figure { Figure }
+import ./plan { Limit, Measure, Plan, Quantity, Row }
+import ./planner { Basis, Request }
+import ./refusal { Label, Refusal }
+import ./samples { figure_of, row_of }
+import ./sharing { Cap, Part }
+
+const pen_count = 5
+
+pub fn in_mask(mask: Int, pen: Int) -> Bool { ((mask >> pen) & 1) == 1 }
+
+fn pens_in(mask: Int) -> List<Int> {
+  List.filled_by(pen_count, pen => Int(pen)).filter(pen => in_mask(mask, pen))
+}
+
+fn text_for(mask: Int) -> Text { pens_in(mask).map(pen => "pen=P{pen}").join(",") }
+
+fn figure_for(mask: Int) -> Figure { figure_of(text_for(mask)) }
+
+fn sum_in(mask: Int, amounts: [Int]) -> Int { pens_in(mask).sum(pen => amounts[pen]) }
+
+pub fn encloses(outer: Int, inner: Int) -> Bool { (outer & inner) == inner }
+
+fn nest(a: Int, b: Int) -> Bool { [0, a, b].has(a & b) }
+
+fn nested_masks(edit rng: random.Rng) -> List<Int> {
+  var masks = List<Int>()
+  for _ in 0..rng.below(5) {
+    mask = 1 + rng.below(31)
+    if masks.all(other => nest(mask, other)) { masks.push(mask) }
+  }
+
+  masks
+}
+
+pub data Bound { mask: Int, min: Int, max: Int }
+
+pub data World {
+  amounts: List<Int>,
+  fish: List<Int?>,
+  locks: List<Int>,
+  bounds: List<Bound>,
+  total: Int,
+  kg: Int,
+  basis: Basis,
+  holds: List<Int>,
+  rebalance: Bool,
+}
+
+// Each row has fewer than `scale` kilograms, and the total changes by less than that too.
+pub fn World.new(edit rng: random.Rng, scale: Int, basis: Basis, rebalance: Bool) -> World {
+  amounts: List<Int> = List.filled_by(pen_count, _ => rng.below(scale))
+  fish: List<Int?> = List.filled_by(pen_count, _ => {
+    if rng.below(12) > 0 { rng.below(scale) } else { none }
+  })
+
+  bounds = nested_masks(edit rng).map(mask => {
+    sum = sum_in(mask, amounts)
+    Bound { mask, min: rng.below(sum + 1), max: sum + rng.below(scale) }
+  })
+
+  locks = nested_masks(edit rng)
+  holds: List<Int> = List.filled_by(max(rng.below(4) - 1, 0), _ => 1 + rng.below(31))
+  var total = 1 + rng.below(31)
+
+  // Left to chance, few totals would lie inside a lock.
+  if rebalance and rng.below(3) == 0 and locks.first() is some(lock) and (total & lock) != 0 {
+    total &= lock
+  }
+
+  kg = (sum_in(total, amounts) + rng.below(2 * scale - 1) - (scale - 1)).abs()
+  World { amounts, fish, locks, bounds, total, kg, basis, holds, rebalance }
+}
+
+pub fn World.plan(self) -> Plan {
+  var plan = Plan { rows: List.filled_by(pen_count, pen => @row(pen)) }
+  for at, mask in @locks { plan.lock("{at}", figure_for(mask)) }
+  for at, bound in @bounds {
+    figure = figure_for(bound.mask)
+    plan.limit(Limit { name: "{at}", figure, min: bound.min, max: bound.max })
+  }
+
+  plan
+}
+
+fn World.row(self, pen: Int) -> Row {
+  row = row_of("P{pen}", 9, @amounts[pen])
+  count = @fish[pen] else return row
+  Row { ..row, measures: [Measure { name: "fish", value: Quantity(count) }] }
+}
+
+pub fn World.request(self) -> Request {
+  holds = @holds.map(figure_for)
+  Request { figure: figure_for(@total), kg: @kg, basis: @basis, holds, rebalance: @rebalance }
+}
+
+pub fn World.accepts(self, after: [Int]) -> Bool {
+  sum_in(@total, after) == @kg
+    and after.all(kg => kg >= 0)
+    and (@locks + @holds).all(mask => sum_in(mask, after) == sum_in(mask, @amounts))
+    and @bounds.all(bound => bound.min <= sum_in(bound.mask, after) <= bound.max)
+}
+
+fn World.change(self) -> Int { @kg - sum_in(@total, @amounts) }
+
+// A lock or a hold.
+data Kept { label: Label, mask: Int }
+
+fn World.kept(self) -> List<Kept> {
+  var kept = List<Kept>()
+  for at, mask in @locks {
+    kept.push(Kept { label: Label { kind: :lock, name: "{at}" }, mask })
+  }
+
+  for mask in @holds {
+    kept.push(Kept { label: Label { kind: :hold, name: text_for(mask) }, mask })
+  }
+
+  kept
+}
+
+fn World.enclosing(self) -> List<Kept> { @kept().filter(kept => encloses(kept.mask, @total)) }
+
+// The rows that all the locks and holds around the total share, or else just the total's.
+fn World.scope(self) -> Int {
+  var scope = if @enclosing().is_empty() { @total } else { 31 }
+  for kept in @enclosing() { scope &= kept.mask }
+  scope
+}
+
+pub fn World.free(self) -> Int {
+  var free = @scope()
+  for mask in @locks + @holds {
+    if not encloses(mask, @total) { free &= ~mask }
+  }
+
+  free
+}
+
+// Each reason that there is to refuse the edit, other than the size of its change.
+pub fn World.objections(self) -> List<Refusal> {
+  if @change() == 0 { return [] }
+  var found = overlaps(@enclosing(), 31) + overlaps(@kept(), @scope())
+  for kept in @enclosing() {
+    if kept.mask == @total {
+      found.push(:total_locked(figure_for(@total), kept.label))
+    } else if kept.mask == @scope() and not @rebalance {
+      found.push(:inside_lock(figure_for(@total), kept.label))
+    }
+  }
+
+  for kept in @kept() {
+    if kept.label.kind is :hold and (kept.mask & @scope()) == 0 {
+      found.push(:idle_hold(kept.label))
+    }
+  }
+
+  for pen in pens_in(@free()) {
+    if @basis is :measure(name) and @fish[pen] is none {
+      found.push(:no_measure(@row(pen).key, name))
+    }
+  }
+
+  found
+}
+
+fn overlaps(all: [Kept], among: Int) -> List<Refusal> {
+  var found = List<Refusal>()
+  for at, second in all {
+    for first in all[..at] {
+      if not nest(first.mask & among, second.mask & among) {
+        found.push(:overlap(first.label, second.label))
+      }
+    }
+  }
+
+  found
+}
+
+fn World.weight(self, pen: Int) -> Int {
+  match @basis {
+    :amounts => @amounts[pen]
+    :even => 1
+    :measure(_) => @fish[pen] else panic("that's an objection")
+  }
+}
+
+// Free rows that move by the whole change, each kilogram of it by `step`.
+data Side { mask: Int, step: Int }
+
+fn World.sides(self) -> List<Side> {
+  inside = Side { mask: @free() & @total, step: @change().sign() }
+  if @enclosing().is_empty() { return [inside] }
+  [inside, Side { mask: @free() & ~@total, step: -inside.step }]
+}
+
+// The limits that each side has to fit by itself.
+fn World.side_bounds(self) -> List<Bound> {
+  @bounds.filter(bound => @enclosing().is_empty() or not encloses(bound.mask, @free()))
+}
+
+// Tries every way of moving the free rows toward the total.
+pub fn World.can_reach(self) -> Bool { @can_finish(@amounts, @sides()) }
+
+fn World.can_finish(self, amounts: [Int], sides: [Side]) -> Bool {
+  side = sides.first() else return @accepts(amounts)
+  pens = pens_in(side.mask).filter(pen => @weight(pen) > 0)
+  spreads(pens, @change().abs(), side.step).any(changes => {
+    alone = added(@amounts, changes)
+    @side_bounds().all(bound => bound.min <= sum_in(bound.mask, alone) <= bound.max)
+      and @can_finish(added(amounts, changes), sides[1..])
+  })
+}
+
+// Each way of taking `count` steps among some pens, as a change for every pen.
+fn spreads(pens: [Int], count: Int, step: Int) -> List<List<Int>> {
+  if count == 0 { return [List.filled(pen_count, 0)] }
+  var found = List<List<Int>>()
+  for at, pen in pens {
+    var rest = spreads(pens[at..], count - 1, step)
+    for edit changes in rest { changes[pen] += step }
+    found.append(rest)
+  }
+
+  found
+}
+
+fn added(amounts: [Int], changes: [Int]) -> List<Int> {
+  List.filled_by(pen_count, pen => amounts[pen] + changes[pen])
+}
+
+// Each row's kilograms once every side has shared the change, or none if a side can't take it all.
+pub fn World.shared_out(self) -> List<Int>? {
+  var after = copy @amounts
+  amount = @change().abs()
+  if amount == 0 { return after }
+  for side in @sides() {
+    parts = List.filled_by(pen_count, pen => Part {
+      weight: if in_mask(side.mask, pen) { @weight(pen) } else { 0 },
+      room: if side.step > 0 { amount } else { @amounts[pen] },
+    })
+
+    caps = @side_bounds().map(bound => {
+      sum = sum_in(bound.mask, @amounts)
+      room = if side.step > 0 { bound.max - sum } else { sum - bound.min }
+      Cap { parts: positions_of(parts).filter(pen => in_mask(bound.mask, pen)), room }
+    })
+
+    if level_of(positions_of(parts), poured(parts, caps, amount)) != Fraction(amount) {
+      return none
+    }
+
+    after = added(after, rounded(parts, caps, amount).map(share => side.step * share))
+  }
+
+  after
+}
