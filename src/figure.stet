@@ -62,7 +62,23 @@ pub fn Member.label(self) -> Text {
   }
 }
 
+// A row belongs to its site, pen, feed and week, and to the month and year of that week's Thursday.
+spec fn belongs(key: Key, member: Member) -> Bool {
+  opaque
+  thursday = key.week.thursday
+  match member {
+    :site(name) => key.site == name
+    :pen(name) => key.pen == name
+    :feed(name) => key.feed == name
+    :week(week) => thursday == week.thursday
+    :month(month) => thursday.year == month.year and thursday.month == month.month
+    :year(year) => thursday.year == year
+  }
+}
+
 pub fn Member.covers(self, key: Key) -> Bool {
+  claim result == belongs(key, self)
+
   match self {
     :site(name) => key.site == name
     :pen(name) => key.pen == name
@@ -93,7 +109,16 @@ pub Figure is Bytes
 
 pub fn Figure.all() -> Figure { Figure { conditions: [] } }
 
+pub spec fn meets(key: Key, figure: Figure) -> Bool {
+  opaque
+  every members in figure.conditions {
+    any member in members { belongs(key, member) }
+  }
+}
+
 pub fn Figure.covers(self, key: Key) -> Bool {
+  claim result == meets(key, self)
+
   @conditions.all(members => members.any(member => member.covers(key)))
 }
 
@@ -143,18 +168,64 @@ fn read_member(dimension: Dimension, label: Str) -> Member? {
   }
 }
 
-pub fn Figure.parse(text: Str) -> Figure {
-  if text == "all" { return Figure.all() }
-  rows = csv.rows(text, ',') catch _ { fail BadFigure.not_conditions(text) }
-  [terms] = rows else fail BadFigure.not_conditions(text)
+// Whether a row belongs to one of the listed members in every dimension that the list mentions.
+spec fn picks(members: [Member], key: Key) -> Bool {
+  every member in members {
+    any other in members {
+      dimension_of(other) == dimension_of(member) and belongs(key, other)
+    }
+  }
+}
 
-  var conditions = Map<Dimension, List<Member>>()
-  for term in terms {
-    (word, some(label)) = term.cut('=') else fail BadFigure.not_conditions(text)
-    dimension = Dimension.parse(word)
-    member = read_member(dimension, label.trim()) else fail BadFigure.bad_member(dimension, label)
-    conditions.get_or_insert(dimension, []).push(member)
+pub fn Figure.parse(text: Str) -> Figure {
+  // A figure covers just the rows that its members pick, in whatever order they were typed.
+  claim if succeeds {
+    every key: Key { meets(key, result) == picks(read_members(text), key) }
   }
 
-  Figure { conditions: conditions.values() }
+  Figure.of(read_members(text))
+}
+
+fn Figure.of(members: [Member]) -> Figure {
+  claim every key: Key { meets(key, result) == picks(members, key) } by {
+    grouping_picks(result, members, key)
+  }
+
+  Figure { conditions: members.group_by(member => member.dimension()).values() }
+}
+
+fn read_members(text: Str) -> List<Member> {
+  if text == "all" { return [] }
+  rows = csv.rows(text, ',') catch _ { fail BadFigure.not_conditions(text) }
+  [terms] = rows else fail BadFigure.not_conditions(text)
+  terms.map(term => {
+    (word, some(label)) = term.cut('=') else fail BadFigure.not_conditions(text)
+    dimension = Dimension.parse(word)
+    read_member(dimension, label.trim()) else fail BadFigure.bad_member(dimension, label)
+  })
+}
+
+spec fn dimension_of(member: Member) -> Dimension {
+  opaque
+  member.dimension()
+}
+
+// Whether `group` has all the members of one dimension, and no others.
+spec fn is_group(group: [Member], members: [Member]) -> Bool {
+  group.size > 0
+    and every member in group {
+      members.has(member) and dimension_of(member) == dimension_of(group[0])
+    }
+    and every member in members {
+      if dimension_of(member) == dimension_of(group[0]) { group.has(member) }
+    }
+}
+
+proof fn grouping_picks(figure: Figure, members: [Member], key: Key) {
+  require every group in figure.conditions { is_group(group, members) }
+  require every member in members {
+    any group in figure.conditions { dimension_of(group[0]) == dimension_of(member) }
+  }
+
+  claim meets(key, figure) == picks(members, key) by { unfold meets(key, figure) }
 }
