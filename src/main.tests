@@ -60,6 +60,17 @@ test "the history has a line for each change" with scenarios {
   })
 }
 
+test "importing the same values again changes nothing, whichever columns they're in"
+    with scenarios {
+  (columns, cells) = each(("biomass", "1"), ("fish", "2"), ("fish,biomass", "2,1"))
+  with_farm(() => {
+    write_file("x.csv", "site,pen,week,feed,kg,biomass,fish\nNordvik,P5,2027-W09,Starter,0,1,2\n")
+    expect printed("import x.csv") == "Committed as revision 2."
+    write_file("x.csv", "site,pen,week,feed,kg,{columns}\nNordvik,P5,2027-W09,Starter,0,{cells}\n")
+    expect printed("import x.csv") == "Nothing to change. The plan stays at revision 2."
+  })
+}
+
 const raise_march = "set site=Nordvik,month=2027-03 17001 --hold pen=P1 --hold pen=P2"
 
 test "a site's March is raised while two pens are held, first as a preview" with scenarios {

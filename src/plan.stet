@@ -73,8 +73,7 @@ pub fn Plan.put_rows(edit self, take rows: List<Row>, measure_names: [Name]) {
   for row in take rows {
     at = @rows.partition_point(other => other.key < row.key)
     if at < @rows.size and @rows[at].key == row.key {
-      kept = @rows[at].measures.filter(measure => not measure_names.has(measure.name))
-      @rows[at] = Row { ..row, measures: kept + row.measures }
+      @rows[at] = Row { ..row, measures: merged(@rows[at].measures, row.measures, measure_names) }
     } else {
       added.push(row)
     }
@@ -82,6 +81,23 @@ pub fn Plan.put_rows(edit self, take rows: List<Row>, measure_names: [Name]) {
 
   @rows.append(added)
   @rows.sort_with((a, b) => a.key < b.key)
+}
+
+// A measure keeps its place when it's replaced, so that giving it the same value isn't a change.
+fn merged(earlier: [Measure], given: [Measure], names: [Name]) -> List<Measure> {
+  var measures = earlier.filter(measure => {
+    not names.has(measure.name) or given.any(other => other.name == measure.name)
+  })
+
+  for measure in given {
+    if measures.find_where(other => other.name == measure.name) is some(at) {
+      measures[at] = measure
+    } else {
+      measures.push(measure)
+    }
+  }
+
+  measures
 }
 
 // Only rows with no feed can be removed, so no kilogram leaves the plan this way.

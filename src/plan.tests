@@ -20,6 +20,12 @@ test "rows are added in order, and a replaced row keeps its other measures" {
     == [row_of("P1", 9, 2), Row { ..row_of("P2", 9, 7), measures: [fish] }, row_of("P3", 9, 1)]
 }
 
+test "a replaced measure keeps its place, and a new one goes last" {
+  [a, b, c] = ["a", "b", "c"].map(name => Measure { name, value: 1 }) else panic("there are three")
+  new_a = Measure { ..a, value: 2 }
+  expect merged([a, b], [c, new_a], ["c", "a"]) == [new_a, b, c]
+}
+
 test "only rows with no feed can be removed" {
   var plan = small_plan()
   plan.put_rows([row_of("P4", 9, 0)], [])
