@@ -100,6 +100,29 @@ test "a site's March is raised while two pens are held, first as a preview" with
   })
 }
 
+test "a tie goes to the first row by site, pen, week and feed, in any import" with scenarios {
+  ordered: List<Text> = [
+    "A,P1,2026-W53,B",
+    "A,P1,2027-W01,A",
+    "A,P1,2027-W01,B",
+    "A,P2,2026-W52,A",
+    "B,P0,2026-W51,A",
+  ]
+  kg = each(1..5)
+  with_farm(() => {
+    for at in [3, 1, 4, 0, 2] {
+      write_file("x.csv", "site,pen,week,feed,kg\n{ordered[at]},0\n")
+      _ = printed("import x.csv")
+    }
+
+    _ = printed("set feed=A,feed=B {kg} --evenly --commit")
+    exported = printed("export")
+    for at, key in ordered {
+      expect exported.contains("{key},{if at < kg { 1 } else { 0 }},")
+    }
+  })
+}
+
 test "a preview can't be committed once a colleague has changed the plan" with scenarios {
   with_farm(() => {
     _ = printed("set pen=P3,week=2027-W09 1 --commit")

@@ -1,5 +1,6 @@
 // The feed plan: its rows, and the locks and limits on their figures. These methods just make the
 // change that they're asked for, and rules.stet decides whether the result may be saved.
+import bytes { Bytes }
 import ./figure { Figure, Key, Name }
 import ./refusal { Label, Refusal }
 import ./sharing { Kg }
@@ -24,8 +25,22 @@ pub data Limit { name: Name, figure: Figure, min: Kg = 0, max: Kg? = none }
 
 pub fn Limit.label(self) -> Label { Label { kind: :limit, name: @name } }
 
-// The rows are kept in the order of their keys, which settles ties in rounding.
-pub data Plan { rows: List<Row> = [], locks: List<Lock> = [], limits: List<Limit> = [] }
+pub type Plan {
+  pub readonly rows: List<Row> = [],
+  pub locks: List<Lock> = [],
+  pub limits: List<Limit> = [],
+}
+  // The rows are in the order of their keys, with no key twice. An import searches them by that
+  // order, and it settles ties in rounding.
+  claim every at in 1..@rows.size { @rows[at - 1].key < @rows[at].key }
+
+pub Plan is Bytes
+
+pub fn Plan.empty() -> Plan { Plan {} }
+
+pub spec fn has_no_key_twice(rows: [Row]) -> Bool { rows.all_distinct(row => row.key) }
+
+pub fn Plan.set_kg(edit self, at: Size, kg: Kg) { @rows[at].kg = kg }
 
 pub fn Plan.total(self, figure: Figure) -> Kg {
   @rows.sum(row => if figure.covers(row.key) { row.kg } else { 0 })
@@ -69,10 +84,40 @@ pub fn Plan.find(self, figure: Figure) -> List<Size> {
 // Adds the rows, replacing any with the same keys. A replaced row keeps the measures that aren't
 // among `measure_names`.
 pub fn Plan.put_rows(edit self, take rows: List<Row>, measure_names: [Name]) {
+  proved require has_no_key_twice(rows)
+
+  // Each given row has its kilograms afterward, and no other row is changed, lost or added.
+  claim every given in rows {
+    any row in @rows { row.key == given.key and row.kg == given.kg }
+  }
+
+  claim every row in old @rows {
+    @rows.has(row) or any given in rows { given.key == row.key }
+  }
+
+  claim every row in @rows {
+    (old @rows).has(row) or any given in rows { given.key == row.key }
+  }
+
+  proof keys_rise(@rows)
   var added = List<Row>()
-  for row in take rows {
-    at = @rows.partition_point(other => other.key < row.key)
-    if at < @rows.size and @rows[at].key == row.key {
+  for done, row in take rows {
+    invariant @rows.size == old @rows.size
+    invariant every at, was in old @rows {
+      @rows[at].key == was.key
+        and (@rows[at] == was or any given in (old rows)[..done] { given.key == was.key })
+    }
+
+    invariant every given in (old rows)[..done] {
+      added.has(given) or any kept in @rows { kept.key == given.key and kept.kg == given.kg }
+    }
+
+    invariant has_no_key_twice(added)
+    invariant every new in added {
+      (old rows)[..done].has(new) and every was in old @rows { was.key != new.key }
+    }
+
+    if position_of(@rows, row.key) is some(at) {
       @rows[at] = Row { ..row, measures: merged(@rows[at].measures, row.measures, measure_names) }
     } else {
       added.push(row)
@@ -80,7 +125,39 @@ pub fn Plan.put_rows(edit self, take rows: List<Row>, measure_names: [Name]) {
   }
 
   @rows.append(added)
-  @rows.sort_with((a, b) => a.key < b.key)
+  prove has_no_key_twice(@rows)
+  sort_by_key(edit @rows)
+}
+
+fn sort_by_key(edit rows: List<Row>) {
+  proved require has_no_key_twice(rows)
+  claim is_permutation(rows, old rows) and is_in_order(rows)
+
+  rows.sort_with((a, b) => a.key < b.key)
+  prove has_no_key_twice(rows)
+}
+
+fn position_of(rows: [Row], key: Key) -> Size? {
+  proved require is_in_order(rows)
+  claim if result is some(at) {
+    at < rows.size and rows[at].key == key
+  } else {
+    every row in rows { row.key != key }
+  }
+
+  at = rows.partition_point(row => row.key < key)
+  if at < rows.size and rows[at].key == key { at } else { none }
+}
+
+spec fn is_in_order(rows: [Row]) -> Bool {
+  every later in 0..rows.size {
+    every at in 0..later { rows[at].key < rows[later].key }
+  }
+}
+
+proof fn keys_rise(rows: [Row]) {
+  require every at in 1..rows.size { rows[at - 1].key < rows[at].key }
+  claim is_in_order(rows)
 }
 
 // A measure keeps its place when it's replaced, so that giving it the same value isn't a change.
@@ -105,7 +182,9 @@ pub fn Plan.remove_rows(edit self, figure: Figure) {
   _ = @find(figure)
   kg = @total(figure)
   if kg > 0 { fail Refusal.not_empty(figure, kg) }
+  proof keys_rise(@rows)
   @rows.retain(row => not figure.covers(row.key))
+  prove is_in_order(@rows)
 }
 
 pub fn Plan.lock(edit self, name: Name, figure: Figure) {

@@ -43,7 +43,7 @@ pub fn set_total(edit plan: Plan, request: Request) -> List<Write> {
 
   writes = plan_writes(plan, request)
   held = request.holds.map(hold => plan.total(hold))
-  for write in writes { plan.rows[write.row].kg = write.after }
+  for write in writes { plan.set_kg(write.row, write.after) }
 
   if plan.total(request.figure) != request.kg { panic("the writes miss the total") }
   for at, hold in request.holds {

@@ -1,6 +1,6 @@
 import random
 import ./plan { Measure }
-import ./samples { figure_of, row_of, small_plan }
+import ./samples { figure_of, plan_of, row_of, small_plan }
 import ./worlds { World, encloses, in_mask }
 
 fn march(kg: Int, holds: [Str] = []) -> Request {
@@ -25,10 +25,12 @@ test "a change can be shared evenly, or by a measure" {
   expect edited(plan, Request { ..march(1260), basis: :even })
     == "100 110 110, 200 210 210, 300 310 310"
 
-  for edit row in plan.rows[..6] {
+  var measured = copy plan.rows[..6]
+  for edit row in measured {
     row.measures.push(Measure { name: "fish", value: if row.key.pen == "P1" { 1.5 } else { 0.5 } })
   }
 
+  plan.put_rows(measured, ["fish"])
   expect edited(plan, Request { ..march(1280, ["pen=P3"]), basis: :measure("fish") })
     == "100 130 130, 200 210 210, 300 300 300"
   expect edited(plan, Request { ..march(1280), basis: :measure("fish") })
@@ -41,7 +43,7 @@ test "a row stops at zero, and the others give the rest" {
 }
 
 test "an empty row stays empty, unless the change is shared some other way" {
-  plan = Plan { rows: [row_of("P1", 9, 0), row_of("P1", 10, 0)] }
+  plan = plan_of([row_of("P1", 9, 0), row_of("P1", 10, 0)])
   expect edited(plan, march(5))
     == "the free rows can take month=2027-03 no higher than 0 kg, because of 2 rows with nothing to share by"
   expect edited(plan, Request { ..march(5), basis: :even }) == "3 2"

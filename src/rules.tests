@@ -1,5 +1,5 @@
 import ./plan { Limit }
-import ./samples { figure_of, row_of, small_plan }
+import ./samples { figure_of, plan_of, row_of, small_plan }
 
 fn verdict(plan: Plan) -> Text {
   verify(plan) catch refusal { return refusal.text() }
@@ -19,7 +19,7 @@ test "locks may nest, coincide or lie apart, but two that cross are named" {
 }
 
 test "a new row can't make two locks cross, even if it has no feed" {
-  var plan = Plan { rows: [row_of("P1", 8, 5), row_of("P2", 9, 5)] }
+  var plan = plan_of([row_of("P1", 8, 5), row_of("P2", 9, 5)])
   plan.lock("vet", figure_of("pen=P1"))
   plan.lock("march", figure_of("month=2027-03"))
   plan.put_rows([row_of("P1", 9, 0)], [])

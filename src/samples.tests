@@ -19,5 +19,11 @@ pub fn small_plan() -> Plan {
     for week in 8..=10 { rows.push(row_of("P{pen}", week, 100 * pen)) }
   }
 
-  Plan { rows }
+  plan_of(rows)
+}
+
+pub fn plan_of(take rows: List<Row>) -> Plan {
+  var plan = Plan.empty()
+  plan.put_rows(rows, [])
+  plan
 }

@@ -3,7 +3,7 @@
 import csv
 import unicode
 import ./figure { Key, Name, read_name }
-import ./plan { Measure, Quantity, Row }
+import ./plan { Measure, Quantity, Row, has_no_key_twice }
 import ./sharing { Kg }
 import ./week { Week }
 
@@ -21,18 +21,24 @@ pub BadSheet is Shown {
 pub fn column_name(typed: Str) -> Text { unicode.nfc(unicode.lower(unicode.trim(typed))) }
 
 pub fn parse(text: Str) -> Sheet {
+  claim if succeeds { has_no_key_twice(result.rows) }
+
   read_sheet(text) catch csv.ParseError(e) {
     fail BadSheet { line: e.line, problem: "{e.kind.message()}" }
   }
 }
 
 fn read_sheet(text: Str) -> Sheet {
+  claim if succeeds { has_no_key_twice(result.rows) }
+
   var reader = csv.named_reader(text, csv.guess_separator(text))
   reader.rename_columns(heading => column_name(csv.unescape_formula(heading)))
   measure_names = read_headings(reader)
 
   var rows = List<Row>(), lines = Map<Key, Int>()
   while reader.next() {
+    invariant has_no_key_twice(rows) and every row in rows { lines.has(row.key) }
+
     row = read_row(reader, measure_names)
     if lines.get(row.key) is some(earlier) {
       fail BadSheet { line: reader.line, problem: "{row.key} is also on line {earlier}" }

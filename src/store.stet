@@ -7,7 +7,7 @@ import ./plan { Plan }
 import ./rules
 
 // The history has a line for each change, oldest first.
-pub data Snapshot { plan: Plan = Plan {}, history: List<Text> = [] }
+pub data Snapshot { plan: Plan = Plan.empty(), history: List<Text> = [] }
 
 Snapshot is Bytes { is_saved = true }
 

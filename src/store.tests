@@ -1,6 +1,6 @@
 import system { FakeDisk }
 import ./refusal { Refusal }
-import ./samples { figure_of, small_plan }
+import ./samples { figure_of, plan_of, row_of, small_plan }
 
 with Fs, Disk, FileInfo, FileControl = FakeDisk.new()
 
@@ -35,7 +35,7 @@ test "a change that breaks a lock isn't saved" {
   create("farm")
   var plan = locked_plan()
   _ = put(plan)
-  plan.rows[0].kg += 1
+  plan.set_kg(0, 101)
   expect put(plan) fails Refusal.lock_broken(_, 300, 301)
   expect load("farm").plan == locked_plan()
 }
@@ -54,4 +54,23 @@ test "a file that's cut short or has any bit flipped is reported as damaged" {
 
 test "any snapshot reads back as it was written" (snapshot: Snapshot) {
   expect decode(encode(snapshot)) == snapshot
+}
+
+test "a file whose rows are out of order or repeated isn't read, even with a good checksum" {
+  (first_pen, is_read) = each(("P0", true), ("P2", false), ("P3", false))
+  saved = encode(Snapshot { plan: plan_of([row_of("P1", 9, 5), row_of("P2", 9, 5)]) })
+  var file = saved[..saved.size - checksum_size].replace("P1", first_pen)
+  file.put_le32(crc.crc32c(0, file))
+  if is_read { expect decode(file) succeeds } else { expect decode(file) fails :unknown_format }
+}
+
+// The first version of the program wrote this, from the demo's rows.
+const first_version_file: [u8] = embed "../test/golden/plan"
+
+test "a file from the first version is read, and written back as it was" {
+  snapshot = decode(first_version_file)
+  expect snapshot.revision() == 3 and snapshot.plan.total(figure_of("all")) == 24_900
+  expect snapshot.plan.locks.map(lock => snapshot.plan.total(lock.figure)) == [2100]
+  expect snapshot.plan.limits.map(limit => snapshot.plan.total(limit.figure)) == [3300]
+  expect encode(snapshot) == first_version_file
 }

@@ -6,7 +6,7 @@ import ./figure { Figure }
 import ./plan { Limit, Measure, Plan, Quantity, Row }
 import ./planner { Basis, Request }
 import ./refusal { Label, Refusal }
-import ./samples { figure_of, row_of }
+import ./samples { figure_of, plan_of, row_of }
 import ./sharing { Cap, Part }
 
 const pen_count = 5
@@ -77,7 +77,7 @@ pub fn World.new(edit rng: random.Rng, scale: Int, basis: Basis, rebalance: Bool
 }
 
 pub fn World.plan(self) -> Plan {
-  var plan = Plan { rows: List.filled_by(pen_count, pen => @row(pen)) }
+  var plan = plan_of(List.filled_by(pen_count, pen => @row(pen)))
   for at, mask in @locks { plan.lock("{at}", figure_for(mask)) }
   for at, bound in @bounds {
     figure = figure_for(bound.mask)
