@@ -1,7 +1,8 @@
 // The feed plan: its rows, and the locks and limits on their figures. These methods just make the
 // change that they're asked for, and rules.stet decides whether the result may be saved.
 import bytes { Bytes }
-import ./figure { Figure, Key, Name }
+import ./figure { Figure, Key, Name, meets }
+import ./nesting { has_no_repeats }
 import ./refusal { Label, Refusal }
 import ./sharing { Kg }
 
@@ -42,14 +43,22 @@ pub spec fn has_no_key_twice(rows: [Row]) -> Bool { rows.all_distinct(row => row
 
 pub fn Plan.set_kg(edit self, at: Size, kg: Kg) { @rows[at].kg = kg }
 
+// What a figure comes to, for claims.
+pub spec fn kg_of(rows: [Row], figure: Figure) -> Int {
+  rows.sum(row => if meets(row.key, figure) { row.kg } else { 0 })
+}
+
 pub fn Plan.total(self, figure: Figure) -> Kg {
+  claim result == kg_of(@rows, figure)
+
   @rows.sum(row => if figure.covers(row.key) { row.kg } else { 0 })
 }
 
 pub spec fn Plan.are_rows_of(self, figure: Figure, positions: [Size]) -> Bool {
-  every at in positions { at < @rows.size and figure.covers(@rows[at].key) }
+  has_no_repeats(positions)
+    and every at in positions { at < @rows.size and meets(@rows[at].key, figure) }
     and every at in 0..@rows.size {
-      if figure.covers(@rows[at].key) { positions.has(at) }
+      if meets(@rows[at].key, figure) { positions.has(at) }
     }
 }
 
@@ -59,6 +68,8 @@ pub fn Plan.rows_of(self, figure: Figure) -> List<Size> {
 
   var found = List<Size>()
   for at, row in @rows {
+    invariant has_no_repeats(found) and every earlier in found { earlier < at }
+
     if figure.covers(row.key) { found.push(at) }
   }
 

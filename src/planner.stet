@@ -1,8 +1,8 @@
 // The write planner, which turns a new value for a total into writes to its rows.
 import ./figure { Figure, Key }
-import ./plan { Limit, Plan, Row }
+import ./plan { Limit, Plan, Row, kg_of }
 import ./refusal { Label, Refusal, Shortfall }
-import ./rules { Region, kg_of }
+import ./rules { Region }
 import ./sharing { Cap, Kg, Part, Pool, Weight }
 
 // What the change is shared in proportion to.

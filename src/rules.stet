@@ -1,13 +1,8 @@
 // The rules that every saved plan keeps, whichever command changed it.
-import ./figure { Figure }
-import ./nesting
-import ./plan { Plan, Row }
+import ./figure { Figure, meets }
+import ./nesting { cross, has_no_repeats }
+import ./plan { Plan, Row, kg_of }
 import ./refusal { Label, Refusal }
-
-// What a figure comes to, for claims.
-pub spec fn kg_of(rows: [Row], figure: Figure) -> Int {
-  rows.sum(row => if figure.covers(row.key) { row.kg } else { 0 })
-}
 
 pub spec fn keeps_locks(plan: Plan) -> Bool {
   every lock in plan.locks { kg_of(plan.rows, lock.figure) == lock.kg }
@@ -20,8 +15,50 @@ pub spec fn keeps_limits(plan: Plan) -> Bool {
   }
 }
 
+// Whether two figures share a row, though each has one that the other lacks.
+pub spec fn overlap(rows: [Row], a: Figure, b: Figure) -> Bool {
+  opaque
+  any row in rows { meets(row.key, a) and meets(row.key, b) }
+    and any row in rows { meets(row.key, a) and not meets(row.key, b) }
+    and any row in rows { meets(row.key, b) and not meets(row.key, a) }
+}
+
+pub spec fn locks_nest(plan: Plan) -> Bool {
+  every a in plan.locks {
+    every b in plan.locks { not overlap(plan.rows, a.figure, b.figure) }
+  }
+}
+
+pub spec fn limits_nest(plan: Plan) -> Bool {
+  every a in plan.limits {
+    every b in plan.limits { not overlap(plan.rows, a.figure, b.figure) }
+  }
+}
+
+pub spec fn keeps_rules(plan: Plan) -> Bool {
+  plan.rows.sum(row => row.kg) <= Int.max_value()
+    and keeps_locks(plan)
+    and keeps_limits(plan)
+    and locks_nest(plan)
+    and limits_nest(plan)
+}
+
 pub fn verify(plan: Plan) {
-  claim if succeeds { keeps_locks(plan) and keeps_limits(plan) }
+  claim succeeds == keeps_rules(plan)
+
+  // The two that are named are two locks or two limits, and they do overlap without nesting.
+  claim if fails :overlap(first, second) {
+    any a in plan.locks {
+      any b in plan.locks {
+        a.label() == first and b.label() == second and overlap(plan.rows, a.figure, b.figure)
+      }
+    }
+      or any a in plan.limits {
+        any b in plan.limits {
+          a.label() == first and b.label() == second and overlap(plan.rows, a.figure, b.figure)
+        }
+      }
+  }
 
   // This comes first, because it's what lets every figure be added up without overflow.
   if plan.rows.sum(row => i128(row.kg)) > Int.max_value() { fail Refusal.too_many_kg }
@@ -37,22 +74,73 @@ pub fn verify(plan: Plan) {
     if limit.max is some(max) and kg > max { fail Refusal.above_limit(limit.label(), max, kg) }
   }
 
-  verify_nesting(plan.locks.map(lock => Region(plan, lock.label(), lock.figure)), plan.rows.size)
-  verify_nesting(
-    plan.limits.map(limit => Region(plan, limit.label(), limit.figure)),
-    plan.rows.size,
-  )
+  verify_figures_nest(plan, plan.locks.map(lock => (lock.label(), lock.figure)))
+  verify_figures_nest(plan, plan.limits.map(limit => (limit.label(), limit.figure)))
+}
+
+fn verify_figures_nest(plan: Plan, named: [(Label, Figure)]) {
+  claim if succeeds {
+    every a in named {
+      every b in named { not overlap(plan.rows, a.1, b.1) }
+    }
+  }
+
+  claim if fails refusal {
+    refusal is :overlap(first, second) and any a in named {
+      any b in named {
+        a.0 == first and b.0 == second and overlap(plan.rows, a.1, b.1)
+      }
+    }
+  }
+
+  regions = named.map(((label, figure)) => Region(plan, label, figure))
+  prove every a in 0..named.size {
+    every b in 0..named.size {
+      cross(regions[a].rows, regions[b].rows) == overlap(plan.rows, named[a].1, named[b].1)
+    }
+  } by {
+    rows_cross_as_figures_do(plan, named[a].1, regions[a].rows, named[b].1, regions[b].rows)
+  }
+
+  verify_nesting(regions, plan.rows.size)
+}
+
+proof fn rows_cross_as_figures_do(
+  plan: Plan,
+  a: Figure,
+  a_rows: [Size],
+  b: Figure,
+  b_rows: [Size],
+) {
+  require plan.are_rows_of(a, a_rows) and plan.are_rows_of(b, b_rows)
+  claim cross(a_rows, b_rows) == overlap(plan.rows, a, b) by { unfold overlap(plan.rows, a, b) }
 }
 
 // The rows under a lock or a limit, in rising order.
 pub data Region { label: Label, rows: List<Size> }
 
 pub fn Region.new(plan: Plan, take label: Label, figure: Figure) -> Region {
+  claim result.label == label and plan.are_rows_of(figure, result.rows)
+
   Region { label, rows: plan.rows_of(figure) }
 }
 
 pub fn verify_nesting(regions: [Region], row_count: Size) {
-  _ = nesting.arrange(regions.map(region => region.rows), row_count) catch overlap {
-    fail Refusal.overlap(regions[overlap.first].label, regions[overlap.second].label)
+  claim if succeeds {
+    every a in regions {
+      every b in regions { not cross(a.rows, b.rows) }
+    }
+  }
+
+  claim if fails refusal and every region in regions { has_no_repeats(region.rows) } {
+    refusal is :overlap(first, second) and any a in regions {
+      any b in regions {
+        a.label == first and b.label == second and cross(a.rows, b.rows)
+      }
+    }
+  }
+
+  _ = nesting.arrange(regions.map(region => region.rows), row_count) catch pair {
+    fail Refusal.overlap(regions[pair.first].label, regions[pair.second].label)
   }
 }

@@ -53,7 +53,7 @@ pub fn load(folder: Path) -> Snapshot {
 }
 
 fn save(folder: Path, snapshot: Snapshot) {
-  proved require rules.keeps_locks(snapshot.plan) and rules.keeps_limits(snapshot.plan)
+  proved require rules.keeps_rules(snapshot.plan)
 
   io.save(plan_file(folder), encode(snapshot))
 }
