@@ -18,6 +18,10 @@ pub spec fn cross(a: [Size], b: [Size]) -> Bool {
     and any item in b { not a.has(item) }
 }
 
+pub spec fn is_inside(inner: [Size], outer: [Size]) -> Bool {
+  every item in inner { outer.has(item) }
+}
+
 pub spec fn has_no_repeats(items: [Size]) -> Bool { items.all_distinct(item => item) }
 
 // Each set lists different items from 0 up to `item_count`. Of two equal sets, the later is inside.

@@ -79,7 +79,7 @@ pub fn Plan.rows_of(self, figure: Figure) -> List<Size> {
 // The rows of a figure that a user typed. A member that matches nothing is refused, or else a
 // mistyped pen would quietly go unlocked.
 pub fn Plan.find(self, figure: Figure) -> List<Size> {
-  claim if succeeds { @are_rows_of(figure, result) }
+  claim if succeeds { @are_rows_of(figure, result) and result.size > 0 }
 
   found = @rows_of(figure)
   if found.is_empty() { fail Refusal.no_rows(figure) }

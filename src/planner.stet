@@ -1,5 +1,8 @@
 // The write planner, which turns a new value for a total into writes to its rows.
-import ./figure { Figure, Key }
+part proofs/planner
+
+import ./figure { Figure, Key, meets }
+import ./nesting { has_no_repeats, is_inside }
 import ./plan { Limit, Plan, Row, kg_of }
 import ./refusal { Label, Refusal, Shortfall }
 import ./rules { Region }
@@ -20,10 +23,35 @@ pub data Write { row: Size, before: Kg, after: Kg }
 
 pub fn Write.change(self) -> Int { @after - @before }
 
+// The figures that an edit has to leave as they are.
+spec fn kept_figures(plan: Plan, request: Request) -> [Figure] {
+  plan.locks.map(lock => lock.figure) + request.holds
+}
+
+spec fn encloses(rows: [Row], outer: Figure, inner: Figure) -> Bool {
+  opaque
+  every row in rows {
+    if meets(row.key, inner) { meets(row.key, outer) }
+  }
+}
+
+spec fn is_enclosed(plan: Plan, request: Request) -> Bool {
+  any kept in kept_figures(plan, request) { encloses(plan.rows, kept, request.figure) }
+}
+
+// A row may move if it's inside each lock and hold around the total, and outside all the others.
+// If there's one around the total, that takes a rebalance. If not, it has to be the total's own.
+spec fn may_move(plan: Plan, request: Request, key: Key) -> Bool {
+  opaque
+  every kept in kept_figures(plan, request) {
+    meets(key, kept) == encloses(plan.rows, kept, request.figure)
+  } and if is_enclosed(plan, request) { request.rebalance } else { meets(key, request.figure) }
+}
+
 spec fn is_free(plan: Plan, request: Request, key: Key) -> Bool {
-  request.figure.covers(key)
-    and every lock in plan.locks { not lock.figure.covers(key) }
-    and every hold in request.holds { not hold.covers(key) }
+  meets(key, request.figure)
+    and every lock in plan.locks { not meets(key, lock.figure) }
+    and every hold in request.holds { not meets(key, hold) }
 }
 
 // Changes the plan in memory, and returns the writes that it made.
@@ -41,7 +69,18 @@ pub fn set_total(edit plan: Plan, request: Request) -> List<Write> {
       and (plan.rows[at].kg == row.kg or request.rebalance or is_free(old plan, request, row.key))
   }
 
+  // With a rebalance too, only rows that may move do.
+  claim every at, row in old plan.rows {
+    plan.rows[at].kg == row.kg or may_move(old plan, request, row.key)
+  }
+
   writes = plan_writes(plan, request)
+  prove every write in writes {
+    request.rebalance or is_free(plan, request, plan.rows[write.row].key)
+  } by {
+    only_free_rows_move(plan, request, plan.rows[write.row].key)
+  }
+
   held = request.holds.map(hold => plan.total(hold))
   for write in writes { plan.set_kg(write.row, write.after) }
 
@@ -54,9 +93,9 @@ pub fn set_total(edit plan: Plan, request: Request) -> List<Write> {
 }
 
 fn plan_writes(plan: Plan, request: Request) -> List<Write> {
-  claim if succeeds and not request.rebalance {
+  claim if succeeds {
     every write in result {
-      write.row < plan.rows.size and is_free(plan, request, plan.rows[write.row].key)
+      write.row < plan.rows.size and may_move(plan, request, plan.rows[write.row].key)
     }
   }
 
@@ -95,11 +134,12 @@ data Scope {
 }
 
 fn Scope.new(plan: Plan, request: Request, total_rows: [Size]) -> Scope {
-  proved require plan.are_rows_of(request.figure, total_rows)
-  claim if succeeds and not request.rebalance {
-    not result.is_balanced and every at in result.free {
-      at < plan.rows.size and is_free(plan, request, plan.rows[at].key)
-    }
+  proved require plan.are_rows_of(request.figure, total_rows) and total_rows.size > 0
+  claim if succeeds {
+    result.is_balanced == is_enclosed(plan, request)
+      and has_no_repeats(result.free)
+      and every at in result.free { at < plan.rows.size }
+      and every at, row in plan.rows { result.free.has(at) == may_move(plan, request, row.key) }
   }
 
   regions = locks_and_holds(plan, request)
@@ -110,15 +150,16 @@ fn Scope.new(plan: Plan, request: Request, total_rows: [Size]) -> Scope {
     (rows, is_balanced) = (around.rows, true)
   }
 
-  var fixed = cut_down(regions, rows, plan.rows.size)
-  if is_balanced { fixed.retain(region => region.rows.size < rows.size) }
-  Scope { free: rows_outside(fixed, rows), fixed: fixed.map(region => region.label), is_balanced }
+  fixed = cut_down(regions, rows, plan.rows.size)
+  free = rows_outside(fixed, rows)
+  proof regions_decide_what_may_move(plan, request, regions, total_rows, rows, is_balanced)
+  Scope { free, fixed: fixed.map(region => region.label), is_balanced }
 }
 
 // Each side moves by the whole change: the total's rows one way, and any others the opposite way.
 fn Scope.sides(self, plan: Plan, request: Request, direction: Direction) -> List<Side> {
-  claim if succeeds and not @is_balanced {
-    every side in result { side.rows == @free }
+  claim if succeeds {
+    every side in result { is_inside(side.rows, @free) }
   }
 
   if not @is_balanced {
@@ -136,10 +177,41 @@ fn Scope.sides(self, plan: Plan, request: Request, direction: Direction) -> List
 }
 
 fn smallest_around(regions: [Region], rows: [Size], row_count: Size) -> Region? {
+  proved require rows.size > 0 and has_no_repeats(rows)
+  proved require every region in regions { has_no_repeats(region.rows) }
+  claim if succeeds and result is some(around) {
+    regions.has(around) and is_inside(rows, around.rows)
+  }
+
+  claim if succeeds {
+    every region in regions {
+      if is_inside(rows, region.rows) {
+        result is some(around) and is_inside(around.rows, region.rows)
+      }
+    }
+  }
+
   wanted = Set.of(rows)
-  enclosing = regions.filter(region => region.rows.count(at => wanted.has(at)) == rows.size)
+  enclosing = regions.filter(region => has_all(region, rows, wanted))
   rules.verify_nesting(enclosing, row_count)
-  enclosing.min_by(region => region.rows.size)
+  smallest = enclosing.min_by(region => region.rows.size) else return none
+  prove every region in enclosing { is_inside(smallest.rows, region.rows) } by {
+    smaller_is_inside(smallest.rows, region.rows, rows[0])
+  }
+
+  smallest
+}
+
+fn has_all(region: Region, rows: [Size], wanted: Set<Size>) -> Bool {
+  claim if has_no_repeats(rows)
+      and has_no_repeats(region.rows)
+      and every at: Size { wanted.has(at) == rows.has(at) } {
+    result == is_inside(rows, region.rows)
+  } by {
+    as_many_means_all(region.rows.filter(at => wanted.has(at)), rows)
+  }
+
+  region.rows.count(at => wanted.has(at)) == rows.size
 }
 
 spec fn is_in_any(regions: [Region], row: Int) -> Bool {
@@ -147,39 +219,36 @@ spec fn is_in_any(regions: [Region], row: Int) -> Bool {
 }
 
 fn locks_and_holds(plan: Plan, request: Request) -> List<Region> {
-  claim if succeeds {
-    every at, row in plan.rows {
-      if request.figure.covers(row.key) and not is_free(plan, request, row.key) {
-        is_in_any(result, at)
-      }
-    }
-  }
+  claim if succeeds { are_regions_of(plan, kept_figures(plan, request), result) }
 
-  var regions = plan.locks.map(lock => Region(plan, lock.label(), lock.figure))
-  for hold in request.holds {
-    regions.push(Region { label: Label { kind: :hold, name: hold.text() }, rows: plan.find(hold) })
-  }
+  locks = plan.locks.map(lock => Region(plan, lock.label(), lock.figure))
+  holds = request.holds.map(hold => {
+    Region { label: Label { kind: :hold, name: hold.text() }, rows: plan.find(hold) }
+  })
 
-  regions
+  locks + holds
 }
 
-// Returns the part of each region that's among `rows`. Nothing else moves, so only those parts have
-// to nest.
+// Returns the part of each region that's among `rows`, unless that's all of them. Nothing else
+// moves, so only those parts have to nest.
 fn cut_down(regions: [Region], rows: [Size], row_count: Size) -> List<Region> {
+  proved require has_no_repeats(rows) and every region in regions { has_no_repeats(region.rows) }
   claim if succeeds {
-    every at in rows {
-      if is_in_any(regions, at) { is_in_any(result, at) }
-    }
+    every at in rows { is_in_any(result, at) == is_fixed(regions, rows, at) }
   }
 
   wanted = Set.of(rows)
   var parts = List<Region>()
-  for region in regions {
+  for done, region in regions {
+    invariant every at in rows { is_in_any(parts, at) == is_fixed(regions[..done], rows, at) }
+
     shared = region.rows.filter(at => wanted.has(at))
-    if not shared.is_empty() {
+    proof as_many_means_all(shared, rows)
+    prove (shared.size < rows.size) == not is_inside(rows, region.rows)
+    if shared.is_empty() {
+      if region.label.kind is :hold { fail Refusal.idle_hold(region.label) }
+    } else if shared.size < rows.size {
       parts.push(Region { label: region.label, rows: shared })
-    } else if region.label.kind is :hold {
-      fail Refusal.idle_hold(region.label)
     }
   }
 
@@ -189,6 +258,8 @@ fn cut_down(regions: [Region], rows: [Size], row_count: Size) -> List<Region> {
 
 fn rows_outside(regions: [Region], rows: [Size]) -> List<Size> {
   claim every at in result { rows.has(at) and not is_in_any(regions, at) }
+  claim every at in rows { result.has(at) or is_in_any(regions, at) }
+  claim if has_no_repeats(rows) { has_no_repeats(result) }
 
   var taken = Set<Size>()
   for region in regions { taken.extend(region.rows) }

@@ -1,7 +1,7 @@
 import random
 import ./plan { Measure }
 import ./samples { figure_of, plan_of, row_of, small_plan }
-import ./worlds { World, encloses, in_mask }
+import ./worlds { World, mask_encloses, in_mask }
 
 fn march(kg: Int, holds: [Str] = []) -> Request {
   Request { figure: figure_of("month=2027-03"), kg, holds: holds.map(figure_of) }
@@ -167,7 +167,7 @@ fn check_edit(world: World, searches: Bool) -> Text {
   for write in writes {
     expect in_mask(world.free(), write.row)
     expect write.before == world.amounts[write.row] and write.after == after[write.row]
-    expect world.locks.all(mask => in_mask(mask, write.row) or not encloses(mask, world.total))
+    expect world.locks.all(mask => in_mask(mask, write.row) or not mask_encloses(mask, world.total))
   }
 
   if writes.is_empty() { return "no change" }

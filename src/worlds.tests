@@ -23,7 +23,7 @@ fn figure_for(mask: Int) -> Figure { figure_of(text_for(mask)) }
 
 fn sum_in(mask: Int, amounts: [Int]) -> Int { pens_in(mask).sum(pen => amounts[pen]) }
 
-pub fn encloses(outer: Int, inner: Int) -> Bool { (outer & inner) == inner }
+pub fn mask_encloses(outer: Int, inner: Int) -> Bool { (outer & inner) == inner }
 
 fn nest(a: Int, b: Int) -> Bool { [0, a, b].has(a & b) }
 
@@ -123,7 +123,7 @@ fn World.kept(self) -> List<Kept> {
   kept
 }
 
-fn World.enclosing(self) -> List<Kept> { @kept().filter(kept => encloses(kept.mask, @total)) }
+fn World.enclosing(self) -> List<Kept> { @kept().filter(kept => mask_encloses(kept.mask, @total)) }
 
 // The rows that all the locks and holds around the total share, or else just the total's.
 fn World.scope(self) -> Int {
@@ -135,7 +135,7 @@ fn World.scope(self) -> Int {
 pub fn World.free(self) -> Int {
   var free = @scope()
   for mask in @locks + @holds {
-    if not encloses(mask, @total) { free &= ~mask }
+    if not mask_encloses(mask, @total) { free &= ~mask }
   }
 
   free
@@ -200,7 +200,7 @@ fn World.sides(self) -> List<Side> {
 
 // The limits that each side has to fit by itself.
 fn World.side_bounds(self) -> List<Bound> {
-  @bounds.filter(bound => @enclosing().is_empty() or not encloses(bound.mask, @free()))
+  @bounds.filter(bound => @enclosing().is_empty() or not mask_encloses(bound.mask, @free()))
 }
 
 // Tries every way of moving the free rows toward the total.

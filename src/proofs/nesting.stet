@@ -1,10 +1,6 @@
 // Why placing the sets one at a time finds two that cross, if there are any.
 part of nesting
 
-spec fn is_inside(inner: [Size], outer: [Size]) -> Bool {
-  every item in inner { outer.has(item) }
-}
-
 // The placed sets nest, and `around` has the smallest of them for each item.
 spec fn is_arranged(sets: [List<Size>], placed: [Size], around: [Size?]) -> Bool {
   every set in placed { set < sets.size }

@@ -1,0 +1,90 @@
+// The lemmas behind the planner's claims.
+part of planner
+
+spec fn are_regions_of(plan: Plan, figures: [Figure], regions: [Region]) -> Bool {
+  regions.size == figures.size
+    and every at, region in regions { plan.are_rows_of(figures[at], region.rows) }
+}
+
+// Whether a row is in a region that has only some of `rows`.
+spec fn is_fixed(regions: [Region], rows: [Size], row: Int) -> Bool {
+  any region in regions { region.rows.has(row) and not is_inside(rows, region.rows) }
+}
+
+proof fn as_many_means_all(some_rows: [Size], rows: [Size]) {
+  require has_no_repeats(some_rows) and has_no_repeats(rows) and is_inside(some_rows, rows)
+  claim some_rows.size <= rows.size and (some_rows.size == rows.size) == is_inside(rows, some_rows)
+
+  pigeonhole(some_rows, at => at, rows)
+  if is_inside(rows, some_rows) { pigeonhole(rows, at => at, some_rows) }
+}
+
+proof fn smaller_is_inside(smaller: [Size], larger: [Size], shared: Size) {
+  require has_no_repeats(smaller) and has_no_repeats(larger) and smaller.size <= larger.size
+  require smaller.has(shared) and larger.has(shared) and not nesting.cross(smaller, larger)
+  claim is_inside(smaller, larger)
+
+  if is_inside(larger, smaller) { as_many_means_all(larger, smaller) }
+}
+
+proof fn rows_nest_as_figures_do(
+  plan: Plan,
+  outer: Figure,
+  outer_rows: [Size],
+  inner: Figure,
+  inner_rows: [Size],
+) {
+  require plan.are_rows_of(outer, outer_rows) and plan.are_rows_of(inner, inner_rows)
+  claim is_inside(inner_rows, outer_rows) == encloses(plan.rows, outer, inner) by {
+    unfold encloses(plan.rows, outer, inner)
+  }
+}
+
+// `rows` are those of the smallest region around the total, or else the total's own.
+proof fn regions_decide_what_may_move(
+  plan: Plan,
+  request: Request,
+  regions: [Region],
+  total_rows: [Size],
+  rows: [Size],
+  is_balanced: Bool,
+) {
+  require are_regions_of(plan, kept_figures(plan, request), regions)
+  require plan.are_rows_of(request.figure, total_rows) and is_inside(total_rows, rows)
+  require every region in regions {
+    if is_inside(total_rows, region.rows) { is_balanced and is_inside(rows, region.rows) }
+  }
+
+  require if is_balanced {
+    request.rebalance and any region in regions { region.rows == rows }
+  } else {
+    rows == total_rows
+  }
+
+  claim is_balanced == is_enclosed(plan, request)
+  claim every at, row in plan.rows {
+    may_move(plan, request, row.key) == (rows.has(at) and not is_fixed(regions, rows, at))
+  } by {
+    unfold may_move(plan, request, row.key)
+  }
+
+  kept = kept_figures(plan, request)
+  prove every at, region in regions {
+    is_inside(total_rows, region.rows) == encloses(plan.rows, kept[at], request.figure)
+  } by {
+    rows_nest_as_figures_do(plan, kept[at], region.rows, request.figure, total_rows)
+  }
+
+  prove every at, region in regions {
+    is_inside(rows, region.rows) == encloses(plan.rows, kept[at], request.figure)
+  }
+}
+
+proof fn only_free_rows_move(plan: Plan, request: Request, key: Key) {
+  require may_move(plan, request, key)
+  claim request.rebalance or is_free(plan, request, key) by { unfold may_move(plan, request, key) }
+
+  kept = kept_figures(plan, request)
+  prove every at, lock in plan.locks { kept[at] == lock.figure }
+  prove every at, hold in request.holds { kept[plan.locks.size + at] == hold }
+}
