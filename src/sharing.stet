@@ -16,40 +16,40 @@ pub data Part { weight: Weight, room: Kg }
 pub data Cap { parts: List<Size>, room: Kg }
 
 // A cap's place in the tree. It lists just the parts and groups that are directly inside it.
-data Group { room: Kg, outer: Size?, parts: List<Size> = [], groups: List<Size> = [] }
+data Group { position: Size, room: Kg, parts: List<Size>, groups: List<Group> }
 
-// The first group has every part, and the caps follow in the order that they were given.
-const root = 0
-
-pub type Pool { parts: List<Part>, groups: List<Group>, around_part: List<Size?> }
+// The root has every part, and position 0. The caps follow in the order that they were given.
+pub type Pool { parts: List<Part>, root: Group }
 
 // Fails if the caps don't nest.
 pub fn Pool.new(take parts: List<Part>, caps: [Cap]) -> Pool {
   everything = Cap { parts: List.filled_by(parts.size, at => at), room: Int.max_value() }
   all_caps = [everything] + caps
   nested = nesting.arrange(all_caps.map(cap => cap.parts), parts.size)
+  parts_in = directly_inside(nested.around_item, all_caps.size)
+  caps_in = directly_inside(nested.around_set, all_caps.size)
+  Pool { parts, root: Group(0, all_caps, parts_in, caps_in) }
+}
 
-  var groups = List<Group>()
-  for at, cap in all_caps {
-    groups.push(Group { room: cap.room, outer: nested.around_set[at] })
+// Given the cap around each thing, returns the things that are directly inside each cap.
+fn directly_inside(around: [Size?], cap_count: Size) -> List<List<Size>> {
+  var inside = List.filled(cap_count, List<Size>())
+  for at, outer in around {
+    if outer is some(cap) { inside[cap].push(at) }
   }
 
-  for at, around in nested.around_set {
-    if around is some(outer) { groups[outer].groups.push(at) }
-  }
+  inside
+}
 
-  for at, around in nested.around_item {
-    if around is some(outer) { groups[outer].parts.push(at) }
-  }
-
-  Pool { parts, groups, around_part: nested.around_item }
+fn Group.new(position: Size, caps: [Cap], parts_in: [List<Size>], caps_in: [List<Size>]) -> Group {
+  groups = caps_in[position].map(inner => Group(inner, caps, parts_in, caps_in))
+  Group { position, room: caps[position].room, parts: parts_in[position], groups }
 }
 
 // The most that can be shared out.
-pub fn Pool.capacity(self) -> Kg { @capacity_of(root) }
+pub fn Pool.capacity(self) -> Kg { @capacity_of(@root) }
 
-fn Pool.capacity_of(self, at: Size) -> Kg {
-  group = @groups[at]
+fn Pool.capacity_of(self, group: Group) -> Kg {
   var inside: i128 = 0
   for part in group.parts {
     if @parts[part].weight > 0 { inside += @parts[part].room }
@@ -60,13 +60,13 @@ fn Pool.capacity_of(self, at: Size) -> Kg {
 }
 
 // The positions of the outermost caps that are full once the whole capacity is shared out.
-pub fn Pool.full_caps(self) -> List<Size> { @full_caps_in(root) }
+pub fn Pool.full_caps(self) -> List<Size> { @full_caps_in(@root) }
 
-fn Pool.full_caps_in(self, at: Size) -> List<Size> {
+fn Pool.full_caps_in(self, group: Group) -> List<Size> {
   var full = List<Size>()
-  for inner in @groups[at].groups {
-    if @capacity_of(inner) == @groups[inner].room {
-      full.push(inner - 1)
+  for inner in group.groups {
+    if @capacity_of(inner) == inner.room {
+      full.push(inner.position - 1)
     } else {
       full.append(@full_caps_in(inner))
     }
@@ -79,71 +79,58 @@ fn Pool.full_caps_in(self, at: Size) -> List<Size> {
 pub fn Pool.share(self, amount: Kg) -> List<Kg> {
   if amount > @capacity() { panic("callers ask for no more than the capacity") }
 
-  var given = Given { parts: List.filled(@parts.size, 0), groups: List.filled(@groups.size, 0) }
-  @fill(root, amount, edit given)
-  given.parts
+  var shares: List<Kg> = List.filled(@parts.size, 0)
+  @fill(@root, amount, edit shares)
+  shares
 }
-
-// What each part and each group has received so far.
-data Given { parts: List<Kg>, groups: List<Kg> }
 
 // What a part lost when its share was rounded down. Only those at the same rate can be compared.
 data Remainder { part: Size, size: i128 }
 
-// Shares `amount` among the parts inside a group.
-fn Pool.fill(self, at: Size, amount: Kg, edit given: Given) {
-  var remainders = List<Remainder>()
-  @give_rounded_down(at, @rate_for(at, amount), edit given, edit remainders)
+// What some parts were given when their shares were rounded down, and those that may round up.
+data Rounding { given: Kg = 0, remainders: List<Remainder> = [] }
 
-  // The exact shares fit the caps, and the caps nest, so this always finds room for what's left.
-  remainders.sort_by(remainder => (-remainder.size, remainder.part))
-  for remainder in remainders {
-    if given.groups[at] == amount { break }
-    if @has_room_around(remainder.part, given) { @give(remainder.part, 1, edit given) }
+// Keeps the largest remainders, and only as many as can round up within `room`.
+fn Rounding.fit(edit self, room: Kg) {
+  spare = room - @given
+  if @remainders.size > spare {
+    @remainders.sort_by(remainder => (-remainder.size, remainder.part))
+    @remainders.truncate(spare)
   }
 }
 
-fn Pool.give_rounded_down(
-  self,
-  at: Size,
-  rate: Rate,
-  edit given: Given,
-  edit remainders: List<Remainder>,
-) {
-  for part in @groups[at].parts {
+// Shares `amount` among the parts inside a group.
+fn Pool.fill(self, group: Group, amount: Kg, edit shares: List<Kg>) {
+  var rounding = @give_rounded_down(group, @rate_for(group, amount), edit shares)
+  rounding.fit(amount)
+  for remainder in rounding.remainders { shares[remainder.part] += 1 }
+}
+
+// The remainders that it returns can all round up without overfilling a cap inside the group.
+fn Pool.give_rounded_down(self, group: Group, rate: Rate, edit shares: List<Kg>) -> Rounding {
+  var rounding = Rounding {}
+  for part in group.parts {
     demand = @part_demand(part, rate)
-    @give(part, Int(demand.rounded_down(rate)), edit given)
+    kg = Int(demand.rounded_down(rate))
+    shares[part] += kg
+    rounding.given += kg
     size = demand.weight * rate.kg % rate.per_weight
-    if size > 0 { remainders.push(Remainder { part, size }) }
+    if size > 0 { rounding.remainders.push(Remainder { part, size }) }
   }
 
-  for inner in @groups[at].groups {
-    room = @groups[inner].room
-    if @demand_inside(inner, rate).rounded_down(rate) >= room {
-      @fill(inner, room, edit given)
+  for inner in group.groups {
+    if @demand_inside(inner, rate).rounded_down(rate) >= inner.room {
+      @fill(inner, inner.room, edit shares)
+      rounding.given += inner.room
     } else {
-      @give_rounded_down(inner, rate, edit given, edit remainders)
+      var inside = @give_rounded_down(inner, rate, edit shares)
+      inside.fit(inner.room)
+      rounding.given += inside.given
+      rounding.remainders.append(inside.remainders)
     }
   }
-}
 
-fn Pool.has_room_around(self, part: Size, given: Given) -> Bool {
-  var around = @around_part[part]
-  while around is some(at) {
-    if given.groups[at] == @groups[at].room { return false }
-    around = @groups[at].outer
-  }
-
-  true
-}
-
-fn Pool.give(self, part: Size, amount: Kg, edit given: Given) {
-  given.parts[part] += amount
-  var around = @around_part[part]
-  while around is some(at) {
-    given.groups[at] += amount
-    around = @groups[at].outer
-  }
+  rounding
 }
 
 // An exact fraction: so many kilograms for so much weight.
@@ -172,11 +159,11 @@ fn Pool.part_demand(self, part: Size, rate: Rate) -> Demand {
 }
 
 // Leaves out the group's own cap.
-fn Pool.demand_inside(self, at: Size, rate: Rate) -> Demand {
+fn Pool.demand_inside(self, group: Group, rate: Rate) -> Demand {
   var demand = Demand {}
-  for part in @groups[at].parts { demand.add(@part_demand(part, rate)) }
-  for inner in @groups[at].groups {
-    demand.add(@demand_inside(inner, rate).capped(@groups[inner].room, rate))
+  for part in group.parts { demand.add(@part_demand(part, rate)) }
+  for inner in group.groups {
+    demand.add(@demand_inside(inner, rate).capped(inner.room, rate))
   }
 
   demand
@@ -185,10 +172,10 @@ fn Pool.demand_inside(self, at: Size, rate: Rate) -> Demand {
 // Finds the rate at which a group's parts take exactly `amount`. Each round offers what the full
 // ones can't take to the others, so the rate only rises, and a round that fills nothing is the
 // last.
-fn Pool.rate_for(self, at: Size, amount: Kg) -> Rate {
+fn Pool.rate_for(self, group: Group, amount: Kg) -> Rate {
   var rate = Rate { kg: 0, per_weight: 1 }
   loop {
-    demand = @demand_inside(at, rate)
+    demand = @demand_inside(group, rate)
     if demand.rounded_down(rate) == amount { return rate }
     rate = Rate { kg: amount - demand.full_kg, per_weight: demand.weight }
   }
