@@ -4,6 +4,8 @@
 // cap shares its room among its own parts in the same way, at a lower rate. So a cap that isn't
 // reached makes no difference. Exact shares are rounded down, and the kilograms that are left go to
 // the largest remainders that the caps have room for.
+part proofs/sharing
+
 import ./nesting
 
 pub type Kg = Int where it >= 0
@@ -23,6 +25,8 @@ pub type Pool { parts: List<Part>, root: Group }
 
 // Fails if the caps don't nest.
 pub fn Pool.new(take parts: List<Part>, caps: [Cap]) -> Pool {
+  claim if succeeds { result.part_count() == parts.size }
+
   everything = Cap { parts: List.filled_by(parts.size, at => at), room: Int.max_value() }
   all_caps = [everything] + caps
   nested = nesting.arrange(all_caps.map(cap => cap.parts), parts.size)
@@ -45,6 +49,8 @@ fn Group.new(position: Size, caps: [Cap], parts_in: [List<Size>], caps_in: [List
   groups = caps_in[position].map(inner => Group(inner, caps, parts_in, caps_in))
   Group { position, room: caps[position].room, parts: parts_in[position], groups }
 }
+
+pub spec fn Pool.part_count(self) -> Int { @parts.size }
 
 // The most that can be shared out.
 pub fn Pool.capacity(self) -> Kg { @capacity_of(@root) }
@@ -77,6 +83,8 @@ fn Pool.full_caps_in(self, group: Group) -> List<Size> {
 
 // Returns each part's share of `amount`.
 pub fn Pool.share(self, amount: Kg) -> List<Kg> {
+  claim result.size == @part_count() and result.sum() == amount
+
   if amount > @capacity() { panic("callers ask for no more than the capacity") }
 
   var shares: List<Kg> = List.filled(@parts.size, 0)
@@ -92,6 +100,9 @@ data Rounding { given: Kg = 0, remainders: List<Remainder> = [] }
 
 // Keeps the largest remainders, and only as many as can round up within `room`.
 fn Rounding.fit(edit self, room: Kg) {
+  proved require @given <= room
+  claim @given == old @given and @remainders.size == min(old @remainders.size, room - @given)
+
   spare = room - @given
   if @remainders.size > spare {
     @remainders.sort_by(remainder => (-remainder.size, remainder.part))
@@ -101,24 +112,39 @@ fn Rounding.fit(edit self, room: Kg) {
 
 // Shares `amount` among the parts inside a group.
 fn Pool.fill(self, group: Group, amount: Kg, edit shares: List<Kg>) {
+  claim shares.size == old shares.size and shares.sum() == (old shares).sum() + amount
+
   var rounding = @give_rounded_down(group, @rate_for(group, amount), edit shares)
   rounding.fit(amount)
-  for remainder in rounding.remainders { shares[remainder.part] += 1 }
+  for done, remainder in rounding.remainders {
+    invariant shares.sum() == (old shares).sum() + rounding.given + done
+
+    shares[remainder.part] += 1
+  }
 }
 
 // The remainders that it returns can all round up without overfilling a cap inside the group.
 fn Pool.give_rounded_down(self, group: Group, rate: Rate, edit shares: List<Kg>) -> Rounding {
+  claim shares.size == old shares.size and shares.sum() == (old shares).sum() + result.given
+  claim result.brackets(@exact_inside(group, rate), rate)
+
   var rounding = Rounding {}
-  for part in group.parts {
+  for done, part in group.parts {
+    invariant shares.size == old shares.size and shares.sum() == (old shares).sum() + rounding.given
+    invariant rounding.brackets(group.parts[..done].sum(at => @exact_share(at, rate)), rate)
+
     demand = @part_demand(part, rate)
     kg = Int(demand.rounded_down(rate))
     shares[part] += kg
     rounding.given += kg
-    size = demand.weight * rate.kg % rate.per_weight
+    size = demand.remainder(rate)
     if size > 0 { rounding.remainders.push(Remainder { part, size }) }
   }
 
-  for inner in group.groups {
+  for done, inner in group.groups {
+    invariant shares.size == old shares.size and shares.sum() == (old shares).sum() + rounding.given
+    invariant rounding.brackets(@exact_so_far(group, done, rate), rate)
+
     if @demand_inside(inner, rate).rounded_down(rate) >= inner.room {
       @fill(inner, inner.room, edit shares)
       rounding.given += inner.room
@@ -141,11 +167,21 @@ data Rate { kg: i128, per_weight: i128 } where per_weight > 0
 data Demand { full_kg: i128 = 0, weight: i128 = 0 }
 
 fn Demand.rounded_down(self, rate: Rate) -> i128 {
+  claim result * rate.per_weight <= @exact(rate) < (result + 1) * rate.per_weight
+
   rest = @weight.mul_div(rate.kg, rate.per_weight, :floor) else panic("each share fits in an Int")
   @full_kg + rest
 }
 
+fn Demand.remainder(self, rate: Rate) -> i128 {
+  claim result == @exact(rate).floor_mod(rate.per_weight)
+
+  (@weight * rate.kg).floor_mod(rate.per_weight)
+}
+
 fn Demand.capped(self, room: Kg, rate: Rate) -> Demand {
+  claim result.exact(rate) == min(@exact(rate), room * rate.per_weight)
+
   if @rounded_down(rate) >= room { Demand { full_kg: room } } else { self }
 }
 
@@ -155,14 +191,25 @@ fn Demand.add(edit self, other: Demand) {
 }
 
 fn Pool.part_demand(self, part: Size, rate: Rate) -> Demand {
+  claim result.exact(rate) == @exact_share(part, rate)
+
   Demand { weight: @parts[part].weight }.capped(@parts[part].room, rate)
 }
 
 // Leaves out the group's own cap.
 fn Pool.demand_inside(self, group: Group, rate: Rate) -> Demand {
+  claim result.exact(rate) == @exact_inside(group, rate)
+
   var demand = Demand {}
-  for part in group.parts { demand.add(@part_demand(part, rate)) }
-  for inner in group.groups {
+  for done, part in group.parts {
+    invariant demand.exact(rate) == group.parts[..done].sum(at => @exact_share(at, rate))
+
+    demand.add(@part_demand(part, rate))
+  }
+
+  for done, inner in group.groups {
+    invariant demand.exact(rate) == @exact_so_far(group, done, rate)
+
     demand.add(@demand_inside(inner, rate).capped(inner.room, rate))
   }
 
@@ -173,6 +220,10 @@ fn Pool.demand_inside(self, group: Group, rate: Rate) -> Demand {
 // ones can't take to the others, so the rate only rises, and a round that fills nothing is the
 // last.
 fn Pool.rate_for(self, group: Group, amount: Kg) -> Rate {
+  claim amount * result.per_weight
+    <= @exact_inside(group, result)
+    < (amount + 1) * result.per_weight
+
   var rate = Rate { kg: 0, per_weight: 1 }
   loop {
     demand = @demand_inside(group, rate)
