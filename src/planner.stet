@@ -54,11 +54,37 @@ spec fn is_free(plan: Plan, request: Request, key: Key) -> Bool {
     and every hold in request.holds { not meets(key, hold) }
 }
 
+// Whether `after` is `before` with these writes and no other change.
+pub spec fn is_written(before: Plan, writes: [Write], after: Plan) -> Bool {
+  after.locks == before.locks
+    and after.limits == before.limits
+    and after.rows.size == before.rows.size
+    and are_writes_to(before.rows, writes)
+    and every write in writes { after.rows[write.row].kg == write.after }
+    and every at, row in before.rows {
+      after.rows[at].key == row.key
+        and after.rows[at].measures == row.measures
+        and (after.rows[at].kg == row.kg or any write in writes { write.row == at })
+    }
+}
+
+// Whether each write changes a different row, from what that row has now.
+spec fn are_writes_to(rows: [Row], writes: [Write]) -> Bool {
+  writes.all_distinct(write => write.row) and every write in writes {
+    write.row < rows.size and write.before == rows[write.row].kg and write.after != write.before
+  }
+}
+
 // Changes the plan in memory, and returns the writes that it made.
 pub fn set_total(edit plan: Plan, request: Request) -> List<Write> {
   claim if succeeds { kg_of(plan.rows, request.figure) == request.kg }
+  claim every lock in plan.locks {
+    kg_of(plan.rows, lock.figure) == kg_of(old plan.rows, lock.figure)
+  }
+
   claim every hold in request.holds { kg_of(plan.rows, hold) == kg_of(old plan.rows, hold) }
   claim plan.locks == old plan.locks and plan.limits == old plan.limits
+  claim if succeeds { is_written(old plan, result, plan) }
   claim if fails { identical(plan, old plan) }
 
   // Only kilograms change, and without a rebalance, only in the total's free rows.
@@ -75,29 +101,56 @@ pub fn set_total(edit plan: Plan, request: Request) -> List<Write> {
   }
 
   writes = plan_writes(plan, request)
-  prove every write in writes {
-    request.rebalance or is_free(plan, request, plan.rows[write.row].key)
-  } by {
-    only_free_rows_move(plan, request, plan.rows[write.row].key)
+  proof {
+    kept = kept_figures(plan, request)
+    prove every at, lock in plan.locks { kept[at] == lock.figure }
+    prove every at, hold in request.holds { kept[plan.locks.size + at] == hold }
+    prove every figure in kept { change_in(plan.rows, writes, figure) == 0 } by {
+      kept_figure_is_unchanged(plan, request, writes, figure)
+    }
+
+    prove every write in writes {
+      request.rebalance or is_free(plan, request, plan.rows[write.row].key)
+    } by {
+      only_free_rows_move(plan, request, plan.rows[write.row].key)
+    }
   }
 
-  held = request.holds.map(hold => plan.total(hold))
-  for write in writes { plan.set_kg(write.row, write.after) }
-
-  if plan.total(request.figure) != request.kg { panic("the writes miss the total") }
-  for at, hold in request.holds {
-    if plan.total(hold) != held[at] { panic("the writes change a held figure") }
-  }
-
+  apply(edit plan, writes)
   writes
+}
+
+fn apply(edit plan: Plan, writes: [Write]) {
+  proved require are_writes_to(plan.rows, writes)
+  claim is_written(old plan, writes, plan)
+  claim every figure: Figure {
+    kg_of(plan.rows, figure)
+      == kg_of(old plan.rows, figure) + change_in(old plan.rows, writes, figure)
+  }
+
+  for done, write in writes {
+    invariant is_written(old plan, writes[..done], plan)
+    invariant every figure: Figure {
+      kg_of(plan.rows, figure)
+        == kg_of(old plan.rows, figure) + change_in(old plan.rows, writes[..done], figure)
+    }
+
+    prove plan.rows[write.row].kg == write.before
+    plan.set_kg(write.row, write.after)
+  }
 }
 
 fn plan_writes(plan: Plan, request: Request) -> List<Write> {
   claim if succeeds {
-    every write in result {
-      write.row < plan.rows.size and may_move(plan, request, plan.rows[write.row].key)
-    }
+    are_writes_to(plan.rows, result)
+      and every write in result { may_move(plan, request, plan.rows[write.row].key) }
   }
+
+  claim if succeeds {
+    change_in(plan.rows, result, request.figure) == request.kg - kg_of(plan.rows, request.figure)
+  }
+
+  claim if succeeds and is_enclosed(plan, request) { net_change(result) == 0 }
 
   rows = plan.find(request.figure)
   current = plan.total(request.figure)
@@ -122,7 +175,12 @@ fn plan_writes(plan: Plan, request: Request) -> List<Write> {
     })
   }
 
-  sides.flat_map(side => side.writes(plan, change.abs()))
+  inside = sides[0].writes(plan, change.abs())
+  proof change_in_all_or_none(plan.rows, inside, request.figure, true)
+  other_side = sides.get(1) else return inside
+  outside = other_side.writes(plan, change.abs())
+  proof change_in_all_or_none(plan.rows, outside, request.figure, false)
+  inside + outside
 }
 
 // The rows that an edit may move. They're the total's own, or when it rebalances, those of the
@@ -138,7 +196,9 @@ fn Scope.new(plan: Plan, request: Request, total_rows: [Size]) -> Scope {
   claim if succeeds {
     result.is_balanced == is_enclosed(plan, request)
       and has_no_repeats(result.free)
-      and every at in result.free { at < plan.rows.size }
+      and every at in result.free {
+        at < plan.rows.size and (result.is_balanced or meets(plan.rows[at].key, request.figure))
+      }
       and every at, row in plan.rows { result.free.has(at) == may_move(plan, request, row.key) }
   }
 
@@ -158,8 +218,16 @@ fn Scope.new(plan: Plan, request: Request, total_rows: [Size]) -> Scope {
 
 // Each side moves by the whole change: the total's rows one way, and any others the opposite way.
 fn Scope.sides(self, plan: Plan, request: Request, direction: Direction) -> List<Side> {
+  proved require has_no_repeats(@free)
+  proved require every at in @free {
+    at < plan.rows.size and (@is_balanced or meets(plan.rows[at].key, request.figure))
+  }
+
   claim if succeeds {
-    every side in result { is_inside(side.rows, @free) }
+    are_sides_of(plan, request.figure, result)
+      and result[0].direction == direction
+      and (result.size == 2) == @is_balanced
+      and every side in result { is_inside(side.rows, @free) }
   }
 
   if not @is_balanced {
@@ -291,6 +359,10 @@ fn Side.new(
   basis: Basis,
   limits: [Limit],
 ) -> Side {
+  claim if succeeds {
+    result.rows == rows and result.direction == direction and result.pool.part_count() == rows.size
+  }
+
   parts = rows.map(at => part_for(plan.rows[at], direction, basis))
   relevant = limits.filter(limit => {
     has_bound(limit, direction) and rows.any(at => limit.figure.covers(plan.rows[at].key))
@@ -339,10 +411,17 @@ fn room(kg: Kg, min: Kg, max: Kg?, direction: Direction) -> Kg {
 fn Side.full_limits(self) -> List<Label> { @pool.full_caps().map(at => @limits[at]) }
 
 fn Side.writes(self, plan: Plan, amount: Kg) -> List<Write> {
-  claim every write in result { @rows.has(write.row) }
+  proved require has_no_repeats(@rows) and @pool.part_count() == @rows.size
+  claim are_writes_to(plan.rows, result) and every write in result { @rows.has(write.row) }
+  claim net_change(result) == @direction.sign * amount
 
   var writes = List<Write>()
-  for part, share in @pool.share(amount) {
+  shares = @pool.share(amount)
+  for part, share in shares {
+    invariant are_writes_to(plan.rows, writes)
+    invariant every write in writes { @rows[..part].has(write.row) }
+    invariant net_change(writes) == @direction.sign * shares[..part].sum()
+
     row = @rows[part]
     before = plan.rows[row].kg
     if share > 0 {
