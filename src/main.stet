@@ -3,8 +3,8 @@ import cli
 import io
 import system
 import ./figure { BadFigure, Dimension, Figure, Name, read_name }
-import ./plan { Limit, Plan }
-import ./planner { Basis, Request }
+import ./plan { Limit, Plan, kg_of }
+import ./planner { Basis, Edit, Request }
 import ./refusal { Refusal }
 import ./report
 import ./sharing { Kg }
@@ -63,6 +63,45 @@ Bounds is cli.Cli { min as "--min KG", max as "--max KG" }
 
 fn run(folder: Path, command: Command) -> Text {
   claim io.save.calls.size <= 1
+
+  // A plan is saved only as the next revision of the one that was read after taking the lock.
+  claim before store.save(to, saved) {
+    to == folder
+      and after io.lock returned _ { store.load returned _ }
+      and io.lock returned _
+      and last store.load(from) returned loaded
+      and from == folder
+      and saved.history.size == loaded.history.size + 1
+      and loaded.history.is_prefix_of(saved.history)
+  }
+
+  // What's saved is the plan as the command's own change left it, and no other command saves.
+  claim before store.save(_, saved) {
+    match command {
+      :import_rows(_) => any Plan.put_rows(edited) returned _ { edited == saved.plan }
+      :remove(_) => any Plan.remove_rows(edited) returned _ { edited == saved.plan }
+      :set(_, _, _) => any planner.set_total(edited) returned _ { edited == saved.plan }
+      :lock(_, _) => any Plan.lock(edited) returned _ { edited == saved.plan }
+      :unlock(_) => any Plan.unlock(edited) returned _ { edited == saved.plan }
+      :limit(_, _, _) => any Plan.limit(edited) returned _ { edited == saved.plan }
+      :unlimit(_) => any Plan.unlimit(edited) returned _ { edited == saved.plan }
+      :init | :export | :show(_, _) | :locks | :history => false
+    }
+  }
+
+  // `set` saves only with --commit, and what it saves has the total and the holds that were typed.
+  claim before store.save(_, saved) {
+    if command is :set(figure, kg, options) {
+      options.commit
+        and last store.load returned loaded
+        and (options.revision is none or options.revision == loaded.revision())
+        and kg_of(saved.plan.rows, Figure.parse(figure)) == kg
+        and saved.plan.locks == loaded.plan.locks
+        and every hold in options.hold {
+          kg_of(saved.plan.rows, Figure.parse(hold)) == kg_of(loaded.plan.rows, Figure.parse(hold))
+        }
+    }
+  }
 
   match command {
     :init => {
@@ -129,13 +168,23 @@ fn SetOptions.basis(self) -> Basis {
   if column == "kg" { :amounts } else { :measure(column) }
 }
 
+// What a preview and a commit both print first.
+fn shown_writes(take plan: Plan, request: Request) -> Text {
+  edited = Edit(plan, request)
+  report.writes(edited.plan, request, edited.writes)
+}
+
 fn preview_edit(folder: Path, request: Request, previewed: Int?) -> Text {
   claim never uses files except [files.read]
+  claim if succeeds {
+    last store.load returned loaded
+      and result == shown_writes(loaded.plan, request) + report.previewed(loaded.revision())
+  }
 
-  var snapshot = store.load(folder)
-  verify_revision(previewed, snapshot.revision())
-  writes = planner.set_total(edit snapshot.plan, request)
-  report.writes(snapshot.plan, request, writes) + report.previewed(snapshot.revision())
+  snapshot = store.load(folder)
+  revision = snapshot.revision()
+  verify_revision(previewed, revision)
+  shown_writes(snapshot.plan, request) + report.previewed(revision)
 }
 
 // The writes depend only on the plan and the request, so at the same revision they're the ones that
@@ -143,6 +192,20 @@ fn preview_edit(folder: Path, request: Request, previewed: Int?) -> Text {
 fn commit_edit(folder: Path, request: Request, previewed: Int?) -> Text {
   // An edit that's refused writes nothing.
   claim before io.save(_, _, _) { planner.set_total returned _ }
+
+  // It saves the plan that it read, with just the writes that a preview of that plan shows.
+  claim before store.save(_, saved) {
+    last store.load returned loaded
+      and saved.plan == Edit(loaded.plan, request).plan
+      and planner.is_written(loaded.plan, Edit(loaded.plan, request).writes, saved.plan)
+  }
+
+  // It prints those writes too, and doesn't succeed without saving them.
+  claim if succeeds {
+    last store.load returned loaded
+      and result.starts_with(shown_writes(loaded.plan, request))
+      and (store.save returned _ or Edit(loaded.plan, request).writes.is_empty())
+  }
 
   var written = ""
   outcome = store.change(folder, (edit plan, revision) => {

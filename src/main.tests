@@ -100,6 +100,46 @@ test "a site's March is raised while two pens are held, first as a preview" with
   })
 }
 
+// Makes the writes that a preview's table lists, on the text of an export.
+fn with_writes(take exported: Text, table_lines: [Str]) -> Text {
+  for line in table_lines {
+    [site, pen, week, feed, before, after, change] =
+      line.words().list() else panic("that's a write")
+    key = "{site},{pen},{week},{feed}"
+    expect exported.contains("{key},{before},")
+    expect after.to_int() is some(new)
+      and before.to_int() is some(had)
+      and change.to_int() == new - had
+    exported = exported.replace("{key},{before},", "{key},{after},")
+  }
+
+  exported
+}
+
+test "a commit makes the writes that its preview printed, and no others" with scenarios {
+  total = each(
+    "all 26001",
+    "month=2027-03 15002 --hold site=Sandvik",
+    "pen=P2,month=2027-03 3777 --rebalance",
+    "pen=P4,week=2027-W10 9 --rebalance --hold pen=P3,month=2027-03",
+  )
+  basis = each("", "--evenly", "--by biomass")
+  with_farm(() => {
+    _ = printed("lock vet site=Nordvik,pen=P1,month=2027-03")
+    _ = printed("limit feeder pen=P3 --min 5900 --max 6100")
+    if total.contains("--rebalance") { _ = printed("lock order site=Nordvik") }
+    before = printed("export")
+    preview = printed("set {total} {basis}")
+    (shown, some(advice)) = preview.cut_text("This is a preview. To write it, add: ")
+      else panic("a preview says how to commit it")
+
+    expect printed("export") == before
+    expect printed("set {total} {basis} {advice}").starts_with("{shown}Committed as")
+    lines = shown.lines()
+    expect lines.size > 3 and printed("export") == with_writes(before, lines[1..lines.size - 1])
+  })
+}
+
 test "a tie goes to the first row by site, pen, week and feed, in any import" with scenarios {
   ordered: List<Text> = [
     "A,P1,2026-W53,B",

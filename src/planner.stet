@@ -120,6 +120,14 @@ pub fn set_total(edit plan: Plan, request: Request) -> List<Write> {
   writes
 }
 
+// A plan after an edit, and the writes that made it.
+pub data Edit { plan: Plan, writes: List<Write> }
+
+pub fn Edit.new(take plan: Plan, request: Request) -> Edit {
+  writes = set_total(edit plan, request)
+  Edit { plan, writes }
+}
+
 fn apply(edit plan: Plan, writes: [Write]) {
   proved require are_writes_to(plan.rows, writes)
   claim is_written(old plan, writes, plan)

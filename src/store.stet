@@ -48,12 +48,18 @@ pub fn create(folder: Path) {
 }
 
 pub fn load(folder: Path) -> Snapshot {
+  claim if succeeds {
+    any io.read(path, _) returned file { path == plan_file(folder) and result == decode(file) }
+  }
+
   file = io.read(plan_file(folder)) catch io.Error { reason: :missing, .. } { fail Problem.no_plan }
   decode(file)
 }
 
 fn save(folder: Path, snapshot: Snapshot) {
   proved require rules.keeps_rules(snapshot.plan)
+  claim before io.save(path, file, _) { path == plan_file(folder) and file == encode(snapshot) }
+  claim if succeeds { io.save returned _ }
 
   io.save(plan_file(folder), encode(snapshot))
 }
