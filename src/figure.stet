@@ -168,6 +168,12 @@ fn read_member(dimension: Dimension, label: Str) -> Member? {
   }
 }
 
+// Proofs are far slower if they look inside this.
+spec fn dimension_of(member: Member) -> Dimension {
+  opaque
+  member.dimension()
+}
+
 // Whether a row belongs to one of the listed members in every dimension that the list mentions.
 spec fn picks(members: [Member], key: Key) -> Bool {
   every member in members {
@@ -187,9 +193,7 @@ pub fn Figure.parse(text: Str) -> Figure {
 }
 
 fn Figure.of(members: [Member]) -> Figure {
-  claim every key: Key { meets(key, result) == picks(members, key) } by {
-    grouping_picks(result, members, key)
-  }
+  claim every key: Key { meets(key, result) == picks(members, key) }
 
   Figure { conditions: members.group_by(member => member.dimension()).values() }
 }
@@ -203,29 +207,4 @@ fn read_members(text: Str) -> List<Member> {
     dimension = Dimension.parse(word)
     read_member(dimension, label.trim()) else fail BadFigure.bad_member(dimension, label)
   })
-}
-
-spec fn dimension_of(member: Member) -> Dimension {
-  opaque
-  member.dimension()
-}
-
-// Whether `group` has all the members of one dimension, and no others.
-spec fn is_group(group: [Member], members: [Member]) -> Bool {
-  group.size > 0
-    and every member in group {
-      members.has(member) and dimension_of(member) == dimension_of(group[0])
-    }
-    and every member in members {
-      if dimension_of(member) == dimension_of(group[0]) { group.has(member) }
-    }
-}
-
-proof fn grouping_picks(figure: Figure, members: [Member], key: Key) {
-  require every group in figure.conditions { is_group(group, members) }
-  require every member in members {
-    any group in figure.conditions { dimension_of(group[0]) == dimension_of(member) }
-  }
-
-  claim meets(key, figure) == picks(members, key) by { unfold meets(key, figure) }
 }

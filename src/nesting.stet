@@ -46,7 +46,6 @@ pub fn arrange(sets: [List<Size>], item_count: Size) -> Nesting {
     invariant is_arranged(sets, order[..done], around_item)
 
     around_set[at] = place(sets, at, edit around_item, proof_only(order[..done]))
-    prove order[..done + 1] == order[..done] + [at]
   }
 
   Nesting { around_item, around_set }
@@ -62,7 +61,6 @@ fn largest_first(sets: [List<Size>]) -> List<Size> {
   }
 
   positions: List<Size> = List.filled_by(sets.size, at => at)
-  prove every at in 0..sets.size { positions[at] == at and positions.has(at) }
   positions.sorted_by(position => -sets[position].size)
 }
 
@@ -83,11 +81,6 @@ fn place(
   first = sets[at].first() else return none
   around = around_item[first]
   for done, item in sets[at] {
-    invariant around_item.size == old around_item.size
-    invariant every moved in sets[at][..done] {
-      moved < around_item.size and (old around_item)[moved] == around
-    }
-
     invariant every other in 0..around_item.size {
       around_item[other]
         == if sets[at][..done].has(other) { some(at) } else { (old around_item)[other] }

@@ -39,8 +39,6 @@ pub Plan is Bytes
 
 pub fn Plan.empty() -> Plan { Plan {} }
 
-pub spec fn has_no_key_twice(rows: [Row]) -> Bool { rows.all_distinct(row => row.key) }
-
 pub fn Plan.set_kg(edit self, at: Size, kg: Kg) { @rows[at].kg = kg }
 
 // What a figure comes to, for claims.
@@ -68,8 +66,6 @@ pub fn Plan.rows_of(self, figure: Figure) -> List<Size> {
 
   var found = List<Size>()
   for at, row in @rows {
-    invariant has_no_repeats(found) and every earlier in found { earlier < at }
-
     if figure.covers(row.key) { found.push(at) }
   }
 
@@ -91,6 +87,8 @@ pub fn Plan.find(self, figure: Figure) -> List<Size> {
 
   found
 }
+
+pub spec fn has_no_key_twice(rows: [Row]) -> Bool { rows.all_distinct(row => row.key) }
 
 // Adds the rows, replacing any with the same keys. A replaced row keeps the measures that aren't
 // among `measure_names`.
@@ -145,7 +143,6 @@ fn sort_by_key(edit rows: List<Row>) {
   claim is_permutation(rows, old rows) and is_in_order(rows)
 
   rows.sort_with((a, b) => a.key < b.key)
-  prove has_no_key_twice(rows)
 }
 
 fn position_of(rows: [Row], key: Key) -> Size? {

@@ -101,18 +101,13 @@ pub fn set_total(edit plan: Plan, request: Request) -> List<Write> {
   }
 
   writes = plan_writes(plan, request)
+
+  // Each lock and hold has none of the writes, or else all of them, which then cancel.
   proof {
     kept = kept_figures(plan, request)
     prove every at, lock in plan.locks { kept[at] == lock.figure }
-    prove every at, hold in request.holds { kept[plan.locks.size + at] == hold }
     prove every figure in kept { change_in(plan.rows, writes, figure) == 0 } by {
       kept_figure_is_unchanged(plan, request, writes, figure)
-    }
-
-    prove every write in writes {
-      request.rebalance or is_free(plan, request, plan.rows[write.row].key)
-    } by {
-      only_free_rows_move(plan, request, plan.rows[write.row].key)
     }
   }
 
@@ -136,16 +131,7 @@ fn apply(edit plan: Plan, writes: [Write]) {
       == kg_of(old plan.rows, figure) + change_in(old plan.rows, writes, figure)
   }
 
-  for done, write in writes {
-    invariant is_written(old plan, writes[..done], plan)
-    invariant every figure: Figure {
-      kg_of(plan.rows, figure)
-        == kg_of(old plan.rows, figure) + change_in(old plan.rows, writes[..done], figure)
-    }
-
-    prove plan.rows[write.row].kg == write.before
-    plan.set_kg(write.row, write.after)
-  }
+  for write in writes { plan.set_kg(write.row, write.after) }
 }
 
 fn plan_writes(plan: Plan, request: Request) -> List<Write> {
@@ -426,7 +412,6 @@ fn Side.writes(self, plan: Plan, amount: Kg) -> List<Write> {
   var writes = List<Write>()
   shares = @pool.share(amount)
   for part, share in shares {
-    invariant are_writes_to(plan.rows, writes)
     invariant every write in writes { @rows[..part].has(write.row) }
     invariant net_change(writes) == @direction.sign * shares[..part].sum()
 

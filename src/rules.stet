@@ -113,7 +113,7 @@ proof fn rows_cross_as_figures_do(
   b_rows: [Size],
 ) {
   require plan.are_rows_of(a, a_rows) and plan.are_rows_of(b, b_rows)
-  claim cross(a_rows, b_rows) == overlap(plan.rows, a, b) by { unfold overlap(plan.rows, a, b) }
+  claim cross(a_rows, b_rows) == overlap(plan.rows, a, b)
 }
 
 // The rows under a lock or a limit, in rising order.

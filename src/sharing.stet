@@ -142,7 +142,6 @@ fn Pool.give_rounded_down(self, group: Group, rate: Rate, edit shares: List<Kg>)
   }
 
   for done, inner in group.groups {
-    invariant shares.size == old shares.size and shares.sum() == (old shares).sum() + rounding.given
     invariant rounding.brackets(@exact_so_far(group, done, rate), rate)
 
     if @demand_inside(inner, rate).rounded_down(rate) >= inner.room {

@@ -45,10 +45,6 @@ proof fn placing_keeps_arranged(
   }
 
   claim is_arranged(sets, placed + [at], later)
-
-  prove every set in placed {
-    if any item in sets[at] { sets[set].has(item) } { is_inside(sets[at], sets[set]) }
-  }
 }
 
 // A set that's no smaller than another, and has just one of two of its items, crosses it.

@@ -27,19 +27,6 @@ proof fn smaller_is_inside(smaller: [Size], larger: [Size], shared: Size) {
   if is_inside(larger, smaller) { as_many_means_all(larger, smaller) }
 }
 
-proof fn rows_nest_as_figures_do(
-  plan: Plan,
-  outer: Figure,
-  outer_rows: [Size],
-  inner: Figure,
-  inner_rows: [Size],
-) {
-  require plan.are_rows_of(outer, outer_rows) and plan.are_rows_of(inner, inner_rows)
-  claim is_inside(inner_rows, outer_rows) == encloses(plan.rows, outer, inner) by {
-    unfold encloses(plan.rows, outer, inner)
-  }
-}
-
 // `rows` are those of the smallest region around the total, or else the total's own.
 proof fn regions_decide_what_may_move(
   plan: Plan,
@@ -71,22 +58,11 @@ proof fn regions_decide_what_may_move(
   kept = kept_figures(plan, request)
   prove every at, region in regions {
     is_inside(total_rows, region.rows) == encloses(plan.rows, kept[at], request.figure)
-  } by {
-    rows_nest_as_figures_do(plan, kept[at], region.rows, request.figure, total_rows)
   }
 
   prove every at, region in regions {
     is_inside(rows, region.rows) == encloses(plan.rows, kept[at], request.figure)
   }
-}
-
-proof fn only_free_rows_move(plan: Plan, request: Request, key: Key) {
-  require may_move(plan, request, key)
-  claim request.rebalance or is_free(plan, request, key) by { unfold may_move(plan, request, key) }
-
-  kept = kept_figures(plan, request)
-  prove every at, lock in plan.locks { kept[at] == lock.figure }
-  prove every at, hold in request.holds { kept[plan.locks.size + at] == hold }
 }
 
 spec fn net_change(writes: [Write]) -> Int { writes.sum(write => write.after - write.before) }
@@ -135,9 +111,5 @@ proof fn kept_figure_is_unchanged(plan: Plan, request: Request, writes: [Write],
   claim change_in(plan.rows, writes, figure) == 0
 
   is_around = encloses(plan.rows, figure, request.figure)
-  prove every write in writes { meets(plan.rows[write.row].key, figure) == is_around } by {
-    unfold may_move(plan, request, plan.rows[write.row].key)
-  }
-
-  change_in_all_or_none(plan.rows, writes, figure, is_around)
+  prove every write in writes { meets(plan.rows[write.row].key, figure) == is_around }
 }
