@@ -28,6 +28,6 @@
 - A limit has to be met when it's made. Giving its name and figure again replaces both of its bounds.
 - An import keeps the measures that it has no column for, and a blank cell clears one. A measure is 0 or more, with up to six decimals.
 - Case matters in names, but not in column headings. In a figure, quote a name that has a comma as CSV does: `"site=Våg, north",pen=P1`.
-- A command that changes nothing succeeds, and makes no revision.
+- A command that changes nothing succeeds, and makes no revision. That includes an import of values that the plan already has, whichever columns it lists, and setting a total to what it is, whose holds and measure then aren't looked at.
 - After exit code 3, a change may or may not have been saved, and `history` says which.
 - The whole plan can have at most 2^63 - 1 kg.
