@@ -89,18 +89,20 @@ fn run(folder: Path, command: Command) -> Text {
     }
   }
 
-  // No command changes a locked figure or drops its lock, except to unlock it by name. Nor does
-  // one drop or loosen a limit that it doesn't name.
+  // No command changes a locked figure or drops its lock, except to unlock it by name.
   claim before store.save(_, saved) {
-    last store.load returned loaded
-      and every lock in loaded.plan.locks {
-        (command is :unlock(name) and parse_name(name) == lock.name)
-          or (saved.plan.locks.has(lock) and kg_of(saved.plan.rows, lock.figure) == lock.kg)
-      }
-      and every limit in loaded.plan.limits {
-        (command is :unlimit(name) | :limit(name, _, _) and parse_name(name) == limit.name)
-          or saved.plan.limits.has(limit)
-      }
+    last store.load returned loaded and every lock in loaded.plan.locks {
+      (command is :unlock(name) and parse_name(name) == lock.name)
+        or (saved.plan.locks.has(lock) and kg_of(saved.plan.rows, lock.figure) == lock.kg)
+    }
+  }
+
+  // Nor does one drop or alter a limit that it doesn't name.
+  claim before store.save(_, saved) {
+    last store.load returned loaded and every limit in loaded.plan.limits {
+      (command is :unlimit(name) | :limit(name, _, _) and parse_name(name) == limit.name)
+        or saved.plan.limits.has(limit)
+    }
   }
 
   // `set` saves only with --commit, and what it saves has the total and the holds that were typed.

@@ -206,6 +206,8 @@ pub fn Plan.lock(edit self, name: Name, figure: Figure) {
 }
 
 pub fn Plan.unlock(edit self, name: Str) {
+  claim every lock in old @locks { lock.name == name or @locks.has(lock) }
+
   at = @locks.find_where(lock => lock.name == name)
     else fail Refusal.unknown_name(Label { kind: :lock, name })
   _ = @locks.remove(at)
@@ -213,6 +215,9 @@ pub fn Plan.unlock(edit self, name: Str) {
 
 // Adds a limit, or gives new bounds to the one with the same name and figure.
 pub fn Plan.limit(edit self, take limit: Limit) {
+  claim if succeeds { @limits.has(limit) }
+  claim every other in old @limits { other.name == limit.name or @limits.has(other) }
+
   _ = @find(limit.figure)
   at = @limits.find_where(other => other.name == limit.name) else return @limits.push(limit)
   if @limits[at].figure != limit.figure { fail Refusal.name_taken(limit.name) }
@@ -220,6 +225,8 @@ pub fn Plan.limit(edit self, take limit: Limit) {
 }
 
 pub fn Plan.unlimit(edit self, name: Str) {
+  claim every limit in old @limits { limit.name == name or @limits.has(limit) }
+
   at = @limits.find_where(limit => limit.name == name)
     else fail Refusal.unknown_name(Label { kind: :limit, name })
   _ = @limits.remove(at)
