@@ -138,6 +138,35 @@ test "a full limit around a rebalance is no obstacle, but each side has to fit o
   expect edited(plan, rebalanced("week=2027-W09", 660)) == "100 120 90, 200 240 180, 300 300 270"
 }
 
+test "a limit between a rebalanced total and its lock counts just its own net change" {
+  var plan = small_plan()
+  plan.lock("order", figure_of("month=2027-03"))
+  (min, max, expected) = each(
+    (0, 670, "100 90 90, 200 180 180, 300 390 270"),
+    (600, 9999, "100 90 90, 200 180 180, 300 390 270"),
+    (0, 630, "100 95 95, 200 190 190, 300 390 240"),
+    (600, 600, "100 100 100, 200 200 200, 300 390 210"),
+  )
+  plan.limit(Limit { name: "feeder", figure: figure_of("pen=P3,month=2027-03"), min, max })
+  expect edited(plan, rebalanced("pen=P3,week=2027-W09", 390)) == expected
+}
+
+test "a rebalance stops once the limit around it is full and has no other feed to give" {
+  var plan = small_plan()
+  plan.lock("order", figure_of("month=2027-03"))
+  plan.limit(Limit { name: "feeder", figure: figure_of("pen=P3,month=2027-03"), max: 630 })
+  expect edited(plan, rebalanced("pen=P3,week=2027-W09", 631))
+    == "the free rows can take pen=P3,week=2027-W09 no higher than 630 kg, because of limit 'feeder'"
+}
+
+test "a fallow pen outside a full limit doesn't stop a rebalance inside it" {
+  var plan = small_plan()
+  _ = set_total(edit plan, Request { figure: figure_of("pen=P1"), kg: 0 })
+  plan.lock("order", figure_of("month=2027-03"))
+  plan.limit(Limit { name: "barge", figure: figure_of("pen=P2,pen=P3"), max: 1500 })
+  expect edited(plan, rebalanced("week=2027-W09", 550)) == "0 0 0, 200 220 180, 300 330 270"
+}
+
 // Makes a world's edit, and expects just what the model does. Returns how it ended.
 fn check_edit(world: World, searches: Bool) -> Text {
   var plan = world.plan()
