@@ -224,3 +224,28 @@ test "an edit is refused just if a rule forbids it, or a search finds no result"
 test "each side of an edit shares its change as the model does, to the kilogram" {
   check_edits(60, searches: false)
 }
+
+// What a world's edit leaves in each row, or none if it's refused.
+fn amounts_after(world: World) -> List<Int>? {
+  var plan = world.plan()
+  _ = set_total(edit plan, world.request()) catch _ { return none }
+  plan.rows.map(row => Int(row.kg))
+}
+
+test "a limit that an edit would stay clear of makes no difference, unless it splits both sides" {
+  basis = each(Basis.amounts, :even, :measure("fish"))
+  var rng = random.new(3), rebalances = 0
+  for _ in 0..8000 {
+    world = World(edit rng, 60, basis, rebalance: true)
+    bound = world.bounds.first() else continue
+    after = amounts_after(World { ..world, bounds: world.bounds[1..] }) else continue
+
+    // Each row is rounded by less than a kilogram, so the exact shares are clear of it too.
+    if after == world.amounts or bound.clearance(after) < after.size { continue }
+    if world.splits_both_sides(bound) { continue }
+    expect amounts_after(world) == after
+    if after.sum() == world.amounts.sum() { rebalances += 1 }
+  }
+
+  expect rebalances > 100
+}

@@ -198,9 +198,22 @@ fn World.sides(self) -> List<Side> {
   [inside, Side { mask: @free() & ~@total, step: -inside.step }]
 }
 
-// The limits that each side has to fit by itself.
-fn World.side_bounds(self) -> List<Bound> {
-  @bounds.filter(bound => @enclosing().is_empty() or not mask_encloses(bound.mask, @free()))
+// The pens of a side that can take a share.
+fn World.movable(self, side: Side) -> Int {
+  pens_in(side.mask)
+    .filter(pen => @weight(pen) > 0 and (side.step > 0 or @amounts[pen] > 0))
+    .sum(pen => 1 << pen)
+}
+
+// Whether a limit has some but not all of the rows that can move, on both sides of a rebalance.
+// Only such a limit has to fit each side by itself. Any other just has to be met in the end.
+pub fn World.splits_both_sides(self, bound: Bound) -> Bool {
+  [inside, outside] = @sides() else return false
+  [@movable(inside), @movable(outside)].all(pens => not [0, pens].has(pens & bound.mask))
+}
+
+pub fn Bound.clearance(self, amounts: [Int]) -> Int {
+  min(sum_in(@mask, amounts) - @min, @max - sum_in(@mask, amounts))
 }
 
 // Tries every way of moving the free rows toward the total.
@@ -211,7 +224,7 @@ fn World.can_finish(self, amounts: [Int], sides: [Side]) -> Bool {
   pens = pens_in(side.mask).filter(pen => @weight(pen) > 0)
   spreads(pens, @change().abs(), side.step).any(changes => {
     alone = added(@amounts, changes)
-    @side_bounds().all(bound => bound.min <= sum_in(bound.mask, alone) <= bound.max)
+    @bounds.all(bound => not @splits_both_sides(bound) or bound.clearance(alone) >= 0)
       and @can_finish(added(amounts, changes), sides[1..])
   })
 }
@@ -244,12 +257,7 @@ pub fn World.shared_out(self) -> List<Int>? {
       room: if side.step > 0 { amount } else { @amounts[pen] },
     })
 
-    caps = @side_bounds().map(bound => {
-      sum = sum_in(bound.mask, @amounts)
-      room = if side.step > 0 { bound.max - sum } else { sum - bound.min }
-      Cap { parts: positions_of(parts).filter(pen => in_mask(bound.mask, pen)), room }
-    })
-
+    caps = @bounds.filter_map(bound => @cap_on(side, bound))
     if level_of(positions_of(parts), poured(parts, caps, amount)) != Fraction(amount) {
       return none
     }
@@ -258,4 +266,22 @@ pub fn World.shared_out(self) -> List<Int>? {
   }
 
   after
+}
+
+// What each kilogram that a pen of this side takes does to a limit's figure. If the limit has the
+// whole of the opposite side, that's net of the kilogram that goes the other way. If it has the
+// whole of this side, it's the opposite side that decides.
+fn World.effect(self, side: Side, pen: Int, bound: Bound) -> Int {
+  own = if in_mask(bound.mask, pen) { side.step } else { 0 }
+  opposite = @sides().first_where(other => other != side) else return own
+  if mask_encloses(bound.mask, @movable(opposite)) { return own - side.step }
+  if mask_encloses(bound.mask, @movable(side)) { 0 } else { own }
+}
+
+fn World.cap_on(self, side: Side, bound: Bound) -> Cap? {
+  pens = pens_in(@movable(side)).filter(pen => @effect(side, pen, bound) != 0)
+  is_rising = @effect(side, try pens.first(), bound) > 0
+  sum = sum_in(bound.mask, @amounts)
+  room = if is_rising { bound.max - sum } else { sum - bound.min }
+  Cap { parts: pens.map(pen => Size(pen)), room }
 }
