@@ -5,6 +5,7 @@
 - **What if the edited total lies inside a locked subtotal?** Its own rows can't absorb the change, so it's refused. With `--rebalance`, the other free rows of the smallest lock around it move the opposite way.
 - **When are overlapping locks refused?** As soon as they would overlap: when the second is made, when an import adds a row that makes them cross, or when an edit brings a hold. A lock may cut across the edited total, as a pen's whole year cuts across a site's March.
 - **Must limits nest too?** With each other, yes, and they are refused by name in the same way. A limit may cut across a lock.
+- **In a rebalance, should a limit that splits both sides count just its net change?** Today it has to fit the rise and the fall each by itself, even if they would cancel. Say that a site's March is locked, one pen's March has 100 kg of room, and the site's first week is raised at the cost of the others. That pen's first week gains 100 kg at most, so the pen can lose feed to the others without ever reaching its limit, and if every pen is at its limit, the edit is refused. Counting the net change would accept more, but needs a rule for which side gives way when such a limit is reached.
 
 ## Rules that must always hold
 1. The total that I edit comes out exactly as I entered it, in whole kilograms.
@@ -17,12 +18,12 @@
 
 ## Other rules
 - It's the change that is shared by a measure, and not the new total. All of a total's rows move the same way.
-- What a full limit or an emptied row can't take is shared among all the other free rows. A limit that isn't reached makes no difference.
+- What a full limit or an emptied row can't take is shared among all the other free rows. A limit that isn't reached makes no difference, unless it splits both sides of a rebalance.
 - Spare kilograms go to the largest remainders. A tie goes to the first row by site, pen, week and feed. A limit that the exact shares reach is filled to the kilogram by its own rows, and a row is passed over if a limit around it has no room left.
 - A row whose kilograms or measure is zero gets no share by that column, so a fallow pen isn't fed by accident. To fill an empty total, use `--evenly` or a measure. An edit never creates a row.
 - Sharing by a measure is refused if a free row lacks it.
 - Whether two figures nest depends on the rows that they have, and not on how they're written. A hold has to nest only among the rows of its edit, and is refused if it has none of them.
-- In a rebalance, the rows of a lock inside the enclosing one don't move. A limit that has some but not all of the free rows has to fit the rise and the fall each by itself, even if they would cancel.
+- In a rebalance, the rows of a lock inside the enclosing one don't move. A limit counts just its net change, unless it has some but not all of the rows that can move on both sides (see the open questions). So once a limit around the total is full, its own other rows give the rest.
 - A figure is refused if any value that it names matches none of its rows.
 - Locks and limits cover rows that are imported later. An import that would break one is refused whole, and so is one that lists a row twice.
 - A limit has to be met when it's made. Giving its name and figure again replaces both of its bounds.

@@ -225,17 +225,57 @@ fn Scope.sides(self, plan: Plan, request: Request, direction: Direction) -> List
   }
 
   if not @is_balanced {
-    return [Side(plan, @free, direction, request.basis, plan.limits)]
+    restraints = plan.limits.map(limit => Restraint { limit })
+    return [Side(plan, @free, direction, request.basis, restraints)]
   }
 
-  // A limit around every free row sees no change. Each side has to fit any other limit by itself.
-  limits = plan.limits.filter(limit => not @free.all(at => limit.figure.covers(plan.rows[at].key)))
   inside = @free.filter(at => request.figure.covers(plan.rows[at].key))
   outside = @free.filter(at => not request.figure.covers(plan.rows[at].key))
+  opposite = direction.opposite()
+  moving_inside = movable(plan, inside, direction, request.basis)
+  moving_outside = movable(plan, outside, opposite, request.basis)
+  on_inside = restraints_on(plan, moving_inside, moving_outside)
+  on_outside = restraints_on(plan, moving_outside, moving_inside)
   [
-    Side(plan, inside, direction, request.basis, limits),
-    Side(plan, outside, direction.opposite(), request.basis, limits),
+    Side(plan, inside, direction, request.basis, on_inside),
+    Side(plan, outside, opposite, request.basis, on_outside),
   ]
+}
+
+// The rows that can take a share.
+fn movable(plan: Plan, rows: [Size], direction: Direction, basis: Basis) -> List<Size> {
+  rows.filter(at => {
+    part = part_for(plan.rows[at], direction, basis)
+    part.weight > 0 and part.room > 0
+  })
+}
+
+// How a limit holds back one side. Usually it caps the side's rows that it covers. But if it has
+// the whole opposite side, those rows just cancel, and it caps the rest: each kilogram that they
+// take moves its figure the opposite way.
+data Restraint { limit: Limit, has_opposite_side: Bool = false }
+
+fn Restraint.applies_to(self, row: Row) -> Bool {
+  @limit.figure.covers(row.key) != @has_opposite_side
+}
+
+// Which way the limit's figure goes when the side goes in `direction`.
+fn Restraint.heading(self, direction: Direction) -> Direction {
+  if @has_opposite_side { direction.opposite() } else { direction }
+}
+
+// The restraints on one side of a rebalance, given the rows that can move on each side. A limit
+// that has all of this side is left to the other. One that splits both restrains each by itself.
+fn restraints_on(plan: Plan, side: [Size], opposite: [Size]) -> List<Restraint> {
+  plan.limits.filter(limit => not covers_all(plan, limit.figure, side)).map(limit => {
+    // Limits that share a row lie one inside another, so the rows outside them nest too.
+    has_opposite_side = not opposite.is_empty() and covers_all(plan, limit.figure, opposite)
+    Restraint { limit, has_opposite_side }
+  })
+}
+
+fn covers_all(plan: Plan, figure: Figure, rows: [Size]) -> Bool {
+  rows.all(at => figure.covers(plan.rows[at].key))
 }
 
 fn smallest_around(regions: [Region], rows: [Size], row_count: Size) -> Region? {
@@ -351,21 +391,23 @@ fn Side.new(
   take rows: List<Size>,
   direction: Direction,
   basis: Basis,
-  limits: [Limit],
+  restraints: [Restraint],
 ) -> Side {
   claim if succeeds {
     result.rows == rows and result.direction == direction and result.pool.part_count() == rows.size
   }
 
   parts = rows.map(at => part_for(plan.rows[at], direction, basis))
-  relevant = limits.filter(limit => {
-    has_bound(limit, direction) and rows.any(at => limit.figure.covers(plan.rows[at].key))
+  relevant = restraints.filter(restraint => {
+    has_bound(restraint.limit, restraint.heading(direction))
+      and rows.any(at => restraint.applies_to(plan.rows[at]))
   })
 
-  caps = relevant.map(limit => cap_for(plan, limit, rows, direction))
+  caps = relevant.map(restraint => cap_for(plan, restraint, rows, direction))
+  limits = relevant.map(restraint => restraint.limit.label())
   weightless_rows = parts.count(part => part.weight == 0 and part.room > 0)
   pool = Pool(parts, caps) catch _ { panic("a saved plan's limits nest") }
-  Side { rows, direction, pool, limits: relevant.map(limit => limit.label()), weightless_rows }
+  Side { rows, direction, pool, limits, weightless_rows }
 }
 
 fn part_for(row: Row, direction: Direction, basis: Basis) -> Part {
@@ -385,13 +427,15 @@ fn has_bound(limit: Limit, direction: Direction) -> Bool {
   }
 }
 
-fn cap_for(plan: Plan, limit: Limit, rows: [Size], direction: Direction) -> Cap {
+fn cap_for(plan: Plan, restraint: Restraint, rows: [Size], direction: Direction) -> Cap {
   var parts = List<Size>()
   for part, at in rows {
-    if limit.figure.covers(plan.rows[at].key) { parts.push(part) }
+    if restraint.applies_to(plan.rows[at]) { parts.push(part) }
   }
 
-  Cap { parts, room: room(plan.total(limit.figure), limit.min, limit.max, direction) }
+  limit = restraint.limit
+  kg = plan.total(limit.figure)
+  Cap { parts, room: room(kg, limit.min, limit.max, restraint.heading(direction)) }
 }
 
 // How far an amount can move before it meets a bound.
