@@ -227,6 +227,20 @@ test "locks and limits are kept until they're removed" with scenarios {
   })
 }
 
+test "a lock or a limit is known by its figure, in whatever order that's typed" with scenarios {
+  with_farm(() => {
+    _ = printed("limit silo site=Nordvik,pen=P1 --max 5000")
+    expect printed("limit silo pen=P1,site=Nordvik --max 6000") == "Committed as revision 3."
+    _ = printed("lock vet pen=P2,pen=P3")
+    expect printed("lock vet pen=P3,pen=P2") == "Nothing to change. The plan stays at revision 4."
+    expect printed("locks") == """
+      name  figure               rule             kg
+      vet   pen=P2,pen=P3        locked        10500
+      silo  site=Nordvik,pen=P1  at most 6000   3000
+      """
+  })
+}
+
 test "a lock that crosses another, or a limit that isn't met, is refused by name" with scenarios {
   with_farm(() => {
     _ = printed("lock vet pen=P2")
