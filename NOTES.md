@@ -26,7 +26,7 @@
 - In a rebalance, the rows of a lock inside the enclosing one don't move. A limit counts just its net change, unless it has some but not all of the rows that can move on both sides (see the open questions). So once a limit around the total is full, its own other rows give the rest.
 - A figure is refused if any value that it names matches none of its rows.
 - Locks and limits cover rows that are imported later. An import that would break one is refused whole, and so is one that lists a row twice.
-- A limit has to be met when it's made. Giving its name and figure again replaces both of its bounds.
+- A limit has to be met when it's made. Giving its name and figure again replaces both of its bounds, and repeating a lock changes nothing. The figure's values may come in any order.
 - An import keeps the measures that it has no column for, and a blank cell clears one. A measure is 0 or more, with up to six decimals.
 - Case matters in names, but not in column headings. In a figure, quote a name that has a comma as CSV does: `"site=Våg, north",pen=P1`.
 - A command that changes nothing succeeds, and makes no revision. That includes an import of values that the plan already has, whichever columns it lists, and setting a total to what it is, whose holds and measure then aren't looked at.

@@ -124,6 +124,11 @@ pub fn Figure.covers(self, key: Key) -> Bool {
 
 pub fn Figure.members(self) -> List<Member> { @conditions.flat_map(members => members) }
 
+// Whether two figures name the same values. `==` also compares the order that they were typed in.
+pub fn Figure.is_same_as(self, other: Figure) -> Bool {
+  Set.of(@members()) == Set.of(other.members())
+}
+
 // The text is one row of CSV, so a condition is put in double quotes if its name has a comma.
 pub Figure is Shown {
   fn text(self) -> Text {

@@ -198,7 +198,7 @@ pub fn Plan.remove_rows(edit self, figure: Figure) {
 pub fn Plan.lock(edit self, name: Name, figure: Figure) {
   _ = @find(figure)
   if @locks.first_where(lock => lock.name == name) is some(existing) {
-    if existing.figure != figure { fail Refusal.name_taken(name) }
+    if not existing.figure.is_same_as(figure) { fail Refusal.name_taken(name) }
     return
   }
 
@@ -215,13 +215,22 @@ pub fn Plan.unlock(edit self, name: Str) {
 
 // Adds a limit, or gives new bounds to the one with the same name and figure.
 pub fn Plan.limit(edit self, take limit: Limit) {
-  claim if succeeds { @limits.has(limit) }
+  claim if succeeds {
+    any kept in @limits {
+      kept == Limit { ..limit, figure: kept.figure }
+        and (kept.figure == limit.figure or kept.figure.is_same_as(limit.figure))
+    }
+  }
+
   claim every other in old @limits { other.name == limit.name or @limits.has(other) }
 
   _ = @find(limit.figure)
   at = @limits.find_where(other => other.name == limit.name) else return @limits.push(limit)
-  if @limits[at].figure != limit.figure { fail Refusal.name_taken(limit.name) }
-  @limits[at] = limit
+  edit existing = @limits[at]
+  if not existing.figure.is_same_as(limit.figure) { fail Refusal.name_taken(limit.name) }
+
+  // The figure keeps its spelling, so that giving the same bounds again isn't a change.
+  (existing.min, existing.max) = (limit.min, limit.max)
 }
 
 pub fn Plan.unlimit(edit self, name: Str) {
