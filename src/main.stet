@@ -119,6 +119,17 @@ fn run(folder: Path, command: Command) -> Text {
     }
   }
 
+  // A preview or a commit plans the edit that was typed, so it rebalances only if it's told to.
+  claim before planner.set_total(_, request) {
+    command is :set(figure, kg, options)
+      and request.figure == Figure.parse(figure)
+      and request.kg == kg
+      and request.basis == options.basis()
+      and request.rebalance == options.rebalance
+      and request.holds.size == options.hold.size
+      and every at, hold in options.hold { request.holds[at] == Figure.parse(hold) }
+  }
+
   match command {
     :init => {
       store.create(folder)
