@@ -3,7 +3,7 @@ import cli
 import io
 import system
 import ./figure { BadFigure, Dimension, Figure, Name, read_name }
-import ./plan { Limit, Plan, kg_of }
+import ./plan { Limit, Plan, is_imported, is_removed, kg_of }
 import ./planner { Basis, Edit, Request }
 import ./refusal { Refusal }
 import ./report
@@ -159,6 +159,19 @@ fn commit<E>(folder: Path, summary: Str, make: fn(edit Plan) fails E) -> Text {
 data BadInput { message: Text }
 
 fn import_rows(folder: Path, file: cli.File) -> Text {
+  claim before store.save(_, saved) {
+    last sheet.parse returned parsed
+      and last store.load returned loaded
+      and is_imported(loaded.plan.rows, parsed.rows, saved.plan.rows)
+  }
+
+  // It succeeds without saving only if the plan has those rows already.
+  claim if succeeds {
+    last sheet.parse returned parsed
+      and last store.load returned loaded
+      and (store.save returned _ or is_imported(loaded.plan.rows, parsed.rows, loaded.plan.rows))
+  }
+
   text = io.read_text(file.path()) catch e { fail BadInput { message: "{e.unquoted()}" } }
   imported = sheet.parse(text) catch e { fail BadInput { message: "{file.text()}: {e}" } }
   summary = "import {imported.rows.size.with_noun("row", "rows")}"
@@ -166,6 +179,10 @@ fn import_rows(folder: Path, file: cli.File) -> Text {
 }
 
 fn remove(folder: Path, figure: Figure) -> Text {
+  claim before store.save(_, saved) {
+    last store.load returned loaded and is_removed(loaded.plan.rows, figure, saved.plan.rows)
+  }
+
   commit(folder, "remove {figure}", (edit plan) => plan.remove_rows(figure))
 }
 

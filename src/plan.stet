@@ -90,23 +90,25 @@ pub fn Plan.find(self, figure: Figure) -> List<Size> {
 
 pub spec fn has_no_key_twice(rows: [Row]) -> Bool { rows.all_distinct(row => row.key) }
 
+// Each given row has its kilograms afterward, and no other row is changed, lost or added.
+pub spec fn is_imported(before: [Row], rows: [Row], after: [Row]) -> Bool {
+  every given in rows {
+    any row in after { row.key == given.key and row.kg == given.kg }
+  }
+    and every row in before {
+      after.has(row) or any given in rows { given.key == row.key }
+    }
+    and every row in after {
+      before.has(row) or any given in rows { given.key == row.key }
+    }
+}
+
 // Adds the rows, replacing any with the same keys. A replaced row keeps the measures that aren't
 // among `measure_names`.
 pub fn Plan.put_rows(edit self, take rows: List<Row>, measure_names: [Name]) {
   proved require has_no_key_twice(rows)
 
-  // Each given row has its kilograms afterward, and no other row is changed, lost or added.
-  claim every given in rows {
-    any row in @rows { row.key == given.key and row.kg == given.kg }
-  }
-
-  claim every row in old @rows {
-    @rows.has(row) or any given in rows { given.key == row.key }
-  }
-
-  claim every row in @rows {
-    (old @rows).has(row) or any given in rows { given.key == row.key }
-  }
+  claim is_imported(old @rows, rows, @rows)
 
   proof keys_rise(@rows)
   var added = List<Row>()
@@ -185,8 +187,14 @@ fn merged(earlier: [Measure], given: [Measure], names: [Name]) -> List<Measure> 
   measures
 }
 
-// Only rows with no feed can be removed, so no kilogram leaves the plan this way.
+// Just the figure's rows are gone, and they had no feed, so no kilogram leaves the plan this way.
+pub spec fn is_removed(before: [Row], figure: Figure, after: [Row]) -> Bool {
+  kg_of(before, figure) == 0 and after == before.filter(row => not meets(row.key, figure))
+}
+
 pub fn Plan.remove_rows(edit self, figure: Figure) {
+  claim if succeeds { is_removed(old @rows, figure, @rows) }
+
   _ = @find(figure)
   kg = @total(figure)
   if kg > 0 { fail Refusal.not_empty(figure, kg) }
