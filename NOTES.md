@@ -6,6 +6,9 @@
 - **When are overlapping locks refused?** As soon as they would overlap: when the second is made, when an import adds a row that makes them cross, or when an edit brings a hold. A lock may cut across the edited total, as a pen's whole year cuts across a site's March.
 - **Must limits nest too?** With each other, yes, and they are refused by name in the same way. A limit may cut across a lock.
 - **In a rebalance, should a limit that splits both sides count just its net change?** Today it has to fit the rise and the fall each by itself, even if they would cancel. Say that a site's March is locked, one pen's March has 100 kg of room, and the site's first week is raised at the cost of the others. That pen's first week gains 100 kg at most, so the pen can lose feed to the others without ever reaching its limit, and if every pen is at its limit, the edit is refused. Counting the net change would accept more, but needs a rule for which side gives way when such a limit is reached.
+- **Should an import be refused if the plan has changed since its export?** Today it isn't. Someone who exports, fills in biomass and imports puts the old kilograms back over a colleague's edit in between, unless a lock or a limit stops it. So rule 7 covers only commands that run at once, and a `set` with `--revision`. `import` could take `--revision` too, or let a file have measures and no `kg`.
+- **Should an import be stricter about a damaged file?** Today a file that's cut off in its last number is read as it stands, so 3000 becomes 30, since a good file may also lack a last line break. And a name with an invisible character, such as a zero-width space, is a new pen that looks like the old one and isn't under its locks. Both could be refused.
+- **Should setting a total to what it already is check its holds and measure?** Today it succeeds without looking at them, even if they're mistyped. Nothing is written, and repeating a command is safe.
 
 ## Rules that must always hold
 1. The total that I edit comes out exactly as I entered it, in whole kilograms.
@@ -29,6 +32,6 @@
 - A limit has to be met when it's made. Giving its name and figure again replaces both of its bounds, and repeating a lock changes nothing. The figure's values may come in any order.
 - An import keeps the measures that it has no column for, and a blank cell clears one. A measure is 0 or more, with up to six decimals.
 - Case matters in names, but not in column headings. In a figure, quote a name that has a comma as CSV does: `"site=Våg, north",pen=P1`.
-- A command that changes nothing succeeds, and makes no revision. That includes an import of values that the plan already has, whichever columns it lists, and setting a total to what it is, whose holds and measure then aren't looked at.
+- A command that changes nothing succeeds, and makes no revision. That includes an import of values that the plan already has, whichever columns it lists, and setting a total to what it is.
 - After exit code 3, a change may or may not have been saved, and `history` says which.
 - The whole plan can have at most 2^63 - 1 kg.
