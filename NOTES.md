@@ -1,14 +1,9 @@
 # Notes
 
 ## Open questions
-- **Which month has a week that spans two?** The one with its Thursday, as ISO 8601 does for years. A week is never split.
-- **What if the edited total lies inside a locked subtotal?** Its own rows can't absorb the change, so it's refused. With `--rebalance`, the other free rows of the smallest lock around it move the opposite way.
-- **When are overlapping locks refused?** As soon as they would overlap: when the second is made, when an import adds a row that makes them cross, or when an edit brings a hold. A lock may cut across the edited total, as a pen's whole year cuts across a site's March.
-- **Must limits nest too?** With each other, yes, and they are refused by name in the same way. A limit may cut across a lock.
 - **In a rebalance, should a limit that splits both sides count just its net change?** Today it has to fit the rise and the fall each by itself, even if they would cancel. Say that a site's March is locked, one pen's March has 100 kg of room, and the site's first week is raised at the cost of the others. That pen's first week gains 100 kg at most, so the pen can lose feed to the others without ever reaching its limit, and if every pen is at its limit, the edit is refused. Counting the net change would accept more, but needs a rule for which side gives way when such a limit is reached.
 - **Should an import be refused if the plan has changed since its export?** Today it isn't. Someone who exports, fills in biomass and imports puts the old kilograms back over a colleague's edit in between, unless a lock or a limit stops it. So rule 7 covers only commands that run at once, and a `set` with `--revision`. `import` could take `--revision` too, or let a file have measures and no `kg`.
-- **Should an import be stricter about a damaged file?** Today a file that's cut off in its last number is read as it stands, so 3000 becomes 30, since a good file may also lack a last line break. And a name with an invisible character, such as a zero-width space, is a new pen that looks like the old one and isn't under its locks. Both could be refused.
-- **Should setting a total to what it already is check its holds and measure?** Today it succeeds without looking at them, even if they're mistyped. Nothing is written, and repeating a command is safe.
+- **Should an import refuse an invisible character?** Today a name with one, such as a zero-width space, is a new pen that looks like the old one and isn't under its locks.
 
 ## Rules that must always hold
 1. The total that I edit comes out exactly as I entered it, in whole kilograms.
@@ -20,6 +15,10 @@
 7. A change is saved whole or not at all, and never overwrites a colleague's.
 
 ## Other rules
+- A week belongs to its Thursday's month, and is never split.
+- Rebalancing happens only on request. A total inside a locked subtotal is refused without `--rebalance`, and with it, the other free rows of the smallest lock around it move the opposite way.
+- Locks are refused when they first cross: when the second is made, when an import adds a row that makes them cross, or when an edit brings a hold. A lock may cut across the edited total, as a pen's whole year cuts across a site's March.
+- Limits must nest with each other, and are refused by name in the same way. A limit may cut across a lock.
 - It's the change that is shared by a measure, and not the new total. All of a total's rows move the same way.
 - What a full limit or an emptied row can't take is shared among all the other free rows. A limit that isn't reached makes no difference, unless it splits both sides of a rebalance.
 - Spare kilograms go to the largest remainders. A tie goes to the first row by site, pen, week and feed. A limit that the exact shares reach is filled to the kilogram by its own rows, and a row is passed over if a limit around it has no room left.
@@ -33,5 +32,6 @@
 - An import keeps the measures that it has no column for, and a blank cell clears one. A measure is 0 or more, with up to six decimals.
 - Case matters in names, but not in column headings. In a figure, quote a name that has a comma as CSV does: `"site=Våg, north",pen=P1`.
 - A command that changes nothing succeeds, and makes no revision. That includes an import of values that the plan already has, whichever columns it lists, and setting a total to what it is.
+- Setting a total to what it is doesn't check its holds or measure, even if they're mistyped.
 - After exit code 3, a change may or may not have been saved, and `history` says which.
 - The whole plan can have at most 2^63 - 1 kg.

@@ -66,6 +66,11 @@ test "a locked total can only be set to what it is" {
   expect set_total(edit plan, march(1200)) == []
 }
 
+test "setting a total to what it is doesn't check its holds or measure" {
+  var plan = small_plan()
+  expect set_total(edit plan, Request { ..march(1200, ["pen=P9"]), basis: :measure("typo") }) == []
+}
+
 test "a hold that crosses a lock or another hold, or misses the total, is refused by name" {
   var plan = small_plan()
   expect edited(plan, march(1300, ["pen=P2", "week=2027-W09"]))

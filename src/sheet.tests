@@ -58,3 +58,7 @@ test "any name survives a round trip" (typed: Text) {
   pen = read_name(typed) else return
   expect parse(format([row_of(pen, 9, 1)])).rows == [row_of(pen, 9, 1)]
 }
+
+test "a sheet that's cut off in its last number is read as it stands" {
+  expect parse("site,pen,week,feed,kg\nNordvik,P1,2027-W09,Grower,30").rows == [row_of("P1", 9, 30)]
+}
