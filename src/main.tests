@@ -206,6 +206,64 @@ test "a pen inside a locked site is raised at the cost of the others, on request
   })
 }
 
+test "feed moves between pens while each week's barge is full" with scenarios {
+  with_farm(() => {
+    _ = printed("lock order site=Nordvik,month=2027-03")
+    _ = printed("limit first site=Nordvik,week=2027-W09 --max 7500")
+    _ = printed("limit second site=Nordvik,week=2027-W10 --max 8250")
+    expect printed("set site=Nordvik,pen=P2,month=2027-03 3360 --rebalance --commit") == """
+      site     pen  week      feed    before  after  change
+      Nordvik  P2   2027-W09  Grower    1500   1600    +100
+      Nordvik  P2   2027-W10  Grower    1650   1760    +110
+      Nordvik  P1   2027-W09  Grower    1000    983     -17
+      Nordvik  P1   2027-W10  Grower    1100   1082     -18
+      Nordvik  P3   2027-W09  Grower    2000   1967     -33
+      Nordvik  P3   2027-W10  Grower    2200   2163     -37
+      Nordvik  P4   2027-W09  Grower    3000   2950     -50
+      Nordvik  P4   2027-W10  Grower    3300   3245     -55
+      site=Nordvik,pen=P2,month=2027-03: 3150 -> 3360 kg, in 8 writes
+      Committed as revision 5.
+      """
+  })
+}
+
+const two_pens_csv = """
+  site,pen,week,feed,kg
+  Nordvik,P1,2027-W09,Grower,1000
+  Nordvik,P1,2027-W10,Grower,1000
+  Nordvik,P2,2027-W09,Grower,3000
+  Nordvik,P2,2027-W10,Grower,1000
+
+  """
+
+test "a pen's other week gives way to its limit, and only then is its share held back"
+    with scenarios {
+  scenarios.run(main, autostart: false, files: [("rows.csv", two_pens_csv)], () => {
+    _ = printed("init")
+    _ = printed("import rows.csv")
+    _ = printed("lock order month=2027-03")
+    _ = printed("limit feeder pen=P2 --max 4050")
+    expect printed("set week=2027-W09 4400 --rebalance") == """
+      site     pen  week      feed    before  after  change
+      Nordvik  P1   2027-W09  Grower    1000   1100    +100
+      Nordvik  P2   2027-W09  Grower    3000   3300    +300
+      Nordvik  P1   2027-W10  Grower    1000    850    -150
+      Nordvik  P2   2027-W10  Grower    1000    750    -250
+      week=2027-W09: 4000 -> 4400 kg, in 4 writes
+      This is a preview. To write it, add: --commit --revision 3
+      """
+    expect printed("set week=2027-W09 5600 --rebalance --commit") == """
+      site     pen  week      feed    before  after  change
+      Nordvik  P1   2027-W09  Grower    1000   1550    +550
+      Nordvik  P2   2027-W09  Grower    3000   4050   +1050
+      Nordvik  P1   2027-W10  Grower    1000    400    -600
+      Nordvik  P2   2027-W10  Grower    1000      0   -1000
+      week=2027-W09: 4000 -> 5600 kg, in 4 writes
+      Committed as revision 4.
+      """
+  })
+}
+
 test "a total has to be whole kilograms, shared in one way" with scenarios {
   arguments = each("-1", "1.5", "9223372036854775808", "5 --by kg --evenly")
   with_farm(() => { _ = failure("set all {arguments} --commit", 2) })

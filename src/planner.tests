@@ -134,13 +134,13 @@ test "repeating a rebalance changes nothing, even with a hold outside the total"
   expect set_total(edit plan, request) == []
 }
 
-test "a full limit around a rebalance is no obstacle, but each side has to fit one inside it" {
+test "a full limit around a rebalance is no obstacle, and nor is a full one that splits both sides" {
   var plan = small_plan()
   plan.lock("order", figure_of("month=2027-03"))
   plan.limit(Limit { name: "silo", figure: Figure.all(), min: 1800, max: 1800 })
   expect edited(plan, rebalanced("week=2027-W09", 660)) == "100 110 90, 200 220 180, 300 330 270"
   plan.limit(Limit { name: "feeder", figure: figure_of("pen=P3"), max: 900 })
-  expect edited(plan, rebalanced("week=2027-W09", 660)) == "100 120 90, 200 240 180, 300 300 270"
+  expect edited(plan, rebalanced("week=2027-W09", 660)) == "100 110 90, 200 220 180, 300 330 270"
 }
 
 test "a limit between a rebalanced total and its lock counts just its own net change" {
