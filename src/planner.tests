@@ -206,6 +206,8 @@ fn check_edit(world: World, searches: Bool) -> Text {
 
   if writes.is_empty() { return "no change" }
   if searches { expect world.can_reach() }
+  if world.has_split_sides() { return "netted" }
+  expect world.shared_apart() == after
   if writes.all(write => in_mask(world.total, write.row)) { "shared" } else { "rebalanced" }
 }
 
@@ -230,6 +232,25 @@ test "each side of an edit shares its change as the model does, to the kilogram"
   check_edits(60, searches: false)
 }
 
+fn check_crowded_edits(pens: Size, scale: Int, searches: Bool) {
+  basis = each(Basis.amounts, :even, :measure("fish"))
+  var rng = random.new(4), endings = Map<Text, Int>()
+  for _ in 0..1000 {
+    endings.increment(check_edit(World.crowded(edit rng, pens, scale, basis), searches))
+  }
+
+  expect endings["netted"] > 200 and endings["shortfall"] > 100
+}
+
+test "a rebalance under many limits is refused just if a search finds no result" {
+  check_crowded_edits(6, 4, searches: true)
+}
+
+test "a rebalance under many limits shares its change as the model does, to the kilogram" {
+  scale = each(6, 60)  // With small amounts, exact shares often just reach a limit.
+  check_crowded_edits(8, scale, searches: false)
+}
+
 // What a world's edit leaves in each row, or none if it's refused.
 fn amounts_after(world: World) -> List<Int>? {
   var plan = world.plan()
@@ -237,7 +258,7 @@ fn amounts_after(world: World) -> List<Int>? {
   plan.rows.map(row => Int(row.kg))
 }
 
-test "a limit that an edit would stay clear of makes no difference, unless it splits both sides" {
+test "a limit that an edit would stay clear of makes no difference" {
   basis = each(Basis.amounts, :even, :measure("fish"))
   var rng = random.new(3), rebalances = 0
   for _ in 0..8000 {
@@ -247,7 +268,6 @@ test "a limit that an edit would stay clear of makes no difference, unless it sp
 
     // Each row is rounded by less than a kilogram, so the exact shares are clear of it too.
     if after == world.amounts or bound.clearance(after) < after.size { continue }
-    if world.splits_both_sides(bound) { continue }
     expect amounts_after(world) == after
     if after.sum() == world.amounts.sum() { rebalances += 1 }
   }

@@ -1,4 +1,4 @@
-// A model of an edit, written from SPEC.md and NOTES.md. Its plans have one row for each of five
+// A model of an edit, written from SPEC.md and NOTES.md. Its plans have one row for each of a few
 // pens, so that a figure can be any set of rows, written as a mask.
 import random
 import ./exact_shares { Fraction, level_of, positions_of, poured, rounded }
@@ -10,11 +10,12 @@ import ./samples { figure_of, plan_of, row_of }
 import ./sharing { Cap, Part }
 
 const pen_count = 5
+const most_pens = 8
 
 pub fn in_mask(mask: Int, pen: Int) -> Bool { ((mask >> pen) & 1) == 1 }
 
 fn pens_in(mask: Int) -> List<Int> {
-  List.filled_by(pen_count, pen => Int(pen)).filter(pen => in_mask(mask, pen))
+  List.filled_by(most_pens, pen => Int(pen)).filter(pen => in_mask(mask, pen))
 }
 
 fn text_for(mask: Int) -> Text { pens_in(mask).map(pen => "pen=P{pen}").join(",") }
@@ -76,8 +77,37 @@ pub fn World.new(edit rng: random.Rng, scale: Int, basis: Basis, rebalance: Bool
   World { amounts, fish, locks, bounds, total, kg, basis, holds, rebalance }
 }
 
+// A rebalance of the whole plan, under tight limits that nest deeply and mostly split both sides.
+pub fn World.crowded(edit rng: random.Rng, pens: Size, scale: Int, basis: Basis) -> World {
+  everything = (1 << pens) - 1
+  amounts: List<Int> = List.filled_by(pens, _ => rng.below(scale))
+  fish: List<Int?> = List.filled_by(pens, _ => rng.below(scale))
+  bounds = divisions_of(everything, edit rng).map(mask => {
+    sum = sum_in(mask, amounts)
+    Bound { mask, min: max(sum - leeway(edit rng, scale), 0), max: sum + leeway(edit rng, scale) }
+  })
+
+  total = 1 + rng.below(everything - 1)
+  kg = (sum_in(total, amounts) + rng.below(2 * scale - 1) - (scale - 1)).abs()
+  World { amounts, fish, locks: [everything], bounds, total, kg, basis, holds: [], rebalance: true }
+}
+
+fn leeway(edit rng: random.Rng, scale: Int) -> Int { rng.below(1 + scale * rng.below(4) / 4) }
+
+// Cuts a mask in two again and again, and returns some of the pieces.
+fn divisions_of(mask: Int, edit rng: random.Rng) -> List<Int> {
+  if mask == 0 { return [] }
+  if pens_in(mask).size == 1 { return if rng.below(6) == 0 { [mask] } else { [] } }
+  half = mask & rng.below(1 << most_pens)
+  var masks = divisions_of(half, edit rng) + divisions_of(mask & ~half, edit rng)
+  if rng.below(3) > 0 { masks.insert(rng.below(masks.size + 1), mask) }
+  masks
+}
+
+fn World.everything(self) -> Int { (1 << @amounts.size) - 1 }
+
 pub fn World.plan(self) -> Plan {
-  var plan = plan_of(List.filled_by(pen_count, pen => @row(pen)))
+  var plan = plan_of(List.filled_by(@amounts.size, pen => @row(pen)))
   for at, mask in @locks { plan.lock("{at}", figure_for(mask)) }
   for at, bound in @bounds {
     figure = figure_for(bound.mask)
@@ -127,7 +157,7 @@ fn World.enclosing(self) -> List<Kept> { @kept().filter(kept => mask_encloses(ke
 
 // The rows that all the locks and holds around the total share, or else just the total's.
 fn World.scope(self) -> Int {
-  var scope = if @enclosing().is_empty() { @total } else { 31 }
+  var scope = if @enclosing().is_empty() { @total } else { @everything() }
   for kept in @enclosing() { scope &= kept.mask }
   scope
 }
@@ -144,7 +174,7 @@ pub fn World.free(self) -> Int {
 // Each reason that there is to refuse the edit, other than the size of its change.
 pub fn World.objections(self) -> List<Refusal> {
   if @change() == 0 { return [] }
-  var found = overlaps(@enclosing(), 31) + overlaps(@kept(), @scope())
+  var found = overlaps(@enclosing(), @everything()) + overlaps(@kept(), @scope())
   for kept in @enclosing() {
     if kept.mask == @total {
       found.push(:total_locked(figure_for(@total), kept.label))
@@ -206,10 +236,11 @@ fn World.movable(self, side: Side) -> Int {
 }
 
 // Whether a limit has some but not all of the rows that can move, on both sides of a rebalance.
-// Only such a limit has to fit each side by itself. Any other just has to be met in the end.
-pub fn World.splits_both_sides(self, bound: Bound) -> Bool {
+pub fn World.has_split_sides(self) -> Bool {
   [inside, outside] = @sides() else return false
-  [@movable(inside), @movable(outside)].all(pens => not [0, pens].has(pens & bound.mask))
+  @bounds.any(bound => {
+    [@movable(inside), @movable(outside)].all(pens => not [0, pens].has(pens & bound.mask))
+  })
 }
 
 pub fn Bound.clearance(self, amounts: [Int]) -> Int {
@@ -223,15 +254,13 @@ fn World.can_finish(self, amounts: [Int], sides: [Side]) -> Bool {
   side = sides.first() else return @accepts(amounts)
   pens = pens_in(side.mask).filter(pen => @weight(pen) > 0)
   spreads(pens, @change().abs(), side.step).any(changes => {
-    alone = added(@amounts, changes)
-    @bounds.all(bound => not @splits_both_sides(bound) or bound.clearance(alone) >= 0)
-      and @can_finish(added(amounts, changes), sides[1..])
+    @can_finish(added(amounts, changes), sides[1..])
   })
 }
 
 // Each way of taking `count` steps among some pens, as a change for every pen.
 fn spreads(pens: [Int], count: Int, step: Int) -> List<List<Int>> {
-  if count == 0 { return [List.filled(pen_count, 0)] }
+  if count == 0 { return [List.filled(most_pens, 0)] }
   var found = List<List<Int>>()
   for at, pen in pens {
     var rest = spreads(pens[at..], count - 1, step)
@@ -243,26 +272,88 @@ fn spreads(pens: [Int], count: Int, step: Int) -> List<List<Int>> {
 }
 
 fn added(amounts: [Int], changes: [Int]) -> List<Int> {
-  List.filled_by(pen_count, pen => amounts[pen] + changes[pen])
+  List.filled_by(amounts.size, pen => amounts[pen] + changes[pen])
 }
 
-// Each row's kilograms once every side has shared the change, or none if a side can't take it all.
-pub fn World.shared_out(self) -> List<Int>? {
-  var after = copy @amounts
-  amount = @change().abs()
-  if amount == 0 { return after }
-  for side in @sides() {
-    parts = List.filled_by(pen_count, pen => Part {
-      weight: if in_mask(side.mask, pen) { @weight(pen) } else { 0 },
-      room: if side.step > 0 { amount } else { @amounts[pen] },
-    })
+fn World.parts(self, side: Side) -> List<Part> {
+  List.filled_by(@amounts.size, pen => Part {
+    weight: if in_mask(side.mask, pen) { @weight(pen) } else { 0 },
+    room: if side.step > 0 { @change().abs() } else { @amounts[pen] },
+  })
+}
 
-    caps = @bounds.filter_map(bound => @cap_on(side, bound))
-    if level_of(positions_of(parts), poured(parts, caps, amount)) != Fraction(amount) {
-      return none
+// Each pen's share of the change, or none if the side can't take it all.
+fn World.shares(self, side: Side, caps: [Cap]) -> List<Int>? {
+  parts = @parts(side)
+  amount = @change().abs()
+  if level_of(positions_of(parts), poured(parts, caps, amount)) != Fraction(amount) { return none }
+  rounded(parts, caps, amount)
+}
+
+fn Side.moved(self, amounts: [Int], shares: [Int]) -> List<Int> {
+  added(amounts, shares.map(share => @step * share))
+}
+
+// Each row's kilograms after the edit, or none if it doesn't fit. In a rebalance, the total's own
+// pens go first, and the others then make up for just what those took.
+pub fn World.shared_out(self) -> List<Int>? {
+  if @change() == 0 { return @amounts }
+  [inside, outside] = @sides() else return @shared_apart()
+  own = try @shares(inside, @caps_against(inside, @rooms(outside, outside.mask)))
+  others = @shares(outside, @caps_against(outside, own)) else panic("they can make up for it")
+  outside.moved(inside.moved(@amounts, own), others)
+}
+
+// How far each of some pens could move, but for the limits.
+fn World.rooms(self, side: Side, mask: Int) -> List<Int> {
+  @parts(Side { ..side, mask }).map(part => if part.weight > 0 { Int(part.room) } else { 0 })
+}
+
+// Caps every set of a side's pens at the most that the opposite side could make up for.
+fn World.caps_against(self, side: Side, opposite: [Int]) -> List<Cap> {
+  movable = @movable(side)
+  sets = List.filled_by(movable + 1, mask => Int(mask)).filter(mask => mask_encloses(movable, mask))
+  sets.map(mask => Cap {
+    parts: pens_in(mask).map(pen => Size(pen)),
+    room: @most_traded(side.step, @rooms(side, mask), opposite),
+  })
+}
+
+// Trades feed between a pen of each side for as long as any two can, within the limits. As limits
+// nest, no trade ever has to be undone, which the search of every result confirms.
+fn World.most_traded(self, step: Int, take own: List<Int>, take opposite: List<Int>) -> Int {
+  var after = copy @amounts, traded = 0
+  loop {
+    before = traded
+    for one in 0..own.size {
+      for other in 0..opposite.size {
+        var kg = min(own[one], opposite[other])
+        if kg == 0 { continue }
+        (to, from) = if step > 0 { (one, other) } else { (other, one) }
+        for bound in @bounds {
+          (gains, loses) = (in_mask(bound.mask, to), in_mask(bound.mask, from))
+          if gains and not loses { kg = min(kg, bound.max - sum_in(bound.mask, after)) }
+          if loses and not gains { kg = min(kg, sum_in(bound.mask, after) - bound.min) }
+        }
+
+        own[one] -= kg
+        opposite[other] -= kg
+        after[to] += kg
+        after[from] -= kg
+        traded += kg
+      }
     }
 
-    after = added(after, rounded(parts, caps, amount).map(share => side.step * share))
+    if traded == before { return traded }
+  }
+}
+
+// The result when each side shares the change by itself, as it can unless a limit splits both.
+pub fn World.shared_apart(self) -> List<Int>? {
+  var after = copy @amounts
+  for side in @sides() {
+    shares = try @shares(side, @bounds.filter_map(bound => @cap_on(side, bound)))
+    after = side.moved(after, shares)
   }
 
   after
