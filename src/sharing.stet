@@ -4,7 +4,7 @@
 // cap shares its room among its own parts in the same way, at a lower rate. So a cap that isn't
 // reached makes no difference. Exact shares are rounded down, and the kilograms that are left go to
 // the largest remainders that the caps have room for.
-part proofs/sharing
+part netting, proofs/sharing
 
 import ./nesting
 
@@ -98,6 +98,10 @@ data Remainder { part: Size, size: i128 }
 // What some parts were given when their shares were rounded down, and those that may round up.
 data Rounding { given: Kg = 0, remainders: List<Remainder> = [] }
 
+fn Rounding.rank(edit self) {
+  @remainders.sort_by(remainder => (-remainder.size, remainder.part))
+}
+
 // Keeps the largest remainders, and only as many as can round up within `room`.
 fn Rounding.fit(edit self, room: Kg) {
   proved require @given <= room
@@ -105,8 +109,21 @@ fn Rounding.fit(edit self, room: Kg) {
 
   spare = room - @given
   if @remainders.size > spare {
-    @remainders.sort_by(remainder => (-remainder.size, remainder.part))
+    @rank()
     @remainders.truncate(spare)
+  }
+}
+
+// Gives a kilogram to each of the largest remainders, until `amount` has been given in all.
+fn Rounding.round_up(take self, amount: Kg, edit shares: List<Kg>) {
+  proved require @given <= amount <= @given + @remainders.size
+  claim shares.size == old shares.size and shares.sum() == (old shares).sum() + amount - old @given
+
+  @fit(amount)
+  for done, remainder in @remainders {
+    invariant shares.sum() == (old shares).sum() + done
+
+    shares[remainder.part] += 1
   }
 }
 
@@ -114,13 +131,8 @@ fn Rounding.fit(edit self, room: Kg) {
 fn Pool.fill(self, group: Group, amount: Kg, edit shares: List<Kg>) {
   claim shares.size == old shares.size and shares.sum() == (old shares).sum() + amount
 
-  var rounding = @give_rounded_down(group, @rate_for(group, amount), edit shares)
-  rounding.fit(amount)
-  for done, remainder in rounding.remainders {
-    invariant shares.sum() == (old shares).sum() + rounding.given + done
-
-    shares[remainder.part] += 1
-  }
+  rounding = @give_rounded_down(group, @rate_for(group, amount), edit shares)
+  rounding.round_up(amount, edit shares)
 }
 
 // The remainders that it returns can all round up without overfilling a cap inside the group.

@@ -95,3 +95,51 @@ test "shares add up, fit every cap, and are the model's to the kilogram" {
   var rng = random.new(1)
   for _ in 0..5000 { check_random_pool(edit rng, weight_count) }
 }
+
+fn exchange_of(first: [Part], second: [Part], ties: [Tie]) -> Exchange {
+  Exchange(Pool(first, []), Pool(second, []), ties)
+}
+
+fn with_rooms(rooms: [Int]) -> List<Part> { rooms.map(room => Part { weight: 1, room }) }
+
+test "the second side gives way to a tie, and the first only when the second can't" {
+  ties = [Tie { parts: [0, 2], lead: 10, lag: 99 }]
+  exchange = exchange_of(uncapped([3, 1]), with_rooms([50, 50]), ties)
+  expect exchange.share(20) == ([15, 5], [10, 10])
+  expect exchange.share(60) == ([45, 15], [35, 25])
+  expect exchange.share(100) == ([60, 40], [50, 50])
+}
+
+test "what only a tie's own parts can use is kept for them" {
+  ties = [Tie { parts: [0, 2], lead: 99, lag: 10 }]
+  exchange = exchange_of(uncapped([1, 9]), with_rooms([50, 20]), ties)
+  expect exchange.share(30) == ([3, 27], [13, 17])
+  expect exchange.share(60) == ([30, 30], [40, 20])
+}
+
+test "a spare kilogram passes over a part that the other side can't make up for" {
+  ties = [Tie { parts: [0, 1, 5], lead: 0, lag: 0 }]
+  exchange = exchange_of(uncapped([1, 1, 1, 1, 1]), with_rooms([1, 9]), ties)
+  expect exchange.share(2) == ([1, 0, 1, 0, 0], [1, 1])
+}
+
+test "the ties that stop an exchange from taking more are known" {
+  ties = [
+    Tie { parts: [0, 3], lead: 5, lag: 99 },
+    Tie { parts: [1, 4], lead: 99, lag: 7 },
+    Tie { parts: [], lead: 0, lag: 0 },
+  ]
+  leading = exchange_of(with_rooms([99, 2, 1]), with_rooms([10, 50, 50]), ties)
+  expect leading.capacity() == 18 and leading.full_ties() == [0]
+  lagging = exchange_of(with_rooms([99, 2, 99]), with_rooms([10, 50, 50]), ties)
+  expect lagging.capacity() == 69 and lagging.full_ties() == [1]
+}
+
+test "the largest amounts and weights are exchanged exactly" {
+  most = Int.max_value()
+  first = [Part { weight: most, room: most - 10 }, Part { weight: most, room: 10 }]
+  ties = [Tie { parts: [1, 2, 3], lead: most, lag: 3 }]
+  exchange = exchange_of(first, uncapped([most, most, 1]), ties)
+  expect exchange.capacity() == most
+  expect exchange.share(most) == ([most - 10, 10], [7, 6, most - 13])
+}
