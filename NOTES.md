@@ -1,7 +1,7 @@
 # Notes
 
 ## Open questions
-- **In a rebalance, should a limit that splits both sides count just its net change?** Today it has to fit the rise and the fall each by itself, even if they would cancel. Say that a site's March is locked, one pen's March has 100 kg of room, and the site's first week is raised at the cost of the others. That pen's first week gains 100 kg at most, so the pen can lose feed to the others without ever reaching its limit, and if every pen is at its limit, the edit is refused. Counting the net change would accept more, but needs a rule for which side gives way when such a limit is reached.
+- **In a rebalance, do the other rows make up for the total's exact shares, or its rounded ones?** The rounded ones, since the total's own rows are shared first. So the other rows' exact shares are worked out from those whole kilograms. It only matters when a limit that splits both sides is reached, and then by about a kilogram for each of the total's rows in it.
 - **Should an import be refused if the plan has changed since its export?** Today it isn't. Someone who exports, fills in biomass and imports puts the old kilograms back over a colleague's edit in between, unless a lock or a limit stops it. So rule 7 covers only commands that run at once, and a `set` with `--revision`. `import` could take `--revision` too, or let a file have measures and no `kg`.
 - **Should an import refuse an invisible character?** Today a name with one, such as a zero-width space, is a new pen that looks like the old one and isn't under its locks.
 
@@ -13,6 +13,7 @@
 5. Locks that overlap without nesting are refused, and I'm told which ones.
 6. If the free rows can't absorb the change, or I only asked for a preview, nothing is written.
 7. A change is saved whole or not at all, and never overwrites a colleague's.
+8. A rebalance that can keep every lock and limit is accepted, and keeps them, with my total exactly as entered.
 
 ## Other rules
 - A week belongs to its Thursday's month, and is never split.
@@ -20,12 +21,14 @@
 - Locks are refused when they first cross: when the second is made, when an import adds a row that makes them cross, or when an edit brings a hold. A lock may cut across the edited total, as a pen's whole year cuts across a site's March.
 - Limits must nest with each other, and are refused by name in the same way. A limit may cut across a lock.
 - It's the change that is shared by a measure, and not the new total. All of a total's rows move the same way.
-- What a full limit or an emptied row can't take is shared among all the other free rows. A limit that isn't reached makes no difference, unless it splits both sides of a rebalance.
-- Spare kilograms go to the largest remainders. A tie goes to the first row by site, pen, week and feed. A limit that the exact shares reach is filled to the kilogram by its own rows, and a row is passed over if a limit around it has no room left.
+- What a full limit or an emptied row can't take is shared among all the other free rows. A limit that isn't reached makes no difference.
+- Spare kilograms go to the largest remainders. A tie goes to the first row by site, pen, week and feed. A limit that the exact shares reach is filled to the kilogram by its own rows, and a row is passed over if the limits leave no room for it.
 - A row whose kilograms or measure is zero gets no share by that column, so a fallow pen isn't fed by accident. To fill an empty total, use `--evenly` or a measure. An edit never creates a row.
 - Sharing by a measure is refused if a free row lacks it.
 - Whether two figures nest depends on the rows that they have, and not on how they're written. A hold has to nest only among the rows of its edit, and is refused if it has none of them.
-- In a rebalance, the rows of a lock inside the enclosing one don't move. A limit counts just its net change, unless it has some but not all of the rows that can move on both sides (see the open questions). So once a limit around the total is full, its own other rows give the rest.
+- In a rebalance, the rows of a lock inside the enclosing one don't move, and every limit counts only its net change, at both bounds.
+- A rebalance shares the total's own rows first. One is held back only when no sharing among the other free rows could make up for it, and its part goes to the total's remaining rows. The other free rows then all move the opposite way, in proportion, except as far as a limit or zero makes some give more or less.
+- An edit is refused for lack of room only if no such result exists, and "no higher than" or "no lower than" gives the true furthest value.
 - A figure is refused if any value that it names matches none of its rows.
 - Locks and limits cover rows that are imported later. An import that would break one is refused whole, and so is one that lists a row twice.
 - A limit has to be met when it's made. Giving its name and figure again replaces both of its bounds, and repeating a lock changes nothing. The figure's values may come in any order.

@@ -76,7 +76,7 @@ pub fn Exchange.share(self, amount: Kg) -> (List<Kg>, List<Kg>) {
 
 fn Exchange.first_ledger(self) -> Ledger {
   count = @first.parts.size
-  most: List<Kg> = @second.parts.map(part => if part.weight > 0 { part.room } else { 0 })
+  most: List<Kg> = @second.parts.map(part => if part.can_take() { part.room } else { 0 })
   Ledger(@branches, @homes[..count], @homes[count..], most)
 }
 
@@ -85,8 +85,6 @@ fn Exchange.second_ledger(self, first_shares: [Kg]) -> Ledger {
   mirrored = @branches.map(branch => Branch { ..branch, lead: branch.lag, lag: branch.lead })
   Ledger(mirrored, @homes[count..], @homes[..count], first_shares)
 }
-
-fn Pool.takers(self) -> List<Size> { positions(@parts.size).filter(at => @parts[at].weight > 0) }
 
 // How much more one side may take in a branch. The first `allowance` of that is made up for by
 // opposite parts that can't help anyone outside the branch, so it doesn't count in the outer one.

@@ -6,7 +6,7 @@ import ./nesting { has_no_repeats, is_inside }
 import ./plan { Limit, Plan, Row, kg_of }
 import ./refusal { Label, Refusal, Shortfall }
 import ./rules { Region }
-import ./sharing { Cap, Kg, Part, Pool, Weight }
+import ./sharing { Cap, Exchange, Kg, Part, Pool, Tie, Weight }
 
 // What the change is shared in proportion to.
 pub type Basis = amounts | even | measure(Text)
@@ -158,24 +158,40 @@ fn plan_writes(plan: Plan, request: Request) -> List<Write> {
 
   direction: Direction = if change > 0 { :up } else { :down }
   sides = scope.sides(plan, request, direction)
-  tightest = sides.min_by(side => side.pool.capacity()) else panic("the total itself is a side")
-  if tightest.pool.capacity() < change.abs() {
+  tied = if sides is [own, others] { tied_sides(plan, own, others) } else { none }
+
+  // A side that falls just as short by itself is the simpler explanation, so those come first.
+  var reaches = sides.map(side => side.reach())
+  if tied is some(both) { reaches.push(both.reach()) }
+  tightest = reaches.min_by(reach => reach.kg) else panic("the total itself is a side")
+  amount = change.abs()
+  if tightest.kg < amount {
     fail Refusal.cannot_absorb(Shortfall {
       figure: request.figure,
       wanted: request.kg,
-      nearest: current + direction.sign * tightest.pool.capacity(),
-      obstacles: scope.fixed + tightest.full_limits(),
+      nearest: current + direction.sign * tightest.kg,
+      obstacles: scope.fixed + tightest.full_limits,
       weightless_rows: tightest.weightless_rows,
     })
   }
 
-  inside = sides[0].writes(plan, change.abs())
+  shares = if tied is some(both) {
+    (first, second) = both.exchange.share(amount)
+    [first, second]
+  } else {
+    sides.map(side => side.pool.share(amount))
+  }
+
+  inside = sides[0].writes(plan, shares[0])
   proof change_in_all_or_none(plan.rows, inside, request.figure, true)
   other_side = sides.get(1) else return inside
-  outside = other_side.writes(plan, change.abs())
+  outside = other_side.writes(plan, shares[1])
   proof change_in_all_or_none(plan.rows, outside, request.figure, false)
   inside + outside
 }
+
+// The most that some rows can move, and what stops them there.
+data Reach { kg: Kg, full_limits: List<Label>, weightless_rows: Int }
 
 // The rows that an edit may move. They're the total's own, or when it rebalances, those of the
 // smallest lock or hold around the total.
@@ -244,10 +260,7 @@ fn Scope.sides(self, plan: Plan, request: Request, direction: Direction) -> List
 
 // The rows that can take a share.
 fn movable(plan: Plan, rows: [Size], direction: Direction, basis: Basis) -> List<Size> {
-  rows.filter(at => {
-    part = part_for(plan.rows[at], direction, basis)
-    part.weight > 0 and part.room > 0
-  })
+  rows.filter(at => part_for(plan.rows[at], direction, basis).can_take())
 }
 
 // How a limit holds back one side. Usually it caps the side's rows that it covers. But if it has
@@ -265,9 +278,13 @@ fn Restraint.heading(self, direction: Direction) -> Direction {
 }
 
 // The restraints on one side of a rebalance, given the rows that can move on each side. A limit
-// that has all of this side is left to the other. One that splits both restrains each by itself.
+// that has all of this side is left to the other. One that splits both restrains neither by itself.
 fn restraints_on(plan: Plan, side: [Size], opposite: [Size]) -> List<Restraint> {
-  plan.limits.filter(limit => not covers_all(plan, limit.figure, side)).map(limit => {
+  limits = plan.limits.filter(limit => {
+    not covers_all(plan, limit.figure, side) and not splits_both(plan, limit.figure, side, opposite)
+  })
+
+  limits.map(limit => {
     // Limits that share a row lie one inside another, so the rows outside them nest too.
     has_opposite_side = not opposite.is_empty() and covers_all(plan, limit.figure, opposite)
     Restraint { limit, has_opposite_side }
@@ -276,6 +293,49 @@ fn restraints_on(plan: Plan, side: [Size], opposite: [Size]) -> List<Restraint> 
 
 fn covers_all(plan: Plan, figure: Figure, rows: [Size]) -> Bool {
   rows.all(at => figure.covers(plan.rows[at].key))
+}
+
+fn splits(plan: Plan, figure: Figure, rows: [Size]) -> Bool {
+  not covers_all(plan, figure, rows) and rows.any(at => figure.covers(plan.rows[at].key))
+}
+
+fn splits_both(plan: Plan, figure: Figure, side: [Size], opposite: [Size]) -> Bool {
+  splits(plan, figure, side) and splits(plan, figure, opposite)
+}
+
+// Two sides that have to be shared together. The exchange has a tie for each of the limits.
+data TiedSides { exchange: Exchange, limits: List<Label>, weightless_rows: Int }
+
+// Returns none unless a limit splits both sides, since each can be shared by itself until then.
+fn tied_sides(plan: Plan, own: Side, others: Side) -> TiedSides? {
+  claim if result is some(tied) {
+    tied.exchange.part_counts() == (own.pool.part_count(), others.pool.part_count())
+  }
+
+  (moving_own, moving_others) = (own.moving_rows(), others.moving_rows())
+  if not plan.limits.any(limit => splits_both(plan, limit.figure, moving_own, moving_others)) {
+    return none
+  }
+
+  rows = own.rows + others.rows
+  ties = plan.limits.map(limit => tie_for(plan, limit, rows, own.direction))
+  TiedSides {
+    exchange: Exchange(own.pool, others.pool, ties) catch _ { panic("a saved plan's limits nest") },
+    limits: plan.limits.map(limit => limit.label()),
+    weightless_rows: own.weightless_rows + others.weightless_rows,
+  }
+}
+
+// `direction` is the way that the total's own rows go.
+fn tie_for(plan: Plan, limit: Limit, rows: [Size], direction: Direction) -> Tie {
+  ahead = cap_for(plan, Restraint { limit }, rows, direction)
+  lag = room(plan.total(limit.figure), limit.min, limit.max, direction.opposite())
+  Tie { parts: ahead.parts, lead: ahead.room, lag }
+}
+
+fn TiedSides.reach(self) -> Reach {
+  full_limits = @exchange.full_ties().map(at => @limits[at])
+  Reach { kg: @exchange.capacity(), full_limits, weightless_rows: @weightless_rows }
 }
 
 fn smallest_around(regions: [Region], rows: [Size], row_count: Size) -> Region? {
@@ -446,15 +506,19 @@ fn room(kg: Kg, min: Kg, max: Kg?, direction: Direction) -> Kg {
   }
 }
 
-fn Side.full_limits(self) -> List<Label> { @pool.full_caps().map(at => @limits[at]) }
+fn Side.reach(self) -> Reach {
+  full_limits = @pool.full_caps().map(at => @limits[at])
+  Reach { kg: @pool.capacity(), full_limits, weightless_rows: @weightless_rows }
+}
 
-fn Side.writes(self, plan: Plan, amount: Kg) -> List<Write> {
-  proved require has_no_repeats(@rows) and @pool.part_count() == @rows.size
+fn Side.moving_rows(self) -> List<Size> { @pool.takers().map(part => @rows[part]) }
+
+fn Side.writes(self, plan: Plan, shares: [Kg]) -> List<Write> {
+  proved require has_no_repeats(@rows) and shares.size == @rows.size
   claim are_writes_to(plan.rows, result) and every write in result { @rows.has(write.row) }
-  claim net_change(result) == @direction.sign * amount
+  claim net_change(result) == @direction.sign * shares.sum()
 
   var writes = List<Write>()
-  shares = @pool.share(amount)
   for part, share in shares {
     invariant every write in writes { @rows[..part].has(write.row) }
     invariant net_change(writes) == @direction.sign * shares[..part].sum()

@@ -172,6 +172,24 @@ test "a fallow pen outside a full limit doesn't stop a rebalance inside it" {
   expect edited(plan, rebalanced("week=2027-W09", 550)) == "0 0 0, 200 220 180, 300 330 270"
 }
 
+test "a refusal names the limits that tie the two sides" {
+  var plan = plan_of([
+    row_of("P1", 9, 100),
+    row_of("P1", 10, 100),
+    row_of("P2", 9, 100),
+    row_of("P2", 10, 100),
+  ])
+  plan.lock("order", Figure.all())
+  plan.limit(Limit { name: "feeder", figure: figure_of("pen=P1,week=2027-W10"), max: 110 })
+  plan.limit(Limit { name: "barge", figure: figure_of("week=2027-W09"), max: 205 })
+  expect edited(plan, rebalanced("pen=P1", 316))
+    == "the free rows can take pen=P1 no higher than 315 kg, because of limit 'feeder', limit 'barge'"
+  plan.unlimit("barge")
+  plan.limit(Limit { name: "order", figure: figure_of("week=2027-W10"), min: 193 })
+  expect edited(plan, rebalanced("pen=P1", 318))
+    == "the free rows can take pen=P1 no higher than 317 kg, because of limit 'feeder', limit 'order'"
+}
+
 // Makes a world's edit, and expects just what the model does. Returns how it ended.
 fn check_edit(world: World, searches: Bool) -> Text {
   var plan = world.plan()
@@ -187,6 +205,10 @@ fn check_edit(world: World, searches: Bool) -> Text {
     beyond = World { ..world, kg: shortfall.nearest + (world.kg - shortfall.nearest).sign() }
     expect world.shared_out() is none and beyond.shared_out() is none
     expect nearest.shared_out() is not none
+
+    // The limits that are named are enough to stop it there.
+    named = world.named_bounds(shortfall.obstacles)
+    expect World { ..beyond, bounds: named }.shared_out() is none
     if searches {
       expect not world.can_reach() and nearest.can_reach() and not beyond.can_reach()
     }
@@ -235,7 +257,7 @@ test "each side of an edit shares its change as the model does, to the kilogram"
 fn check_crowded_edits(pens: Size, scale: Int, searches: Bool) {
   basis = each(Basis.amounts, :even, :measure("fish"))
   var rng = random.new(4), endings = Map<Text, Int>()
-  for _ in 0..1000 {
+  for _ in 0..1600 {
     endings.increment(check_edit(World.crowded(edit rng, pens, scale, basis), searches))
   }
 

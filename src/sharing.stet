@@ -14,6 +14,8 @@ pub type Weight = Int where it >= 0
 // `room` is the most that the part may take. One with no weight takes nothing.
 pub data Part { weight: Weight, room: Kg }
 
+pub fn Part.can_take(self) -> Bool { @weight > 0 and @room > 0 }
+
 // The most that some parts may take between them.
 pub data Cap { parts: List<Size>, room: Kg }
 
@@ -51,6 +53,10 @@ fn Group.new(position: Size, caps: [Cap], parts_in: [List<Size>], caps_in: [List
 }
 
 pub spec fn Pool.part_count(self) -> Int { @parts.size }
+
+pub fn Pool.takers(self) -> List<Size> {
+  positions(@parts.size).filter(at => @parts[at].can_take())
+}
 
 // The most that can be shared out.
 pub fn Pool.capacity(self) -> Kg { @capacity_of(@root) }

@@ -97,7 +97,10 @@ fn leeway(edit rng: random.Rng, scale: Int) -> Int { rng.below(1 + scale * rng.b
 // Cuts a mask in two again and again, and returns some of the pieces.
 fn divisions_of(mask: Int, edit rng: random.Rng) -> List<Int> {
   if mask == 0 { return [] }
-  if pens_in(mask).size == 1 { return if rng.below(6) == 0 { [mask] } else { [] } }
+  if pens_in(mask).size == 1 {
+    return if rng.below(6) == 0 { [mask] } else { [] }
+  }
+
   half = mask & rng.below(1 << most_pens)
   var masks = divisions_of(half, edit rng) + divisions_of(mask & ~half, edit rng)
   if rng.below(3) > 0 { masks.insert(rng.below(masks.size + 1), mask) }
@@ -126,6 +129,12 @@ fn World.row(self, pen: Int) -> Row {
 pub fn World.request(self) -> Request {
   holds = @holds.map(figure_for)
   Request { figure: figure_for(@total), kg: @kg, basis: @basis, holds, rebalance: @rebalance }
+}
+
+pub fn World.named_bounds(self, labels: [Label]) -> List<Bound> {
+  labels.filter(label => label.kind is :limit).map(label => {
+    @bounds[label.name.to_int() else panic("a limit's name is its position")]
+  })
 }
 
 pub fn World.accepts(self, after: [Int]) -> Bool {
@@ -253,9 +262,8 @@ pub fn World.can_reach(self) -> Bool { @can_finish(@amounts, @sides()) }
 fn World.can_finish(self, amounts: [Int], sides: [Side]) -> Bool {
   side = sides.first() else return @accepts(amounts)
   pens = pens_in(side.mask).filter(pen => @weight(pen) > 0)
-  spreads(pens, @change().abs(), side.step).any(changes => {
-    @can_finish(added(amounts, changes), sides[1..])
-  })
+  spreads(pens, @change().abs(), side.step)
+    .any(changes => { @can_finish(added(amounts, changes), sides[1..]) })
 }
 
 // Each way of taking `count` steps among some pens, as a change for every pen.

@@ -35,3 +35,18 @@ check_edit() {
 
 check_edit 2000000001 kg "$most"
 check_edit 100000003 biomass "$least"
+
+# Moves feed to one pen of every site, while each limited site has to stay just where it is.
+"$PROGRAM" farm unlock order
+"$PROGRAM" farm lock order all
+for site in 3 4 5 6 7 8; do
+  kg=$(total after.csv "S$site")
+  "$PROGRAM" farm limit "silo$site" "site=S$site" --min "$kg" --max "$kg"
+done
+"$PROGRAM" farm set pen=P1 30000001 --by biomass --rebalance --commit > writes
+"$PROGRAM" farm export > rebalanced.csv
+grep -e '^site,' -e ',P1,' rebalanced.csv > pen.csv
+test "$(total pen.csv '.*')" = 30000001
+for site in '.*' S3 S4 S5 S6 S7 S8; do
+  test "$(total rebalanced.csv "$site")" = "$(total after.csv "$site")"
+done
