@@ -240,7 +240,7 @@ test "a pen's other week gives way to its limit, and only then is its share held
     with scenarios {
   scenarios.run(main, autostart: false, files: [("rows.csv", two_pens_csv)], () => {
     _ = printed("init")
-    _ = printed("import rows.csv")
+    expect printed("import rows.csv --revision 0") == "Committed as revision 1."
     _ = printed("lock order month=2027-03")
     _ = printed("limit feeder pen=P2 --max 4050")
     expect printed("set week=2027-W09 4400 --rebalance") == """
@@ -261,6 +261,19 @@ test "a pen's other week gives way to its limit, and only then is its share held
       week=2027-W09: 4000 -> 5600 kg, in 4 writes
       Committed as revision 4.
       """
+
+    // An import of the first rows is now out of date, but measures can still be added.
+    expect failure("import rows.csv --revision 3", 1).contains("revision")
+    write_file(
+      "biomass.csv",
+      """
+        site,pen,week,feed,kg,biomass
+        Nordvik,P1,2027-W09,Grower,1000,120.5
+        Nordvik,P2,2027-W09,Grower,3000,300
+
+        """,
+    )
+    expect printed("import biomass.csv --measures-only") == "Committed as revision 5."
   })
 }
 
@@ -316,6 +329,22 @@ test "an import can't change a locked figure" with scenarios {
     _ = printed("lock vet pen=P2")
     write_file("x.csv", farm_csv.replace("1500", "1501"))
     expect failure("import x.csv", 1) == "lock 'vet' is fixed at 4500 kg, but would be 4501 kg"
+  })
+}
+
+test "an import of an older export needn't undo a colleague's edit" with scenarios {
+  with_farm(() => {
+    expect printed("history") == "1: import 15 rows"
+    write_file("x.csv", printed("export").replace("120.5", "130"))
+    _ = printed("set pen=P3,week=2027-W09 1 --commit")
+    edited = printed("export")
+    for options in ["--revision 1", "--revision 1 --measures-only"] {
+      expect failure("import x.csv {options}", 1)
+        == "the plan is at revision 2, not 1, so export again"
+    }
+
+    expect printed("import x.csv --measures-only") == "Committed as revision 3."
+    expect printed("export") == edited.replace("120.5", "130")
   })
 }
 
