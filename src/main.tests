@@ -348,6 +348,40 @@ test "an import of an older export needn't undo a colleague's edit" with scenari
   })
 }
 
+table Colleague | arguments: Str {
+  only_looks    | "show"
+  sets_total    | "set month=2027-03 20000 --commit"
+  locks_pen     | "lock vet pen=P2"
+  adds_row      | "import pen.csv"
+}
+
+// Each row of an export, without its measures.
+fn kilograms(exported: Str) -> List<Text> {
+  exported.lines().map(line => line.split(',').list()[..5].join(","))
+}
+
+test "whatever a colleague did, an import with either option undoes none of it" with scenarios {
+  colleague = each(Colleague.all)
+  (has_revision, measures_only) = each((true, false), (false, true), (true, true))
+  with_farm(() => {
+    mine = printed("export").replace(",180", ",181").replace(",720,", ",721,")
+    write_file("x.csv", mine)
+    _ = printed(colleague.arguments)
+    theirs = printed("export")
+    var command = "import x.csv"
+    if has_revision { command += " --revision 1" }
+    if measures_only { command += " --measures-only" }
+    if has_revision and colleague is not :only_looks {
+      expect failure(command, 1) == "the plan is at revision 2, not 1, so export again"
+    } else {
+      _ = printed(command)
+      after = printed("export")
+      expect kilograms(after) == kilograms(if measures_only { theirs } else { mine })
+      expect after.count(",181") == 3
+    }
+  })
+}
+
 test "each kind of failure has its exit code" with scenarios {
   with_farm(() => {
     expect run_command("--help").stdout.contains("usage")
