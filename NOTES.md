@@ -2,7 +2,6 @@
 
 ## Open questions
 - **In a rebalance, do the other rows make up for the total's exact shares, or its rounded ones?** The rounded ones, since the total's own rows are shared first. So the other rows' exact shares are worked out from those whole kilograms. It only matters when a limit that splits both sides is reached, and then by about a kilogram for each of the total's rows in it.
-- **Should an import be refused if the plan has changed since its export?** Today it isn't. Someone who exports, fills in biomass and imports puts the old kilograms back over a colleague's edit in between, unless a lock or a limit stops it. So rule 7 covers only commands that run at once, and a `set` with `--revision`. `import` could take `--revision` too, or let a file have measures and no `kg`.
 - **Should an import refuse an invisible character?** Today a name with one, such as a zero-width space, is a new pen that looks like the old one and isn't under its locks.
 
 ## Rules that must always hold
@@ -12,8 +11,10 @@
 4. The free rows share the change in proportion, each to within a kilogram, and no other row moves.
 5. Locks that overlap without nesting are refused, and I'm told which ones.
 6. If the free rows can't absorb the change, or I only asked for a preview, nothing is written.
-7. A change is saved whole or not at all, and never overwrites a colleague's.
+7. A change is saved whole or not at all, and never overwrites a colleague's. But an import with no option sets its file's kilograms, however old they are.
 8. A rebalance that can keep every lock and limit is accepted, and keeps them, with my total exactly as entered.
+9. An import with `--measures-only` never changes a kilogram or adds a row.
+10. An import with `--revision` never saves over a later revision.
 
 ## Other rules
 - A week belongs to its Thursday's month, and is never split.
@@ -33,6 +34,7 @@
 - Locks and limits cover rows that are imported later. An import that would break one is refused whole, and so is one that lists a row twice.
 - A limit has to be met when it's made. Giving its name and figure again replaces both of its bounds, and repeating a lock changes nothing. The figure's values may come in any order.
 - An import keeps the measures that it has no column for, and a blank cell clears one. A measure is 0 or more, with up to six decimals.
+- An import with `--revision` is refused at any other revision, even if it would change nothing.
 - Case matters in names, but not in column headings. In a figure, quote a name that has a comma as CSV does: `"site=Våg, north",pen=P1`.
 - A command that changes nothing succeeds, and makes no revision. That includes an import of values that the plan already has, whichever columns it lists, and setting a total to what it is.
 - Setting a total to what it is doesn't check its holds or measure, even if they're mistyped.

@@ -3,12 +3,12 @@ import cli
 import io
 import system
 import ./figure { BadFigure, Dimension, Figure, Name, read_name }
-import ./plan { Limit, Plan, is_imported, is_removed, kg_of }
+import ./plan { Limit, Plan, has_same_kilograms, is_imported, is_removed, kg_of }
 import ./planner { Basis, Edit, Request }
-import ./refusal { Refusal }
+import ./refusal { Refusal, View }
 import ./report
 import ./sharing { Kg }
-import ./sheet
+import ./sheet { Sheet }
 import ./store
 
 // No command writes a file except through the store, which checks the rules before it saves.
@@ -22,20 +22,25 @@ data Options { folder: cli.File, command: Command }
 Options is cli.Cli { folder as "FOLDER", command as "COMMAND" }
 
 type Command =
-  | init                                     // make an empty plan
-  | import_rows(file: cli.File)              // add or replace rows from a CSV file
-  | export                                   // print every row as CSV
-  | remove(figure: Text)                     // remove rows that have no feed
-  | show(figure: Text?, ShowOptions)         // print a total
-  | set(figure: Text, kg: Kg, SetOptions)    // preview or commit a new value for a total
-  | lock(name: Text, figure: Text)           // keep a figure as it is
-  | unlock(name: Text)                       // remove a lock
-  | limit(name: Text, figure: Text, Bounds)  // keep a figure within bounds
-  | unlimit(name: Text)                      // remove a limit
-  | locks                                    // list the locks and limits
-  | history                                  // list the changes so far
+  | init                                        // make an empty plan
+  | import_rows(file: cli.File, ImportOptions)  // add or replace rows from a CSV file
+  | export                                      // print every row as CSV
+  | remove(figure: Text)                        // remove rows that have no feed
+  | show(figure: Text?, ShowOptions)            // print a total
+  | set(figure: Text, kg: Kg, SetOptions)       // preview or commit a new value for a total
+  | lock(name: Text, figure: Text)              // keep a figure as it is
+  | unlock(name: Text)                          // remove a lock
+  | limit(name: Text, figure: Text, Bounds)     // keep a figure within bounds
+  | unlimit(name: Text)                         // remove a limit
+  | locks                                       // list the locks and limits
+  | history                                     // list the changes so far
 
 Command is cli.Cli { import_rows as "import" }
+
+data ImportOptions {
+  revision: Int?,       // refuse unless the plan is still at this revision
+  measures_only: Bool,  // import just the measures, and change no kilograms
+}
 
 data ShowOptions {
   by: Text?,  // print subtotals too, as in --by pen,month
@@ -78,7 +83,11 @@ fn run(folder: Path, command: Command) -> Text {
   // What's saved is the plan as the command's own change left it, and no other command saves.
   claim before store.save(_, saved) {
     match command {
-      :import_rows(_) => any Plan.put_rows(edited) returned _ { edited == saved.plan }
+      :import_rows(_, options) => if options.measures_only {
+        any Plan.put_measures(edited) returned _ { edited == saved.plan }
+      } else {
+        any Plan.put_rows(edited) returned _ { edited == saved.plan }
+      }
       :remove(_) => any Plan.remove_rows(edited) returned _ { edited == saved.plan }
       :set(_, _, _) => any planner.set_total(edited) returned _ { edited == saved.plan }
       :lock(_, _) => any Plan.lock(edited) returned _ { edited == saved.plan }
@@ -119,6 +128,16 @@ fn run(folder: Path, command: Command) -> Text {
     }
   }
 
+  // An import with --revision never saves over another revision, and one with --measures-only never
+  // changes a kilogram, or adds or loses a row.
+  claim before store.save(_, saved) {
+    if command is :import_rows(_, options) {
+      last store.load returned loaded
+        and (options.revision is none or options.revision == loaded.revision())
+        and (not options.measures_only or has_same_kilograms(loaded.plan.rows, saved.plan.rows))
+    }
+  }
+
   // A preview or a commit plans the edit that was typed, so it rebalances only if it's told to.
   claim before planner.set_total(_, request) {
     command is :set(figure, kg, options)
@@ -135,7 +154,11 @@ fn run(folder: Path, command: Command) -> Text {
       store.create(folder)
       "Made an empty plan.\n"
     }
-    :import_rows(file) => import_rows(folder, file)
+    :import_rows(file, options) => if options.measures_only {
+      import_measures(folder, file, options.revision)
+    } else {
+      import_rows(folder, file, options.revision)
+    }
     :export => sheet.format(store.load(folder).plan.rows)
     :remove(figure) => remove(folder, Figure.parse(figure))
     :show(figure, options) => show(folder, Figure.parse(figure else "all"), options)
@@ -158,7 +181,7 @@ fn commit<E>(folder: Path, summary: Str, make: fn(edit Plan) fails E) -> Text {
 
 data BadInput { message: Text }
 
-fn import_rows(folder: Path, file: cli.File) -> Text {
+fn import_rows(folder: Path, file: cli.File, exported: Int?) -> Text {
   claim before store.save(_, saved) {
     last sheet.parse returned parsed
       and last store.load returned loaded
@@ -172,10 +195,35 @@ fn import_rows(folder: Path, file: cli.File) -> Text {
       and (store.save returned _ or is_imported(loaded.plan.rows, parsed.rows, loaded.plan.rows))
   }
 
+  imported = read_sheet(file, reads_kg: true)
+  commit_import(folder, imported, exported, (edit plan) => {
+    plan.put_rows(imported.rows, imported.measure_names)
+  })
+}
+
+fn import_measures(folder: Path, file: cli.File, exported: Int?) -> Text {
+  imported = read_sheet(file, reads_kg: false)
+  commit_import(folder, imported, exported, (edit plan) => {
+    plan.put_measures(imported.rows, imported.measure_names)
+  })
+}
+
+fn read_sheet(file: cli.File, reads_kg: Bool) -> Sheet {
   text = io.read_text(file.path()) catch e { fail BadInput { message: "{e.unquoted()}" } }
-  imported = sheet.parse(text) catch e { fail BadInput { message: "{file.text()}: {e}" } }
-  summary = "import {imported.rows.size.with_noun("row", "rows")}"
-  commit(folder, summary, (edit plan) => plan.put_rows(imported.rows, imported.measure_names))
+  sheet.parse(text, reads_kg) catch e { fail BadInput { message: "{file.text()}: {e}" } }
+}
+
+fn commit_import<E>(
+  folder: Path,
+  imported: Sheet,
+  exported: Int?,
+  put: fn(edit Plan) fails E,
+) -> Text {
+  report.outcome(store.change(folder, (edit plan, revision) => {
+    verify_revision(exported, revision, :export)
+    put(edit plan)
+    "import {imported.rows.size.with_noun("row", "rows")}"
+  }))
 }
 
 fn remove(folder: Path, figure: Figure) -> Text {
@@ -227,7 +275,7 @@ fn preview_edit(folder: Path, request: Request, previewed: Int?) -> Text {
 
   snapshot = store.load(folder)
   revision = snapshot.revision()
-  verify_revision(previewed, revision)
+  verify_revision(previewed, revision, :preview)
   shown_writes(snapshot.plan, request) + report.previewed(revision)
 }
 
@@ -253,7 +301,7 @@ fn commit_edit(folder: Path, request: Request, previewed: Int?) -> Text {
 
   var written = ""
   outcome = store.change(folder, (edit plan, revision) => {
-    verify_revision(previewed, revision)
+    verify_revision(previewed, revision, :preview)
     writes = planner.set_total(edit plan, request)
     written = report.writes(plan, request, writes)
     "set {report.edit_summary(plan, request, writes)}"
@@ -262,8 +310,10 @@ fn commit_edit(folder: Path, request: Request, previewed: Int?) -> Text {
   written + report.outcome(outcome)
 }
 
-fn verify_revision(previewed: Int?, revision: Size) {
-  if previewed is some(expected) and expected != revision { fail Refusal.stale(expected, revision) }
+fn verify_revision(seen: Int?, revision: Size, view: View) {
+  if seen is some(expected) and expected != revision {
+    fail Refusal.stale(view, expected, revision)
+  }
 }
 
 fn parse_name(typed: Str) -> Name {

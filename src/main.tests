@@ -6,13 +6,14 @@ import server/scenarios {
 
 const farm_csv: Str = embed "../demo/farm.csv"
 const new_pen_csv = "site,pen,week,feed,kg\nNordvik,P5,2027-W09,Starter,0\n"
+const fish_csv = "site,pen,week,feed,kg,fish\nNordvik,P2,2027-W09,Grower,1500,9000\n"
 
 // Runs a test's commands where the folder `farm` has the demo's rows, at revision 1.
 fn with_farm(scene: fn()) {
   scenarios.run(
     main,
     autostart: false,
-    files: [("farm.csv", farm_csv), ("pen.csv", new_pen_csv)],
+    files: [("farm.csv", farm_csv), ("pen.csv", new_pen_csv), ("fish.csv", fish_csv)],
     () => {
       expect printed("init") == "Made an empty plan."
       expect printed("import farm.csv") == "Committed as revision 1."
@@ -348,6 +349,51 @@ test "an import of an older export needn't undo a colleague's edit" with scenari
   })
 }
 
+test "measures are imported alone by the usual rules, whatever the kg column has" with scenarios {
+  (heading, cell) = each(("", ""), (",KG", ",7"), (",kg", ",lots"), (",kg", ","))
+  with_farm(() => {
+    _ = printed("lock vet pen=P1")
+    write_file(
+      "x.csv",
+      """
+        site,pen,week,feed{heading},biomass
+        Nordvik,P1,2027-W08,Grower{cell},
+        Sandvik,P1,2027-W10,Grower{cell},96
+        """,
+    )
+    expect printed("import x.csv --measures-only") == "Committed as revision 3."
+    expect printed("export")
+      == farm_csv.trim_end().replace("900,120.5", "900,").replace("880,95", "880,96")
+    expect printed("import x.csv --measures-only")
+      == "Nothing to change. The plan stays at revision 3."
+  })
+}
+
+test "only an import of measures can do without kg, and it can't add a row" with scenarios {
+  with_farm(() => {
+    write_file(
+      "x.csv",
+      """
+        site,pen,week,feed,fish
+        Nordvik,P1,2027-W09,Grower,5
+        Nordvik,P9,2027-W09,Grower,5
+        """,
+    )
+    expect failure("import x.csv --revision 1", 2) == "x.csv: line 1: the column kg is missing"
+    expect failure("import x.csv --measures-only", 1)
+      == "the plan has no row site=Nordvik,pen=P9,week=2027-W09,feed=Grower, "
+        + "and --measures-only adds none"
+  })
+}
+
+test "an import at another revision is refused, even if it would change nothing" with scenarios {
+  revision = each(0, 2)
+  with_farm(() => {
+    expect failure("import farm.csv --revision {revision}", 1)
+      == "the plan is at revision 1, not {revision}, so export again"
+  })
+}
+
 table Colleague | arguments: Str {
   only_looks    | "show"
   sets_total    | "set month=2027-03 20000 --commit"
@@ -364,7 +410,7 @@ test "whatever a colleague did, an import with either option undoes none of it" 
   colleague = each(Colleague.all)
   (has_revision, measures_only) = each((true, false), (false, true), (true, true))
   with_farm(() => {
-    mine = printed("export").replace(",180", ",181").replace(",720,", ",721,")
+    mine = printed("export").replace(",180\n", ",181\n").replace(",720,", ",721,")
     write_file("x.csv", mine)
     _ = printed(colleague.arguments)
     theirs = printed("export")
@@ -377,7 +423,7 @@ test "whatever a colleague did, an import with either option undoes none of it" 
       _ = printed(command)
       after = printed("export")
       expect kilograms(after) == kilograms(if measures_only { theirs } else { mine })
-      expect after.count(",181") == 3
+      expect after.count(",181\n") == 3
     }
   })
 }
@@ -409,6 +455,8 @@ const state_commands: List<Text> = ["farm export", "farm history"]
 
 table Concurrent | arguments: Str {
   import_pen     | "farm import pen.csv"
+  import_at_1    | "farm import fish.csv --revision 1"
+  import_fish    | "farm import fish.csv --measures-only"
   remove_pen     | "farm remove pen=P5"
   lock_pen       | "farm lock vet pen=P2"
   lock_march     | "farm lock order month=2027-03"

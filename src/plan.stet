@@ -140,6 +140,28 @@ pub fn Plan.put_rows(edit self, take rows: List<Row>, measure_names: [Name]) {
   sort_by_key(edit @rows)
 }
 
+// Whether the same rows have the same kilograms.
+pub spec fn has_same_kilograms(before: [Row], after: [Row]) -> Bool {
+  after.size == before.size
+    and every at, row in before { after[at].key == row.key and after[at].kg == row.kg }
+}
+
+// Gives the rows' measures to the plan's own rows, as `put_rows` does, and ignores their kilograms.
+pub fn Plan.put_measures(edit self, rows: [Row], measure_names: [Name]) {
+  claim has_same_kilograms(old @rows, @rows)
+  claim succeeds == every given in rows {
+    any row in old @rows { row.key == given.key }
+  }
+
+  proof keys_rise(@rows)
+  for row in rows {
+    invariant has_same_kilograms(old @rows, @rows)
+
+    at = position_of(@rows, row.key) else fail Refusal.unknown_row(row.key)
+    @rows[at].measures = merged(@rows[at].measures, row.measures, measure_names)
+  }
+}
+
 fn sort_by_key(edit rows: List<Row>) {
   proved require has_no_key_twice(rows)
   claim is_permutation(rows, old rows) and is_in_order(rows)

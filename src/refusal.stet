@@ -12,6 +12,9 @@ pub Label is Shown {
   fn text(self) -> Text { "{@kind.name} '{@name}'" }
 }
 
+// How the user saw the revision that a command names.
+pub type View = preview | export
+
 pub type Refusal =
   | no_rows(Figure)
   | unused_member(Figure, Member)
@@ -28,7 +31,8 @@ pub type Refusal =
   | idle_hold(Label)
   | no_measure(Key, name: Text)
   | cannot_absorb(Shortfall)
-  | stale(previewed: Int, revision: Size)
+  | stale(View, seen: Int, revision: Size)
+  | unknown_row(Key)
 
 pub Refusal is Shown {
   fn text(self) -> Text {
@@ -49,8 +53,9 @@ pub Refusal is Shown {
       :idle_hold(label) => "{label} has none of this edit's rows"
       :no_measure(key, name) => "the row {key} has no '{name}' to share by"
       :cannot_absorb(shortfall) => shortfall.text()
-      :stale(previewed, revision) =>
-        "the plan is at revision {revision}, not {previewed}, so preview again"
+      :stale(view, seen, revision) =>
+        "the plan is at revision {revision}, not {seen}, so {view.name} again"
+      :unknown_row(key) => "the plan has no row {key}, and --measures-only adds none"
     }
   }
 }

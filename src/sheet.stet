@@ -20,26 +20,27 @@ pub BadSheet is Shown {
 // Headings are matched whatever their case, and so are the names of measures.
 pub fn column_name(typed: Str) -> Text { unicode.nfc(unicode.lower(unicode.trim(typed))) }
 
-pub fn parse(text: Str) -> Sheet {
+// Unless it `reads_kg`, that column may be missing or hold anything, and each row is given 0 kg.
+pub fn parse(text: Str, reads_kg: Bool = true) -> Sheet {
   claim if succeeds { has_no_key_twice(result.rows) }
 
-  read_sheet(text) catch csv.ParseError(e) {
+  read_sheet(text, reads_kg) catch csv.ParseError(e) {
     fail BadSheet { line: e.line, problem: "{e.kind.message()}" }
   }
 }
 
-fn read_sheet(text: Str) -> Sheet {
+fn read_sheet(text: Str, reads_kg: Bool) -> Sheet {
   claim if succeeds { has_no_key_twice(result.rows) }
 
   var reader = csv.named_reader(text, csv.guess_separator(text))
   reader.rename_columns(heading => column_name(csv.unescape_formula(heading)))
-  measure_names = read_headings(reader)
+  measure_names = read_headings(reader, reads_kg)
 
   var rows = List<Row>(), lines = Map<Key, Int>()
   while reader.next() {
     invariant has_no_key_twice(rows) and every row in rows { lines.has(row.key) }
 
-    row = read_row(reader, measure_names)
+    row = read_row(reader, measure_names, reads_kg)
     if lines.get(row.key) is some(earlier) {
       fail BadSheet { line: reader.line, problem: "{row.key} is also on line {earlier}" }
     }
@@ -52,9 +53,9 @@ fn read_sheet(text: Str) -> Sheet {
 }
 
 // Returns the names of the measures.
-fn read_headings(reader: csv.Reader) -> List<Name> {
+fn read_headings(reader: csv.Reader, reads_kg: Bool) -> List<Name> {
   for column in required_columns {
-    if not reader.names.has(column) {
+    if not reader.names.has(column) and (reads_kg or column != "kg") {
       fail BadSheet { line: reader.line, problem: "the column {column} is missing" }
     }
   }
@@ -64,7 +65,7 @@ fn read_headings(reader: csv.Reader) -> List<Name> {
   })
 }
 
-fn read_row(reader: csv.Reader, measure_names: [Name]) -> Row {
+fn read_row(reader: csv.Reader, measure_names: [Name], reads_kg: Bool) -> Row {
   key = Key {
     site: read_cell(reader, "site", "a name", read_name),
     pen: read_cell(reader, "pen", "a name", read_name),
@@ -72,7 +73,11 @@ fn read_row(reader: csv.Reader, measure_names: [Name]) -> Row {
     feed: read_cell(reader, "feed", "a name", read_name),
   }
 
-  kg = read_cell(reader, "kg", "a whole number, 0 or more", text => Kg.of(try text.to_int()))
+  kg = if reads_kg {
+    read_cell(reader, "kg", "a whole number, 0 or more", text => Kg.of(try text.to_int()))
+  } else {
+    0
+  }
 
   var measures = List<Measure>()
   for name in measure_names {
