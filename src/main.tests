@@ -428,6 +428,16 @@ test "whatever a colleague did, an import with either option undoes none of it" 
   })
 }
 
+test "a zero-width space doesn't make a second pen, outside the first one's lock" with scenarios {
+  with_farm(() => {
+    _ = printed("lock vet pen=P1")
+    write_file("x.csv", "{new_pen_csv}Nordvik,P1\u{200b},2027-W09,Grower,500\n")
+    expect failure("import x.csv", 1)
+      == "the new row site=Nordvik,pen=P1\u{200b},week=2027-W09,feed=Grower "
+        + "has the invisible character U+200B"
+  })
+}
+
 test "each kind of failure has its exit code" with scenarios {
   with_farm(() => {
     expect run_command("--help").stdout.contains("usage")
