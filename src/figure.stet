@@ -25,6 +25,18 @@ pub Key is Shown {
   fn text(self) -> Text { "site={@site},pen={@pen},week={@week},feed={@feed}" }
 }
 
+// These can't be seen, so a name that has one looks like another name.
+fn is_invisible(c: Char) -> Bool {
+  c is '\u{ad}' | '\u{200b}'..='\u{200f}' | '\u{202a}'..='\u{202e}' | '\u{2060}' | '\u{feff}'
+}
+
+pub spec fn is_visible(key: Key) -> Bool {
+  opaque
+  not key.site.chars.any(is_invisible)
+    and not key.pen.chars.any(is_invisible)
+    and not key.feed.chars.any(is_invisible)
+}
+
 pub type Dimension = site | pen | feed | week | month | year
 
 // One value of one dimension.

@@ -1,7 +1,7 @@
 // The feed plan: its rows, and the locks and limits on their figures. These methods just make the
 // change that they're asked for, and rules.stet decides whether the result may be saved.
 import bytes { Bytes }
-import ./figure { Figure, Key, Name, meets }
+import ./figure { Figure, Key, Name, is_visible, meets }
 import ./nesting { has_no_repeats }
 import ./refusal { Label, Refusal }
 import ./sharing { Kg }
@@ -110,6 +110,9 @@ pub fn Plan.put_rows(edit self, take rows: List<Row>, measure_names: [Name]) {
 
   claim is_imported(old @rows, rows, @rows)
 
+  // This is the only way that a plan gains a row, so it never gains an invisible character.
+  claim adds_only_visible(old @rows, @rows)
+
   proof keys_rise(@rows)
   var added = List<Row>()
   for done, row in take rows {
@@ -138,6 +141,13 @@ pub fn Plan.put_rows(edit self, take rows: List<Row>, measure_names: [Name]) {
   @rows.append(added)
   prove has_no_key_twice(@rows)
   sort_by_key(edit @rows)
+}
+
+// Whether each row with an invisible character in its key was there before.
+spec fn adds_only_visible(before: [Row], after: [Row]) -> Bool {
+  every row in after {
+    is_visible(row.key) or any had in before { had.key == row.key }
+  }
 }
 
 // Whether the same rows have the same kilograms.
