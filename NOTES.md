@@ -2,7 +2,6 @@
 
 ## Open questions
 - **In a rebalance, do the other rows make up for the total's exact shares, or its rounded ones?** The rounded ones, since the total's own rows are shared first. So the other rows' exact shares are worked out from those whole kilograms. It only matters when a limit that splits both sides is reached, and then by about a kilogram for each of the total's rows in it.
-- **Should an import refuse an invisible character?** Today a name with one, such as a zero-width space, is a new pen that looks like the old one and isn't under its locks.
 
 ## Rules that must always hold
 1. The total that I edit comes out exactly as I entered it, in whole kilograms.
@@ -35,6 +34,7 @@
 - A limit has to be met when it's made. Giving its name and figure again replaces both of its bounds, and repeating a lock changes nothing. The figure's values may come in any order.
 - An import keeps the measures that it has no column for, and a blank cell clears one. A measure is 0 or more, with up to six decimals.
 - An import with `--revision` is refused at any other revision, even if it would change nothing.
+- An invisible character is refused by the row, so a pen that already has one can't be given a new week or feed. The names of locks, limits and measures aren't checked.
 - Case matters in names, but not in column headings. In a figure, quote a name that has a comma as CSV does: `"site=Våg, north",pen=P1`.
 - A command that changes nothing succeeds, and makes no revision. That includes an import of values that the plan already has, whichever columns it lists, and setting a total to what it is.
 - Setting a total to what it is doesn't check its holds or measure, even if they're mistyped.

@@ -30,11 +30,29 @@ fn is_invisible(c: Char) -> Bool {
   c is '\u{ad}' | '\u{200b}'..='\u{200f}' | '\u{202a}'..='\u{202e}' | '\u{2060}' | '\u{feff}'
 }
 
+spec fn has_invisible(text: Str) -> Bool {
+  any c in text.chars { is_invisible(c) }
+}
+
 pub spec fn is_visible(key: Key) -> Bool {
   opaque
-  not key.site.chars.any(is_invisible)
-    and not key.pen.chars.any(is_invisible)
-    and not key.feed.chars.any(is_invisible)
+  not (has_invisible(key.site) or has_invisible(key.pen) or has_invisible(key.feed))
+}
+
+pub fn first_invisible(text: Str) -> Char? {
+  claim (result is not none) == has_invisible(text)
+
+  for c in text.chars {
+    if is_invisible(c) { return c }
+  }
+
+  none
+}
+
+pub fn Key.first_invisible(self) -> Char? {
+  claim (result is none) == is_visible(self)
+
+  first_invisible(@site) else first_invisible(@pen) else first_invisible(@feed)
 }
 
 pub type Dimension = site | pen | feed | week | month | year

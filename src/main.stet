@@ -210,7 +210,9 @@ fn import_measures(folder: Path, file: cli.File, exported: Int?) -> Text {
 
 fn read_sheet(file: cli.File, reads_kg: Bool) -> Sheet {
   text = io.read_text(file.path()) catch e { fail BadInput { message: "{e.unquoted()}" } }
-  sheet.parse(text, reads_kg) catch e { fail BadInput { message: "{file.text()}: {e}" } }
+  sheet.parse(text, reads_kg) catch sheet.BadSheet(e) {
+    fail BadInput { message: "{file.text()}: {e}" }
+  }
 }
 
 fn commit_import<E>(

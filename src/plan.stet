@@ -108,12 +108,14 @@ pub spec fn is_imported(before: [Row], rows: [Row], after: [Row]) -> Bool {
 pub fn Plan.put_rows(edit self, take rows: List<Row>, measure_names: [Name]) {
   proved require has_no_key_twice(rows)
 
-  claim is_imported(old @rows, rows, @rows)
+  claim if succeeds { is_imported(old @rows, rows, @rows) }
 
   // This is the only way that a plan gains a row, so it never gains an invisible character.
   claim adds_only_visible(old @rows, @rows)
+  claim succeeds == adds_only_visible(old @rows, rows)
 
   proof keys_rise(@rows)
+  verify_visible(@rows, rows)
   var added = List<Row>()
   for done, row in take rows {
     invariant @rows.size == old @rows.size
@@ -150,6 +152,17 @@ spec fn adds_only_visible(before: [Row], after: [Row]) -> Bool {
   }
 }
 
+fn verify_visible(known: [Row], rows: [Row]) {
+  proved require is_in_order(known)
+  claim succeeds == adds_only_visible(known, rows)
+
+  for row in rows {
+    if row.key.first_invisible() is some(c) and position_of(known, row.key) is none {
+      fail Refusal.invisible(row.key.text(), c)
+    }
+  }
+}
+
 // Whether the same rows have the same kilograms.
 pub spec fn has_same_kilograms(before: [Row], after: [Row]) -> Bool {
   after.size == before.size
@@ -164,6 +177,7 @@ pub fn Plan.put_measures(edit self, rows: [Row], measure_names: [Name]) {
   }
 
   proof keys_rise(@rows)
+  verify_visible(@rows, rows)  // This says why a row that looks familiar is unknown.
   for row in rows {
     invariant has_same_kilograms(old @rows, @rows)
 

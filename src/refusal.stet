@@ -33,6 +33,7 @@ pub type Refusal =
   | cannot_absorb(Shortfall)
   | stale(View, seen: Int, revision: Size)
   | unknown_row(Key)
+  | invisible(row: Text, Char)
 
 pub Refusal is Shown {
   fn text(self) -> Text {
@@ -56,6 +57,8 @@ pub Refusal is Shown {
       :stale(view, seen, revision) =>
         "the plan is at revision {revision}, not {seen}, so {view.name} again"
       :unknown_row(key) => "the plan has no row {key}, and --measures-only adds none"
+      :invisible(row, c) =>
+        "the new row {row} has the invisible character U+{Int(c).hex(4).upper_ascii()}"
     }
   }
 }

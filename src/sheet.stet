@@ -2,8 +2,9 @@
 // column is a measure.
 import csv
 import unicode
-import ./figure { Key, Name, read_name }
+import ./figure { Key, Name, first_invisible, read_name }
 import ./plan { Measure, Quantity, Row, has_no_key_twice }
+import ./refusal { Refusal }
 import ./sharing { Kg }
 import ./week { Week }
 
@@ -67,10 +68,10 @@ fn read_headings(reader: csv.Reader, reads_kg: Bool) -> List<Name> {
 
 fn read_row(reader: csv.Reader, measure_names: [Name], reads_kg: Bool) -> Row {
   key = Key {
-    site: read_cell(reader, "site", "a name", read_name),
-    pen: read_cell(reader, "pen", "a name", read_name),
+    site: read_name_cell(reader, "site"),
+    pen: read_name_cell(reader, "pen"),
     week: read_cell(reader, "week", "an ISO week, such as 2027-W09", text => Week.read(text)),
-    feed: read_cell(reader, "feed", "a name", read_name),
+    feed: read_name_cell(reader, "feed"),
   }
 
   kg = if reads_kg {
@@ -87,6 +88,16 @@ fn read_row(reader: csv.Reader, measure_names: [Name], reads_kg: Bool) -> Row {
   }
 
   Row { key, kg, measures }
+}
+
+// A direction mark, or an invisible character by itself, is in no name and so in no plan. Its row
+// is refused as any new row with an invisible character is.
+fn read_name_cell(reader: csv.Reader, column: Str) -> Name {
+  read_cell(reader, column, "a name", read_name) catch bad {
+    invisible = first_invisible(cell(reader, column)) else fail bad
+    row = ["site", "pen", "week", "feed"].map(each => "{each}={cell(reader, each)}").join(",")
+    fail Refusal.invisible(row, invisible)
+  }
 }
 
 fn read_quantity(text: Str) -> Quantity? {

@@ -20,7 +20,7 @@ test "a spreadsheet's own CSV is read" {
 }
 
 fn problem(text: Str) -> Text {
-  _ = parse(text) catch e { return e.text() }
+  _ = parse(text) catch BadSheet(e) { return e.text() }
   "none"
 }
 
