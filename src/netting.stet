@@ -235,6 +235,7 @@ fn Ledger.fill(edit self, pool: Pool, parts: [Size], amount: Kg, edit shares: Li
   last = layers.pop() else panic("there are several")
   var left = amount
   for layer in layers {
+    // The last layer takes what's left, so the sum is exact whatever the layers are.
     invariant shares.size == old shares.size and shares.sum() + left == (old shares).sum() + amount
 
     kg = @capacity(pool, layer)

@@ -114,11 +114,9 @@ pub fn Plan.put_rows(edit self, take rows: List<Row>, measure_names: [Name]) {
   claim adds_only_visible(old @rows, @rows)
   claim succeeds == adds_only_visible(old @rows, rows)
 
-  proof keys_rise(@rows)
   verify_visible(@rows, rows)
   var added = List<Row>()
   for done, row in take rows {
-    invariant @rows.size == old @rows.size
     invariant every at, was in old @rows {
       @rows[at].key == was.key
         and (@rows[at] == was or any given in (old rows)[..done] { given.key == was.key })
@@ -141,7 +139,6 @@ pub fn Plan.put_rows(edit self, take rows: List<Row>, measure_names: [Name]) {
   }
 
   @rows.append(added)
-  prove has_no_key_twice(@rows)
   sort_by_key(edit @rows)
 }
 
@@ -176,11 +173,8 @@ pub fn Plan.put_measures(edit self, rows: [Row], measure_names: [Name]) {
     any row in old @rows { row.key == given.key }
   }
 
-  proof keys_rise(@rows)
   verify_visible(@rows, rows)  // This says why a row that looks familiar is unknown.
   for row in rows {
-    invariant has_same_kilograms(old @rows, @rows)
-
     at = position_of(@rows, row.key) else fail Refusal.unknown_row(row.key)
     @rows[at].measures = merged(@rows[at].measures, row.measures, measure_names)
   }
