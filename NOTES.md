@@ -1,7 +1,7 @@
 # Notes
 
 ## Open questions
-- **In a rebalance, do the other rows make up for the total's exact shares, or its rounded ones?** The rounded ones, since the total's own rows are shared first. So the other rows' exact shares are worked out from those whole kilograms. It only matters when a limit that splits both sides is reached, and then by about a kilogram for each of the total's rows in it.
+None.
 
 ## Rules that must always hold
 1. The total that I edit comes out exactly as I entered it, in whole kilograms.
@@ -14,6 +14,8 @@
 8. A rebalance that can keep every lock and limit is accepted, and keeps them, with my total exactly as entered.
 9. An import with `--measures-only` never changes a kilogram or adds a row.
 10. An import with `--revision` never saves over a later revision.
+11. With `--each`, an edit has the same writes, or is refused just the same, as with a separate lock or limit on each part.
+12. No part is ever saved outside its bounds or away from its locked value, even one that's imported later.
 
 ## Other rules
 - A week belongs to its Thursday's month, and is never split.
@@ -27,11 +29,16 @@
 - Sharing by a measure is refused if a free row lacks it.
 - Whether two figures nest depends on the rows that they have, and not on how they're written. A hold has to nest only among the rows of its edit, and is refused if it has none of them.
 - In a rebalance, the rows of a lock inside the enclosing one don't move, and every limit counts only its net change, at both bounds.
-- A rebalance shares the total's own rows first. One is held back only when no sharing among the other free rows could make up for it, and its part goes to the total's remaining rows. The other free rows then all move the opposite way, in proportion, except as far as a limit or zero makes some give more or less.
+- A rebalance shares the total's own rows first. One is held back only when no sharing among the other free rows could make up for it, and its part goes to the total's remaining rows. The other free rows then make up for those rounded shares. They all move the opposite way, in proportion, except as far as a limit or zero makes some give more or less.
 - An edit is refused for lack of room only if no such result exists, and "no higher than" or "no lower than" gives the true furthest value.
 - A figure is refused if any value that it names matches none of its rows.
 - Locks and limits cover rows that are imported later. An import that would break one is refused whole, and so is one that lists a row twice.
-- A limit has to be met when it's made. Giving its name and figure again replaces both of its bounds, and repeating a lock changes nothing. The figure's values may come in any order.
+- A limit has to be met when it's made. Giving its name and figure again replaces both of its bounds, and repeating a lock changes nothing. The figure's values may come in any order, and so may the dimensions of `--each`, but both keep the order that they were first given in.
+- A name is in use for another figure if the dimensions of `--each` differ, or only one of the two has any.
+- A part that's imported later has to nest, and to meet its bounds at once, so a minimum refuses an empty new part. A lock fixes it at 0 kg.
+- A part whose rows are all removed is gone. Its lock or limit stays, even with no parts.
+- A refusal names the first broken part in `show`'s order. If parts don't nest, it names the first lock, limit or part that crosses an earlier one, and the first of those that it crosses.
+- "No higher than" and "no lower than" name the first three parts of each lock or limit that's in the way, and count the rest.
 - An import keeps the measures that it has no column for, and a blank cell clears one. A measure is 0 or more, with up to six decimals.
 - An import with `--revision` is refused at any other revision, even if it would change nothing.
 - An invisible character is refused by the row, so a pen that already has one can't be given a new week or feed. The names of locks, limits and measures aren't checked.
