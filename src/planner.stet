@@ -3,7 +3,7 @@ part proofs/planner
 
 import ./figure { Figure, Key, meets }
 import ./nesting { has_no_repeats, is_inside }
-import ./plan { Limit, Plan, Row, kg_of }
+import ./plan { Plan, Row, kg_of }
 import ./refusal { Label, Refusal, Shortfall }
 import ./rules { Region }
 import ./sharing { Cap, Exchange, Kg, Part, Pool, Tie, Weight }
@@ -157,8 +157,9 @@ fn plan_writes(plan: Plan, request: Request) -> List<Write> {
   }
 
   direction: Direction = if change > 0 { :up } else { :down }
-  sides = scope.sides(plan, request, direction)
-  tied = if sides is [own, others] { tied_sides(plan, own, others) } else { none }
+  limits = limited_figures(plan)
+  sides = scope.sides(plan, request, limits, direction)
+  tied = if sides is [own, others] { tied_sides(plan, limits, own, others) } else { none }
 
   // A side that falls just as short by itself is the simpler explanation, so those come first.
   var reaches = sides.map(side => side.reach())
@@ -227,7 +228,13 @@ fn Scope.new(plan: Plan, request: Request, total_rows: [Size]) -> Scope {
 }
 
 // Each side moves by the whole change: the total's rows one way, and any others the opposite way.
-fn Scope.sides(self, plan: Plan, request: Request, direction: Direction) -> List<Side> {
+fn Scope.sides(
+  self,
+  plan: Plan,
+  request: Request,
+  limits: [Limited],
+  direction: Direction,
+) -> List<Side> {
   proved require has_no_repeats(@free)
   proved require every at in @free {
     at < plan.rows.size and (@is_balanced or meets(plan.rows[at].key, request.figure))
@@ -241,7 +248,7 @@ fn Scope.sides(self, plan: Plan, request: Request, direction: Direction) -> List
   }
 
   if not @is_balanced {
-    restraints = plan.limits.map(limit => Restraint { limit })
+    restraints = limits.map(limit => Restraint { limit })
     return [Side(plan, @free, direction, request.basis, restraints)]
   }
 
@@ -250,26 +257,68 @@ fn Scope.sides(self, plan: Plan, request: Request, direction: Direction) -> List
   opposite = direction.opposite()
   moving_inside = movable(plan, inside, direction, request.basis)
   moving_outside = movable(plan, outside, opposite, request.basis)
-  on_inside = restraints_on(plan, moving_inside, moving_outside)
-  on_outside = restraints_on(plan, moving_outside, moving_inside)
+  on_inside = restraints_on(limits, moving_inside, moving_outside)
+  on_outside = restraints_on(limits, moving_outside, moving_inside)
   [
     Side(plan, inside, direction, request.basis, on_inside),
     Side(plan, outside, opposite, request.basis, on_outside),
   ]
 }
 
+// A limit, with its rows and what they come to before the edit.
+data Limited { label: Label, rows: List<Size>, kg: Kg, min: Kg, max: Kg? }
+
+fn limited_figures(plan: Plan) -> List<Limited> {
+  plan.limits.map(limit => {
+    rows = plan.rows_of(limit.figure)
+    kg = plan.total(limit.figure)
+    Limited { label: limit.label(), rows, kg, min: limit.min, max: limit.max }
+  })
+}
+
+fn Limited.room(self, direction: Direction) -> Kg { room(@kg, @min, @max, direction) }
+
+// Some of the plan's rows, numbered in the order that they were listed. With it, the work for each
+// limit depends only on how many rows that limit has.
+data Selection { size: Size, numbers: List<Size?> }
+
+fn Selection.new(plan: Plan, rows: [Size]) -> Selection {
+  var numbers: List<Size?> = List.filled(plan.rows.size, none)
+  for number, at in rows { numbers[at] = number }
+  Selection { size: rows.size, numbers }
+}
+
+fn Selection.inside(self, limit: Limited) -> List<Size> {
+  limit.rows.filter_map(at => @numbers[at])
+}
+
+fn Selection.outside(self, limit: Limited) -> List<Size> {
+  inside = Set.of(@inside(limit))
+  numbers: List<Size> = List.filled_by(@size, number => number)
+  numbers.filter(number => not inside.has(number))
+}
+
+fn Limited.covers_all(self, rows: Selection) -> Bool { rows.inside(self).size == rows.size }
+
+fn Limited.splits(self, rows: Selection) -> Bool { 0 < rows.inside(self).size < rows.size }
+
+fn Limited.splits_both(self, side: Selection, opposite: Selection) -> Bool {
+  @splits(side) and @splits(opposite)
+}
+
 // The rows that can take a share.
-fn movable(plan: Plan, rows: [Size], direction: Direction, basis: Basis) -> List<Size> {
-  rows.filter(at => part_for(plan.rows[at], direction, basis).can_take())
+fn movable(plan: Plan, rows: [Size], direction: Direction, basis: Basis) -> Selection {
+  Selection(plan, rows.filter(at => part_for(plan.rows[at], direction, basis).can_take()))
 }
 
 // How a limit holds back one side. Usually it caps the side's rows that it covers. But if it has
 // the whole opposite side, those rows just cancel, and it caps the rest: each kilogram that they
 // take moves its figure the opposite way.
-data Restraint { limit: Limit, has_opposite_side: Bool = false }
+data Restraint { limit: read Limited, has_opposite_side: Bool = false }
 
-fn Restraint.applies_to(self, row: Row) -> Bool {
-  @limit.figure.covers(row.key) != @has_opposite_side
+fn Restraint.cap(self, rows: Selection, direction: Direction) -> Cap {
+  parts = if @has_opposite_side { rows.outside(@limit) } else { rows.inside(@limit) }
+  Cap { parts, room: @limit.room(@heading(direction)) }
 }
 
 // Which way the limit's figure goes when the side goes in `direction`.
@@ -279,58 +328,45 @@ fn Restraint.heading(self, direction: Direction) -> Direction {
 
 // The restraints on one side of a rebalance, given the rows that can move on each side. A limit
 // that has all of this side is left to the other. One that splits both restrains neither by itself.
-fn restraints_on(plan: Plan, side: [Size], opposite: [Size]) -> List<Restraint> {
-  limits = plan.limits.filter(limit => {
-    not covers_all(plan, limit.figure, side) and not splits_both(plan, limit.figure, side, opposite)
-  })
+fn restraints_on(limits: [Limited], side: Selection, opposite: Selection) -> List<Restraint> {
+  var restraints = List<Restraint>()
+  for limit in limits {
+    if limit.covers_all(side) or limit.splits_both(side, opposite) { continue }
 
-  limits.map(limit => {
     // Limits that share a row lie one inside another, so the rows outside them nest too.
-    has_opposite_side = not opposite.is_empty() and covers_all(plan, limit.figure, opposite)
-    Restraint { limit, has_opposite_side }
-  })
-}
+    has_opposite_side = opposite.size > 0 and limit.covers_all(opposite)
+    restraints.push(Restraint { limit, has_opposite_side })
+  }
 
-fn covers_all(plan: Plan, figure: Figure, rows: [Size]) -> Bool {
-  rows.all(at => figure.covers(plan.rows[at].key))
-}
-
-fn splits(plan: Plan, figure: Figure, rows: [Size]) -> Bool {
-  not covers_all(plan, figure, rows) and rows.any(at => figure.covers(plan.rows[at].key))
-}
-
-fn splits_both(plan: Plan, figure: Figure, side: [Size], opposite: [Size]) -> Bool {
-  splits(plan, figure, side) and splits(plan, figure, opposite)
+  restraints
 }
 
 // Two sides that have to be shared together. The exchange has a tie for each of the limits.
 data TiedSides { exchange: Exchange, limits: List<Label>, weightless_rows: Int }
 
 // Returns none unless a limit splits both sides, since each can be shared by itself until then.
-fn tied_sides(plan: Plan, own: Side, others: Side) -> TiedSides? {
+fn tied_sides(plan: Plan, limits: [Limited], own: Side, others: Side) -> TiedSides? {
   claim if result is some(tied) {
     tied.exchange.part_counts() == (own.pool.part_count(), others.pool.part_count())
   }
 
-  (moving_own, moving_others) = (own.moving_rows(), others.moving_rows())
-  if not plan.limits.any(limit => splits_both(plan, limit.figure, moving_own, moving_others)) {
-    return none
-  }
+  moving_own = Selection(plan, own.moving_rows())
+  moving_others = Selection(plan, others.moving_rows())
+  if not limits.any(limit => limit.splits_both(moving_own, moving_others)) { return none }
 
-  rows = own.rows + others.rows
-  ties = plan.limits.map(limit => tie_for(plan, limit, rows, own.direction))
+  rows = Selection(plan, own.rows + others.rows)
+  ties = limits.map(limit => tie_for(limit, rows, own.direction))
   TiedSides {
     exchange: Exchange(own.pool, others.pool, ties) catch _ { panic("a saved plan's limits nest") },
-    limits: plan.limits.map(limit => limit.label()),
+    limits: limits.map(limit => limit.label),
     weightless_rows: own.weightless_rows + others.weightless_rows,
   }
 }
 
 // `direction` is the way that the total's own rows go.
-fn tie_for(plan: Plan, limit: Limit, rows: [Size], direction: Direction) -> Tie {
-  ahead = cap_for(plan, Restraint { limit }, rows, direction)
-  lag = room(plan.total(limit.figure), limit.min, limit.max, direction.opposite())
-  Tie { parts: ahead.parts, lead: ahead.room, lag }
+fn tie_for(limit: Limited, rows: Selection, direction: Direction) -> Tie {
+  lag = limit.room(direction.opposite())
+  Tie { parts: rows.inside(limit), lead: limit.room(direction), lag }
 }
 
 fn TiedSides.reach(self) -> Reach {
@@ -458,13 +494,16 @@ fn Side.new(
   }
 
   parts = rows.map(at => part_for(plan.rows[at], direction, basis))
-  relevant = restraints.filter(restraint => {
-    has_bound(restraint.limit, restraint.heading(direction))
-      and rows.any(at => restraint.applies_to(plan.rows[at]))
-  })
+  selection = Selection(plan, rows)
+  var caps = List<Cap>(), limits = List<Label>()
+  for restraint in restraints {
+    cap = restraint.cap(selection, direction)
+    if has_bound(restraint.limit, restraint.heading(direction)) and not cap.parts.is_empty() {
+      caps.push(cap)
+      limits.push(restraint.limit.label)
+    }
+  }
 
-  caps = relevant.map(restraint => cap_for(plan, restraint, rows, direction))
-  limits = relevant.map(restraint => restraint.limit.label())
   weightless_rows = parts.count(part => part.weight == 0 and part.room > 0)
   pool = Pool(parts, caps) catch _ { panic("a saved plan's limits nest") }
   Side { rows, direction, pool, limits, weightless_rows }
@@ -480,22 +519,11 @@ fn part_for(row: Row, direction: Direction, basis: Basis) -> Part {
   Part { weight, room: room(row.kg, 0, none, direction) }
 }
 
-fn has_bound(limit: Limit, direction: Direction) -> Bool {
+fn has_bound(limit: Limited, direction: Direction) -> Bool {
   match direction {
     :up => limit.max is not none
     :down => limit.min > 0
   }
-}
-
-fn cap_for(plan: Plan, restraint: Restraint, rows: [Size], direction: Direction) -> Cap {
-  var parts = List<Size>()
-  for part, at in rows {
-    if restraint.applies_to(plan.rows[at]) { parts.push(part) }
-  }
-
-  limit = restraint.limit
-  kg = plan.total(limit.figure)
-  Cap { parts, room: room(kg, limit.min, limit.max, restraint.heading(direction)) }
 }
 
 // How far an amount can move before it meets a bound.

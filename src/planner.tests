@@ -1,5 +1,5 @@
 import random
-import ./plan { Measure }
+import ./plan { Limit, Measure }
 import ./samples { figure_of, plan_of, row_of, small_plan }
 import ./worlds { World, mask_encloses, in_mask }
 
