@@ -238,12 +238,52 @@ fn Ledger.fill(edit self, pool: Pool, parts: [Size], amount: Kg, edit shares: Li
     // The last layer takes what's left, so the sum is exact whatever the layers are.
     invariant shares.size == old shares.size and shares.sum() + left == (old shares).sum() + amount
 
-    kg = @capacity(pool, layer)
-    @fill(pool, layer, kg, edit shares)
-    left -= kg
+    left -= @fill_to_capacity(pool, layer, edit shares)
   }
 
   @fill(pool, last, left, edit shares)
+}
+
+// Gives some parts all that they can take, and returns how much that was. They get a pool and a
+// ledger of their own, since there may be as many layers as branches.
+fn Ledger.fill_to_capacity(edit self, pool: Pool, parts: [Size], edit shares: List<Kg>) -> Kg {
+  claim shares.size == old shares.size and shares.sum() == (old shares).sum() + result
+
+  own_pool = Pool(parts.map(part => pool.parts[part]), []) catch _ { panic("it has no caps") }
+  own_ledger = @around(parts)
+  amount = own_ledger.capacity(own_pool, own_pool.takers())
+  own_shares = own_ledger.share(own_pool, amount)
+  for done, kg in own_shares {
+    invariant shares.sum() == (old shares).sum() + own_shares[..done].sum()
+
+    shares[parts[done]] += kg
+    @record(parts[done], kg)
+  }
+
+  amount
+}
+
+// Just the accounts around some parts, with those parts numbered in the order that they're listed.
+fn Ledger.around(self, parts: [Size]) -> Ledger {
+  var found = Set<Size>()
+  for part in parts {
+    var next: Size? = @homes[part]
+    while next is some(at) and not found.has(at) {
+      found.add(at)
+      next = @accounts[at].outer
+    }
+  }
+
+  var accounts = List<Account>(), numbers = Map<Size, Size>()
+  for at in found.keys().sorted() {
+    numbers[at] = accounts.size
+    accounts.push(Account {
+      ..@accounts[at],
+      outer: @accounts[at].outer.map(outer => numbers[outer]),
+    })
+  }
+
+  Ledger { accounts, homes: parts.map(part => numbers[@homes[part]]) }
 }
 
 // Records a spare kilogram for each of the largest remainders that has room, up to `amount` in all,

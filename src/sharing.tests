@@ -143,3 +143,13 @@ test "the largest amounts and weights are exchanged exactly" {
   expect exchange.capacity() == most
   expect exchange.share(most) == ([most - 10, 10], [7, 6, most - 13])
 }
+
+test "an exchange is quick even if thousands of its ties fill" {
+  count = 20_000
+  ties: List<Tie> =
+    List.filled_by(count, at => Tie { parts: [at, count + 1 + at], lead: 1, lag: 0 })
+  first = uncapped(List.filled(count + 1, 1))
+  exchange = exchange_of(first, with_rooms(List.filled(count, 1) + [count + 5]), ties)
+  expect exchange.share(2 * count + 5)
+    == (List.filled(count, 2) + [5], List.filled(count, 1) + [count + 5])
+}
