@@ -159,6 +159,38 @@ pub fn Figure.is_same_as(self, other: Figure) -> Bool {
   Set.of(@members()) == Set.of(other.members())
 }
 
+pub fn Key.members(self, dimensions: [Dimension]) -> List<Member> {
+  dimensions.map(dimension => @member(dimension))
+}
+
+// Whether `part` is the one that a key falls in, when a figure is split by some dimensions.
+pub spec fn is_part_for(key: Key, figure: Figure, each: [Dimension], part: Figure) -> Bool {
+  opaque
+  meets(key, figure)
+    and part.conditions
+      == figure.conditions.filter(members => not is_on(members, each))
+        + key.members(each).map(member => [member])
+}
+
+// The figure's conditions on the other dimensions, and then a part's own values.
+pub fn Figure.part(self, each: [Dimension], values: [Member]) -> Figure {
+  others = @conditions.filter(members => not is_on(members, each))
+  Figure { conditions: others + values.map(member => [member]) }
+}
+
+fn is_on(condition: [Member], dimensions: [Dimension]) -> Bool {
+  condition.all(member => dimensions.has(member.dimension()))
+}
+
+// Puts things in the order that `show` lists their parts, which are all of one figure.
+pub fn in_show_order<T: Copy>(items: [T], part_of: fn(T) -> Figure) -> List<T> {
+  claim is_permutation(result, items)
+
+  var labeled = items.map(item => (part_of(item).members().map(member => member.label()), item))
+  labeled.sort_with((a, b) => a.0 < b.0)
+  labeled.map(((_, item)) => item)
+}
+
 // The text is one row of CSV, so a condition is put in double quotes if its name has a comma.
 pub Figure is Shown {
   fn text(self) -> Text {

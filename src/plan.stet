@@ -1,7 +1,7 @@
 // The feed plan: its rows, and the locks and limits on their figures. These methods just make the
 // change that they're asked for, and rules.stet decides whether the result may be saved.
 import bytes { Bytes }
-import ./figure { Figure, Key, Name, is_visible, meets }
+import ./figure { Dimension, Figure, Key, Name, in_show_order, is_part_for, is_visible, meets }
 import ./nesting { has_no_repeats }
 import ./refusal { Label, Refusal }
 import ./sharing { Kg }
@@ -70,6 +70,45 @@ pub fn Plan.rows_of(self, figure: Figure) -> List<Size> {
   }
 
   found
+}
+
+// A figure has a part for each set of values that its rows have in some dimensions. With no
+// dimensions, it's its own only part.
+pub spec fn is_part(rows: [Row], figure: Figure, each: [Dimension], part: Figure) -> Bool {
+  opaque
+  if each.is_empty() { return part == figure }
+  any row in rows { is_part_for(row.key, figure, each, part) }
+}
+
+// A figure, with the rows that contribute to it and what they come to.
+pub data Subtotal { figure: Figure, rows: List<Size>, kg: Kg }
+
+pub spec fn Plan.has_subtotal(self, subtotal: Subtotal) -> Bool {
+  @are_rows_of(subtotal.figure, subtotal.rows) and subtotal.kg == kg_of(@rows, subtotal.figure)
+}
+
+// A figure's parts, in the order that `show` lists them.
+pub fn Plan.parts(self, figure: Figure, each: [Dimension]) -> List<Subtotal> {
+  claim every part in result {
+    @has_subtotal(part) and is_part(@rows, figure, each, part.figure)
+  }
+
+  claim every part: Figure {
+    if is_part(@rows, figure, each, part) {
+      any found in result { found.figure == part }
+    }
+  }
+
+  rows = @rows_of(figure)
+  if each.is_empty() { return [@subtotal(figure, rows)] }
+  groups = rows.group_by(at => @rows[at].key.members(each))
+  parts = groups.map((values, group) => @subtotal(figure.part(each, values), group))
+  in_show_order(parts, part => part.figure)
+}
+
+fn Plan.subtotal(self, take figure: Figure, take rows: List<Size>) -> Subtotal {
+  kg = rows.sum(at => @rows[at].kg)
+  Subtotal { figure, rows, kg }
 }
 
 // The rows of a figure that a user typed. A member that matches nothing is refused, or else a
