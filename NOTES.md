@@ -34,6 +34,7 @@ None.
 - A figure is refused if any value that it names matches none of its rows.
 - Locks and limits cover rows that are imported later. An import that would break one is refused whole, and so is one that lists a row twice.
 - A limit has to be met when it's made. Giving its name and figure again replaces both of its bounds, and repeating a lock changes nothing. The figure's values may come in any order, and so may the dimensions of `--each`, but both keep the order that they were first given in.
+- `--each pen --each week` means `--each pen,week`.
 - A name is in use for another figure if the dimensions of `--each` differ, or only one of the two has any.
 - A part that's imported later has to nest, and to meet its bounds at once, so a minimum refuses an empty new part. A lock fixes it at 0 kg.
 - A part whose rows are all removed is gone. Its lock or limit stays, even with no parts.

@@ -57,6 +57,8 @@ pub fn Key.first_invisible(self) -> Char? {
 
 pub type Dimension = site | pen | feed | week | month | year
 
+pub Dimension is Bytes
+
 // One value of one dimension.
 pub type Member =
   | site(Name)

@@ -60,11 +60,14 @@ data SetOptions {
 SetOptions is cli.Cli { hold as "--hold FIGURE", by as "--by MEASURE" }
 
 data Bounds {
-  min: Kg?,  // the least that the figure may be
-  max: Kg?,  // the most that the figure may be
+  min: Kg?,          // the least that the figure may be
+  max: Kg?,          // the most that the figure may be
+  each: List<Text>,  // limit each part of the figure, as in --each pen,week
 } where min is not none or max is not none, "--min or --max is needed"
 
-Bounds is cli.Cli { min as "--min KG", max as "--max KG" }
+Bounds is cli.Cli {
+  min as "--min KG", max as "--max KG", each as "--each DIMENSIONS"
+}
 
 fn run(folder: Path, command: Command) -> Text {
   claim io.save.calls.size <= 1
@@ -237,13 +240,24 @@ fn remove(folder: Path, figure: Figure) -> Text {
 }
 
 fn show(folder: Path, figure: Figure, options: ShowOptions) -> Text {
-  dimensions = if options.by is some(words) {
-    words.split(',').map(word => Dimension.parse(word))
-  } else {
-    []
+  dimensions = if options.by is some(words) { parse_dimensions(words) } else { [] }
+  report.totals(store.load(folder).plan, figure, dimensions)
+}
+
+fn parse_dimensions(words: Str) -> List<Dimension> {
+  words.split(',').map(word => Dimension.parse(word))
+}
+
+// If --each is given again, it adds to the dimensions.
+fn parse_each(typed: [Text]) -> List<Dimension> {
+  each = typed.flat_map(words => parse_dimensions(words))
+  for at, dimension in each {
+    if each[..at].has(dimension) {
+      fail BadInput { message: "--each has {dimension.name} twice" }
+    }
   }
 
-  report.totals(store.load(folder).plan, figure, dimensions)
+  each
 }
 
 fn set(folder: Path, figure: Figure, kg: Kg, options: SetOptions) -> Text {
@@ -331,13 +345,14 @@ fn unlock(folder: Path, name: Name) -> Text {
 }
 
 fn limit(folder: Path, name: Name, figure: Figure, bounds: Bounds) -> Text {
-  wanted = Limit { name, figure, min: bounds.min else 0, max: bounds.max }
+  each = parse_each(bounds.each)
+  wanted = Limit { name, figure, min: bounds.min else 0, max: bounds.max, each }
   if wanted.max is some(max) and wanted.min > max {
     fail BadInput { message: "--min is above --max" }
   }
 
-  summary = "limit '{name}' on {figure}, {report.bounds(wanted)}"
-  commit(folder, summary, (edit plan) => plan.limit(wanted))
+  rule = report.bounds(wanted.min, wanted.max) + report.for_each(each)
+  commit(folder, "limit '{name}' on {figure}, {rule}", (edit plan) => plan.limit(wanted))
 }
 
 fn unlimit(folder: Path, name: Name) -> Text {

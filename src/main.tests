@@ -325,6 +325,82 @@ test "a lock that crosses another, or a limit that isn't met, is refused by name
   })
 }
 
+const limit_feeders = "limit feeder site=Nordvik --each pen,week --max 3400"
+
+test "one limit holds back each pen and week, and not their sum" with scenarios {
+  with_farm(() => {
+    expect printed(limit_feeders) == "Committed as revision 2."
+    expect printed("set pen=P4,month=2027-03 6700") == """
+      site     pen  week      feed    before  after  change
+      Nordvik  P4   2027-W09  Grower    3000   3300    +300
+      Nordvik  P4   2027-W10  Grower    3300   3400    +100
+      pen=P4,month=2027-03: 6300 -> 6700 kg, in 2 writes
+      This is a preview. To write it, add: --commit --revision 2
+      """
+    expect printed("locks") == """
+      name    figure        rule                               kg
+      feeder  site=Nordvik  at most 3400 for each pen,week  22500
+      """
+    expect printed("history")
+      .ends_with("2: limit 'feeder' on site=Nordvik, at most 3400 for each pen,week")
+    _ = printed("unlimit feeder")
+    expect printed("locks") == "There are no locks or limits."
+  })
+}
+
+test "a limit is refused whole, and names the first part that's out of bounds" with scenarios {
+  with_farm(() => {
+    expect failure("limit feeder site=Nordvik --each pen,week --max 2100", 1)
+      == "limit 'feeder' for site=Nordvik,pen=P3,week=2027-W10 allows at most 2100 kg, but would have 2200 kg"
+    expect failure("limit feeder site=Nordvik --each week,pen --max 2100", 1)
+      == "limit 'feeder' for site=Nordvik,week=2027-W08,pen=P4 allows at most 2100 kg, but would have 2700 kg"
+    expect failure("limit feeder all --each week,site --min 750 --max 7000", 1)
+      == "limit 'feeder' for week=2027-W08,site=Sandvik needs at least 750 kg, but would have 720 kg"
+  })
+}
+
+test "a part that's imported later has the same bounds at once" with scenarios {
+  with_farm(() => {
+    _ = printed("{limit_feeders} --min 1")
+    expect failure("import pen.csv", 1)
+      == "limit 'feeder' for site=Nordvik,pen=P5,week=2027-W09 needs at least 1 kg, but would have 0 kg"
+    write_file("x.csv", new_pen_csv.replace(",0\n", ",3401\n"))
+    expect failure("import x.csv", 1)
+      == "limit 'feeder' for site=Nordvik,pen=P5,week=2027-W09 allows at most 3400 kg, but would have 3401 kg"
+    write_file("x.csv", new_pen_csv.replace(",0\n", ",3400\n"))
+    expect printed("import x.csv") == "Committed as revision 3."
+  })
+}
+
+test "a limit gets new bounds only with the same dimensions, in any order" with scenarios {
+  with_farm(() => {
+    _ = printed(limit_feeders)
+    expect printed("limit feeder site=Nordvik --each week,pen --max 3400")
+      == "Nothing to change. The plan stays at revision 2."
+    _ = printed("limit feeder site=Nordvik --each week --each pen --min 5")
+    expect printed("locks").contains("  at least 5 for each pen,week  ")
+    _ = printed("limit silo site=Nordvik --min 5")
+    for other in [
+      "feeder",
+      "feeder --each pen",
+      "feeder --each pen,week,feed",
+      "silo --each site",
+    ] {
+      expect failure("limit {other} site=Nordvik --min 5", 1)
+        .ends_with("is in use for another figure")
+    }
+  })
+}
+
+test "--each needs dimensions that are known and different" with scenarios {
+  command = "limit feeder all --max 99999"
+  with_farm(() => {
+    expect failure("{command} --each pen,week,pen", 2) == "--each has pen twice"
+    expect failure("{command} --each cage", 2).starts_with("'cage' isn't one of site, pen")
+    for rest in ["", "''", "pen,", "pen --each pen"] { _ = failure("{command} --each {rest}", 2) }
+  })
+}
+
 test "an import can't change a locked figure" with scenarios {
   with_farm(() => {
     _ = printed("lock vet pen=P2")

@@ -22,9 +22,18 @@ pub data Lock { name: Name, figure: Figure, kg: Kg }
 
 pub fn Lock.label(self) -> Label { Label { kind: :lock, name: @name } }
 
-pub data Limit { name: Name, figure: Figure, min: Kg = 0, max: Kg? = none }
+// With dimensions in `each`, the bounds are for each of the figure's parts, and not for the whole.
+pub data Limit {
+  name: Name,
+  figure: Figure,
+  min: Kg = 0,
+  max: Kg? = none,
+  each: List<Dimension> = [],
+}
 
-pub fn Limit.label(self) -> Label { Label { kind: :limit, name: @name } }
+pub fn Limit.label(self, part: Figure) -> Label {
+  Label { kind: :limit, name: @name, part: if @each.is_empty() { none } else { part } }
+}
 
 pub type Plan {
   pub readonly rows: List<Row> = [],
@@ -282,6 +291,10 @@ pub fn Plan.remove_rows(edit self, figure: Figure) {
   prove is_in_order(@rows)
 }
 
+fn are_same(a: [Dimension], b: [Dimension]) -> Bool {
+  a.all(dimension => b.has(dimension)) and b.all(dimension => a.has(dimension))
+}
+
 pub fn Plan.lock(edit self, name: Name, figure: Figure) {
   _ = @find(figure)
   if @locks.first_where(lock => lock.name == name) is some(existing) {
@@ -300,12 +313,13 @@ pub fn Plan.unlock(edit self, name: Str) {
   _ = @locks.remove(at)
 }
 
-// Adds a limit, or gives new bounds to the one with the same name and figure.
+// Adds a limit, or gives new bounds to the one with the same name, figure and dimensions.
 pub fn Plan.limit(edit self, take limit: Limit) {
   claim if succeeds {
     any kept in @limits {
-      kept == Limit { ..limit, figure: kept.figure }
+      kept == Limit { ..limit, figure: kept.figure, each: kept.each }
         and (kept.figure == limit.figure or kept.figure.is_same_as(limit.figure))
+        and are_same(kept.each, limit.each)
     }
   }
 
@@ -314,9 +328,12 @@ pub fn Plan.limit(edit self, take limit: Limit) {
   _ = @find(limit.figure)
   at = @limits.find_where(other => other.name == limit.name) else return @limits.push(limit)
   edit existing = @limits[at]
-  if not existing.figure.is_same_as(limit.figure) { fail Refusal.name_taken(limit.name) }
+  if not (existing.figure.is_same_as(limit.figure) and are_same(existing.each, limit.each)) {
+    fail Refusal.name_taken(limit.name)
+  }
 
-  // The figure keeps its spelling, so that giving the same bounds again isn't a change.
+  // The figure and dimensions keep their order, so that giving the same bounds again isn't a
+  // change.
   (existing.min, existing.max) = (limit.min, limit.max)
 }
 

@@ -5,7 +5,7 @@ import ./figure { Figure, Key, meets }
 import ./nesting { has_no_repeats, is_inside }
 import ./plan { Plan, Row, kg_of }
 import ./refusal { Label, Refusal, Shortfall }
-import ./rules { Region }
+import ./rules { Bounded, Region }
 import ./sharing { Cap, Exchange, Kg, Part, Pool, Tie, Weight }
 
 // What the change is shared in proportion to.
@@ -157,7 +157,7 @@ fn plan_writes(plan: Plan, request: Request) -> List<Write> {
   }
 
   direction: Direction = if change > 0 { :up } else { :down }
-  limits = limited_figures(plan)
+  limits = rules.limited_parts(plan)
   sides = scope.sides(plan, request, limits, direction)
   tied = if sides is [own, others] { tied_sides(plan, limits, own, others) } else { none }
 
@@ -232,7 +232,7 @@ fn Scope.sides(
   self,
   plan: Plan,
   request: Request,
-  limits: [Limited],
+  limits: [Bounded],
   direction: Direction,
 ) -> List<Side> {
   proved require has_no_repeats(@free)
@@ -265,19 +265,6 @@ fn Scope.sides(
   ]
 }
 
-// A limit, with its rows and what they come to before the edit.
-data Limited { label: Label, rows: List<Size>, kg: Kg, min: Kg, max: Kg? }
-
-fn limited_figures(plan: Plan) -> List<Limited> {
-  plan.limits.map(limit => {
-    rows = plan.rows_of(limit.figure)
-    kg = plan.total(limit.figure)
-    Limited { label: limit.label(), rows, kg, min: limit.min, max: limit.max }
-  })
-}
-
-fn Limited.room(self, direction: Direction) -> Kg { room(@kg, @min, @max, direction) }
-
 // Some of the plan's rows, numbered in the order that they were listed. With it, the work for each
 // limit depends only on how many rows that limit has.
 data Selection { size: Size, numbers: List<Size?> }
@@ -288,22 +275,22 @@ fn Selection.new(plan: Plan, rows: [Size]) -> Selection {
   Selection { size: rows.size, numbers }
 }
 
-fn Selection.inside(self, limit: Limited) -> List<Size> {
-  limit.rows.filter_map(at => @numbers[at])
+fn Selection.inside(self, limit: Bounded) -> List<Size> {
+  limit.part.rows.filter_map(at => @numbers[at])
 }
 
-fn Selection.outside(self, limit: Limited) -> List<Size> {
+fn Selection.outside(self, limit: Bounded) -> List<Size> {
   inside = Set.of(@inside(limit))
   numbers: List<Size> = List.filled_by(@size, number => number)
   numbers.filter(number => not inside.has(number))
 }
 
-fn Limited.covers_all(self, rows: Selection) -> Bool { rows.inside(self).size == rows.size }
+fn Selection.is_covered_by(self, limit: Bounded) -> Bool { @inside(limit).size == @size }
 
-fn Limited.splits(self, rows: Selection) -> Bool { 0 < rows.inside(self).size < rows.size }
+fn Selection.is_split_by(self, limit: Bounded) -> Bool { 0 < @inside(limit).size < @size }
 
-fn Limited.splits_both(self, side: Selection, opposite: Selection) -> Bool {
-  @splits(side) and @splits(opposite)
+fn splits_both(limit: Bounded, side: Selection, opposite: Selection) -> Bool {
+  side.is_split_by(limit) and opposite.is_split_by(limit)
 }
 
 // The rows that can take a share.
@@ -314,11 +301,11 @@ fn movable(plan: Plan, rows: [Size], direction: Direction, basis: Basis) -> Sele
 // How a limit holds back one side. Usually it caps the side's rows that it covers. But if it has
 // the whole opposite side, those rows just cancel, and it caps the rest: each kilogram that they
 // take moves its figure the opposite way.
-data Restraint { limit: read Limited, has_opposite_side: Bool = false }
+data Restraint { limit: read Bounded, has_opposite_side: Bool = false }
 
 fn Restraint.cap(self, rows: Selection, direction: Direction) -> Cap {
   parts = if @has_opposite_side { rows.outside(@limit) } else { rows.inside(@limit) }
-  Cap { parts, room: @limit.room(@heading(direction)) }
+  Cap { parts, room: room_in(@limit, @heading(direction)) }
 }
 
 // Which way the limit's figure goes when the side goes in `direction`.
@@ -328,13 +315,13 @@ fn Restraint.heading(self, direction: Direction) -> Direction {
 
 // The restraints on one side of a rebalance, given the rows that can move on each side. A limit
 // that has all of this side is left to the other. One that splits both restrains neither by itself.
-fn restraints_on(limits: [Limited], side: Selection, opposite: Selection) -> List<Restraint> {
+fn restraints_on(limits: [Bounded], side: Selection, opposite: Selection) -> List<Restraint> {
   var restraints = List<Restraint>()
   for limit in limits {
-    if limit.covers_all(side) or limit.splits_both(side, opposite) { continue }
+    if side.is_covered_by(limit) or splits_both(limit, side, opposite) { continue }
 
     // Limits that share a row lie one inside another, so the rows outside them nest too.
-    has_opposite_side = opposite.size > 0 and limit.covers_all(opposite)
+    has_opposite_side = opposite.size > 0 and opposite.is_covered_by(limit)
     restraints.push(Restraint { limit, has_opposite_side })
   }
 
@@ -345,14 +332,14 @@ fn restraints_on(limits: [Limited], side: Selection, opposite: Selection) -> Lis
 data TiedSides { exchange: Exchange, limits: List<Label>, weightless_rows: Int }
 
 // Returns none unless a limit splits both sides, since each can be shared by itself until then.
-fn tied_sides(plan: Plan, limits: [Limited], own: Side, others: Side) -> TiedSides? {
+fn tied_sides(plan: Plan, limits: [Bounded], own: Side, others: Side) -> TiedSides? {
   claim if result is some(tied) {
     tied.exchange.part_counts() == (own.pool.part_count(), others.pool.part_count())
   }
 
   moving_own = Selection(plan, own.moving_rows())
   moving_others = Selection(plan, others.moving_rows())
-  if not limits.any(limit => limit.splits_both(moving_own, moving_others)) { return none }
+  if not limits.any(limit => splits_both(limit, moving_own, moving_others)) { return none }
 
   rows = Selection(plan, own.rows + others.rows)
   ties = limits.map(limit => tie_for(limit, rows, own.direction))
@@ -364,9 +351,9 @@ fn tied_sides(plan: Plan, limits: [Limited], own: Side, others: Side) -> TiedSid
 }
 
 // `direction` is the way that the total's own rows go.
-fn tie_for(limit: Limited, rows: Selection, direction: Direction) -> Tie {
-  lag = limit.room(direction.opposite())
-  Tie { parts: rows.inside(limit), lead: limit.room(direction), lag }
+fn tie_for(limit: Bounded, rows: Selection, direction: Direction) -> Tie {
+  lag = room_in(limit, direction.opposite())
+  Tie { parts: rows.inside(limit), lead: room_in(limit, direction), lag }
 }
 
 fn TiedSides.reach(self) -> Reach {
@@ -519,11 +506,15 @@ fn part_for(row: Row, direction: Direction, basis: Basis) -> Part {
   Part { weight, room: room(row.kg, 0, none, direction) }
 }
 
-fn has_bound(limit: Limited, direction: Direction) -> Bool {
+fn has_bound(limit: Bounded, direction: Direction) -> Bool {
   match direction {
     :up => limit.max is not none
     :down => limit.min > 0
   }
+}
+
+fn room_in(limit: Bounded, direction: Direction) -> Kg {
+  room(limit.part.kg, limit.min, limit.max, direction)
 }
 
 // How far an amount can move before it meets a bound.

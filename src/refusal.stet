@@ -5,11 +5,14 @@ import ./sharing { Kg }
 // A hold is a lock that lasts for one edit, and its name is its figure.
 pub type Kind = lock | hold | limit
 
-// A lock, a hold or a limit, as a message names it.
-pub data Label { kind: Kind, name: Text }
+// A lock, a hold or a limit, or one of its parts, as a message names it.
+pub data Label { kind: Kind, name: Text, part: Figure? = none }
 
 pub Label is Shown {
-  fn text(self) -> Text { "{@kind.name} '{@name}'" }
+  fn text(self) -> Text {
+    part = @part else return "{@kind.name} '{@name}'"
+    "{@kind.name} '{@name}' for {part}"
+  }
 }
 
 // How the user saw the revision that a command names.

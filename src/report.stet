@@ -1,8 +1,9 @@
 // Words and tables for the planner to read.
 import unicode
 import ./figure { Dimension, Figure, Key }
-import ./plan { Limit, Plan }
+import ./plan { Plan }
 import ./planner { Request, Write }
+import ./sharing { Kg }
 import ./store { Outcome }
 
 // A figure's total, after its subtotals if there are dimensions to group by.
@@ -54,16 +55,23 @@ pub fn locks_and_limits(plan: Plan) -> Text {
   }
 
   for limit in plan.limits {
-    lines.push([limit.name, limit.figure.text(), bounds(limit), "{plan.total(limit.figure)}"])
+    rule = bounds(limit.min, limit.max) + for_each(limit.each)
+    lines.push([limit.name, limit.figure.text(), rule, "{plan.total(limit.figure)}"])
   }
 
   if lines.is_empty() { return "There are no locks or limits.\n" }
   table_of(["name", "figure", "rule"], ["kg"], lines)
 }
 
-pub fn bounds(limit: Limit) -> Text {
-  max = limit.max else return "at least {limit.min}"
-  if limit.min == 0 { "at most {max}" } else { "from {limit.min} to {max}" }
+pub fn bounds(min: Kg, max: Kg?) -> Text {
+  most = max else return "at least {min}"
+  if min == 0 { "at most {most}" } else { "from {min} to {most}" }
+}
+
+// How the rule of a lock or a limit ends.
+pub fn for_each(each: [Dimension]) -> Text {
+  if each.is_empty() { return "" }
+  " for each {each.map(dimension => dimension.name).join(",")}"
 }
 
 pub fn history(summaries: [Text]) -> Text {

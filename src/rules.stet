@@ -1,8 +1,9 @@
 // The rules that every saved plan keeps, whichever command changed it.
 import ./figure { Figure, meets }
 import ./nesting { cross, has_no_repeats }
-import ./plan { Plan, Row, kg_of }
+import ./plan { Plan, Row, Subtotal, is_part, kg_of }
 import ./refusal { Label, Refusal }
+import ./sharing { Kg }
 
 pub spec fn keeps_locks(plan: Plan) -> Bool {
   every lock in plan.locks { kg_of(plan.rows, lock.figure) == lock.kg }
@@ -10,8 +11,26 @@ pub spec fn keeps_locks(plan: Plan) -> Bool {
 
 pub spec fn keeps_limits(plan: Plan) -> Bool {
   every limit in plan.limits {
-    kg_of(plan.rows, limit.figure) >= limit.min
-      and if limit.max is some(max) { kg_of(plan.rows, limit.figure) <= max } else { true }
+    every part: Figure {
+      if is_part(plan.rows, limit.figure, limit.each, part) {
+        is_within(kg_of(plan.rows, part), limit.min, limit.max)
+      }
+    }
+  }
+}
+
+spec fn is_within(kg: Int, min: Int, max: Kg?) -> Bool {
+  kg >= min and if max is some(most) { kg <= most } else { true }
+}
+
+// Whether a figure has a limit, of its own or as a part.
+spec fn is_limited(plan: Plan, part: Figure) -> Bool {
+  any limit in plan.limits { is_part(plan.rows, limit.figure, limit.each, part) }
+}
+
+spec fn names_limit(plan: Plan, label: Label, part: Figure) -> Bool {
+  any limit in plan.limits {
+    is_part(plan.rows, limit.figure, limit.each, part) and label == limit.label(part)
   }
 }
 
@@ -30,8 +49,10 @@ pub spec fn locks_nest(plan: Plan) -> Bool {
 }
 
 pub spec fn limits_nest(plan: Plan) -> Bool {
-  every a in plan.limits {
-    every b in plan.limits { not overlap(plan.rows, a.figure, b.figure) }
+  every a: Figure {
+    every b: Figure {
+      if is_limited(plan, a) and is_limited(plan, b) { not overlap(plan.rows, a, b) }
+    }
   }
 }
 
@@ -53,9 +74,9 @@ pub fn verify(plan: Plan) {
         a.label() == first and b.label() == second and overlap(plan.rows, a.figure, b.figure)
       }
     }
-      or any a in plan.limits {
-        any b in plan.limits {
-          a.label() == first and b.label() == second and overlap(plan.rows, a.figure, b.figure)
+      or any a: Figure {
+        any b: Figure {
+          names_limit(plan, first, a) and names_limit(plan, second, b) and overlap(plan.rows, a, b)
         }
       }
   }
@@ -68,38 +89,66 @@ pub fn verify(plan: Plan) {
     if kg != lock.kg { fail Refusal.lock_broken(lock.label(), lock.kg, kg) }
   }
 
-  for limit in plan.limits {
-    kg = plan.total(limit.figure)
-    if kg < limit.min { fail Refusal.below_limit(limit.label(), limit.min, kg) }
-    if limit.max is some(max) and kg > max { fail Refusal.above_limit(limit.label(), max, kg) }
+  limits = limited_parts(plan)
+  for limit in limits {
+    kg = limit.part.kg
+    if kg < limit.min { fail Refusal.below_limit(limit.label, limit.min, kg) }
+    if limit.max is some(max) and kg > max { fail Refusal.above_limit(limit.label, max, kg) }
   }
 
-  verify_figures_nest(plan, plan.locks.map(lock => (lock.label(), lock.figure)))
-  verify_figures_nest(plan, plan.limits.map(limit => (limit.label(), limit.figure)))
+  locks = plan.locks.flat_map(lock => {
+    plan.parts(lock.figure, [])
+      .map(part => Bounded { label: lock.label(), part, min: lock.kg, max: lock.kg })
+  })
+
+  verify_parts_nest(plan, locks)
+  verify_parts_nest(plan, limits)
 }
 
-fn verify_figures_nest(plan: Plan, named: [(Label, Figure)]) {
+// A figure or a part as it now stands, and the bounds that a lock or a limit puts on it.
+pub data Bounded { label: Label, part: Subtotal, min: Kg, max: Kg? }
+
+pub fn Bounded.region(self) -> Region { Region { label: @label, rows: @part.rows } }
+
+// The limits in their order, with each part as if it had a limit of its own.
+pub fn limited_parts(plan: Plan) -> List<Bounded> {
+  plan.limits.flat_map(limit => {
+    plan.parts(limit.figure, limit.each).map(part => {
+      Bounded { label: limit.label(part.figure), part, min: limit.min, max: limit.max }
+    })
+  })
+}
+
+fn verify_parts_nest(plan: Plan, named: [Bounded]) {
+  proved require every each in named { plan.has_subtotal(each.part) }
   claim if succeeds {
     every a in named {
-      every b in named { not overlap(plan.rows, a.1, b.1) }
+      every b in named { not overlap(plan.rows, a.part.figure, b.part.figure) }
     }
   }
 
   claim if fails refusal {
     refusal is :overlap(first, second) and any a in named {
       any b in named {
-        a.0 == first and b.0 == second and overlap(plan.rows, a.1, b.1)
+        a.label == first and b.label == second and overlap(plan.rows, a.part.figure, b.part.figure)
       }
     }
   }
 
-  regions = named.map(((label, figure)) => Region(plan, label, figure))
+  regions = named.map(each => each.region())
   prove every a in 0..named.size {
     every b in 0..named.size {
-      cross(regions[a].rows, regions[b].rows) == overlap(plan.rows, named[a].1, named[b].1)
+      cross(regions[a].rows, regions[b].rows)
+        == overlap(plan.rows, named[a].part.figure, named[b].part.figure)
     }
   } by {
-    rows_cross_as_figures_do(plan, named[a].1, regions[a].rows, named[b].1, regions[b].rows)
+    rows_cross_as_figures_do(
+      plan,
+      named[a].part.figure,
+      regions[a].rows,
+      named[b].part.figure,
+      regions[b].rows,
+    )
   }
 
   verify_nesting(regions, plan.rows.size)

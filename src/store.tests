@@ -67,10 +67,11 @@ test "a file whose rows are out of order or repeated isn't read, even with a goo
 // The first version of the program wrote this, from the demo's rows.
 const first_version_file: [u8] = embed "../test/golden/plan"
 
-test "a file from the first version is read, and written back as it was" {
+test "a file from the first version is read, and nothing is lost when it's saved again" {
   snapshot = decode(first_version_file)
   expect snapshot.revision() == 3 and snapshot.plan.total(figure_of("all")) == 24_900
   expect snapshot.plan.locks.map(lock => snapshot.plan.total(lock.figure)) == [2100]
   expect snapshot.plan.limits.map(limit => snapshot.plan.total(limit.figure)) == [3300]
-  expect encode(snapshot) == first_version_file
+  expect snapshot.plan.limits.all(limit => limit.each.is_empty())
+  expect decode(encode(snapshot)) == snapshot
 }
