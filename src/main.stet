@@ -22,18 +22,18 @@ data Options { folder: cli.File, command: Command }
 Options is cli.Cli { folder as "FOLDER", command as "COMMAND" }
 
 type Command =
-  | init                                        // make an empty plan
-  | import_rows(file: cli.File, ImportOptions)  // add or replace rows from a CSV file
-  | export                                      // print every row as CSV
-  | remove(figure: Text)                        // remove rows that have no feed
-  | show(figure: Text?, ShowOptions)            // print a total
-  | set(figure: Text, kg: Kg, SetOptions)       // preview or commit a new value for a total
-  | lock(name: Text, figure: Text)              // keep a figure as it is
-  | unlock(name: Text)                          // remove a lock
-  | limit(name: Text, figure: Text, Bounds)     // keep a figure within bounds
-  | unlimit(name: Text)                         // remove a limit
-  | locks                                       // list the locks and limits
-  | history                                     // list the changes so far
+  | init                                         // make an empty plan
+  | import_rows(file: cli.File, ImportOptions)   // add or replace rows from a CSV file
+  | export                                       // print every row as CSV
+  | remove(figure: Text)                         // remove rows that have no feed
+  | show(figure: Text?, ShowOptions)             // print a total
+  | set(figure: Text, kg: Kg, SetOptions)        // preview or commit a new value for a total
+  | lock(name: Text, figure: Text, LockOptions)  // keep a figure as it is
+  | unlock(name: Text)                           // remove a lock
+  | limit(name: Text, figure: Text, Bounds)      // keep a figure within bounds
+  | unlimit(name: Text)                          // remove a limit
+  | locks                                        // list the locks and limits
+  | history                                      // list the changes so far
 
 Command is cli.Cli { import_rows as "import" }
 
@@ -58,6 +58,12 @@ data SetOptions {
 } where by is none or not evenly, "--by and --evenly can't be used together"
 
 SetOptions is cli.Cli { hold as "--hold FIGURE", by as "--by MEASURE" }
+
+data LockOptions {
+  each: List<Text>,  // lock each part of the figure, as in --each month
+}
+
+LockOptions is cli.Cli { each as "--each DIMENSIONS" }
 
 data Bounds {
   min: Kg?,          // the least that the figure may be
@@ -93,7 +99,7 @@ fn run(folder: Path, command: Command) -> Text {
       }
       :remove(_) => any Plan.remove_rows(edited) returned _ { edited == saved.plan }
       :set(_, _, _) => any planner.set_total(edited) returned _ { edited == saved.plan }
-      :lock(_, _) => any Plan.lock(edited) returned _ { edited == saved.plan }
+      :lock(_, _, _) => any Plan.lock(edited) returned _ { edited == saved.plan }
       :unlock(_) => any Plan.unlock(edited) returned _ { edited == saved.plan }
       :limit(_, _, _) => any Plan.limit(edited) returned _ { edited == saved.plan }
       :unlimit(_) => any Plan.unlimit(edited) returned _ { edited == saved.plan }
@@ -166,7 +172,7 @@ fn run(folder: Path, command: Command) -> Text {
     :remove(figure) => remove(folder, Figure.parse(figure))
     :show(figure, options) => show(folder, Figure.parse(figure else "all"), options)
     :set(figure, kg, options) => set(folder, Figure.parse(figure), kg, options)
-    :lock(name, figure) => lock(folder, parse_name(name), Figure.parse(figure))
+    :lock(name, figure, options) => lock(folder, parse_name(name), Figure.parse(figure), options)
     :unlock(name) => unlock(folder, parse_name(name))
     :limit(name, figure, bounds) => limit(folder, parse_name(name), Figure.parse(figure), bounds)
     :unlimit(name) => unlimit(folder, parse_name(name))
@@ -336,8 +342,10 @@ fn parse_name(typed: Str) -> Name {
   read_name(typed) else fail BadInput { message: "'{typed}' isn't a name" }
 }
 
-fn lock(folder: Path, name: Name, figure: Figure) -> Text {
-  commit(folder, "lock '{name}' on {figure}", (edit plan) => plan.lock(name, figure))
+fn lock(folder: Path, name: Name, figure: Figure, options: LockOptions) -> Text {
+  each = parse_each(options.each)
+  summary = "lock '{name}' on {figure}{report.for_each(each)}"
+  commit(folder, summary, (edit plan) => plan.lock(name, figure, each))
 }
 
 fn unlock(folder: Path, name: Name) -> Text {

@@ -392,8 +392,81 @@ test "a limit gets new bounds only with the same dimensions, in any order" with 
   })
 }
 
+const lock_months = "lock order site=Nordvik,year=2027 --each month"
+
+test "one lock fixes each month, and a rebalance stays inside its own" with scenarios {
+  march = "site=Nordvik,year=2027,month=2027-03"
+  with_farm(() => {
+    expect printed(lock_months) == "Committed as revision 2."
+    expect printed("history").ends_with("2: lock 'order' on site=Nordvik,year=2027 for each month")
+    expect failure("set site=Nordvik,month=2027-03 1", 1)
+      == "site=Nordvik,month=2027-03 is fixed by lock 'order' for {march}"
+    expect failure("set pen=P2,week=2027-W09 1", 1)
+      == "pen=P2,week=2027-W09 is inside lock 'order' for {march}, whose other rows only move with --rebalance"
+    before = printed("show --by site,month")
+    _ = printed("set pen=P2,week=2027-W09 1 --rebalance --commit")
+    expect printed("show --by site,month") == before
+
+    // The whole figure has no lock, so there's none around a pen's two months.
+    expect failure("set pen=P3 1 --rebalance", 1)
+      .starts_with("the free rows can take pen=P3 no lower")
+    _ = printed("unlock order")
+    _ = printed("set pen=P3 1")
+  })
+}
+
+test "an import can't move feed between locked parts, or give a new part any" with scenarios {
+  with_farm(() => {
+    _ = printed(lock_months)
+    write_file("x.csv", farm_csv.replace("W08,Grower,900", "W08,Grower,901").replace("1000", "999"))
+    expect failure("import x.csv", 1)
+      == "lock 'order' for site=Nordvik,year=2027,month=2027-02 is fixed at 6750 kg, but would be 6751 kg"
+    april = "site,pen,week,feed,kg\nNordvik,P1,2027-W13,Grower,"
+    for kg in [5, 0, 5] {
+      write_file("x.csv", "{april}{kg}\n")
+      if kg == 0 {
+        expect printed("import x.csv") == "Committed as revision 3."
+      } else {
+        expect failure("import x.csv", 1)
+          == "lock 'order' for site=Nordvik,year=2027,month=2027-04 is fixed at 0 kg, but would be 5 kg"
+      }
+    }
+
+    expect failure("set month=2027-04 5 --evenly", 1).contains("is fixed by lock 'order' for")
+  })
+}
+
+test "a lock or a limit stays when its last part is removed" with scenarios {
+  with_farm(() => {
+    _ = printed("import pen.csv")
+    _ = printed("lock fallow pen=P5 --each week")
+    _ = printed("limit feeder pen=P5 --each week --max 9")
+    _ = printed("remove pen=P5")
+    expect printed("locks") == """
+      name    figure  rule                     kg
+      fallow  pen=P5  locked for each week      0
+      feeder  pen=P5  at most 9 for each week   0
+      """
+    write_file("x.csv", new_pen_csv.replace(",0\n", ",1\n"))
+    expect failure("import x.csv", 1)
+      == "lock 'fallow' for pen=P5,week=2027-W09 is fixed at 0 kg, but would be 1 kg"
+  })
+}
+
+test "a lock is repeated only with the same dimensions, in any order" with scenarios {
+  with_farm(() => {
+    _ = printed("lock order all --each site,month")
+    expect printed("lock order all --each month,site")
+      == "Nothing to change. The plan stays at revision 2."
+    _ = printed("lock year all")
+    for other in ["order", "order --each month", "year --each site"] {
+      expect failure("lock {other} all", 1).ends_with("is in use for another figure")
+    }
+  })
+}
+
 test "--each needs dimensions that are known and different" with scenarios {
-  command = "limit feeder all --max 99999"
+  command = each("limit feeder all --max 99999", "lock order all")
   with_farm(() => {
     expect failure("{command} --each pen,week,pen", 2) == "--each has pen twice"
     expect failure("{command} --each cage", 2).starts_with("'cage' isn't one of site, pen")
@@ -594,6 +667,8 @@ table Concurrent | arguments: Str {
   remove_pen     | "farm remove pen=P5"
   lock_pen       | "farm lock vet pen=P2"
   lock_march     | "farm lock order month=2027-03"
+  lock_months    | "farm lock order all --each month"
+  limit_weeks    | "farm limit feeder all --each site,pen,week --max 3400"
   set_march      | "farm set month=2027-03 20000 --commit"
   set_pen        | "farm set pen=P2 4000 --commit --revision 1"
   show           | "farm show --by pen"

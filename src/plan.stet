@@ -17,10 +17,21 @@ pub fn Row.measure(self, name: Str) -> Quantity? {
   @measures.first_where(measure => measure.name == name)?.value
 }
 
-// `kg` is what the figure came to when it was locked.
-pub data Lock { name: Name, figure: Figure, kg: Kg }
+// `kg` is what the figure came to when it was locked. With dimensions in `each`, it's each of the
+// figure's parts that is fixed, at what `parts` has for it, or else at 0.
+pub data Lock {
+  name: Name,
+  figure: Figure,
+  kg: Kg,
+  each: List<Dimension> = [],
+  parts: List<LockedPart> = [],
+}
 
-pub fn Lock.label(self) -> Label { Label { kind: :lock, name: @name } }
+pub data LockedPart { figure: Figure, kg: Kg }
+
+pub fn Lock.label(self, part: Figure) -> Label {
+  Label { kind: :lock, name: @name, part: if @each.is_empty() { none } else { part } }
+}
 
 // With dimensions in `each`, the bounds are for each of the figure's parts, and not for the whole.
 pub data Limit {
@@ -295,14 +306,22 @@ fn are_same(a: [Dimension], b: [Dimension]) -> Bool {
   a.all(dimension => b.has(dimension)) and b.all(dimension => a.has(dimension))
 }
 
-pub fn Plan.lock(edit self, name: Name, figure: Figure) {
+pub fn Plan.lock(edit self, name: Name, figure: Figure, each: [Dimension] = []) {
   _ = @find(figure)
   if @locks.first_where(lock => lock.name == name) is some(existing) {
-    if not existing.figure.is_same_as(figure) { fail Refusal.name_taken(name) }
+    if not (existing.figure.is_same_as(figure) and are_same(existing.each, each)) {
+      fail Refusal.name_taken(name)
+    }
+
     return
   }
 
-  @locks.push(Lock { name, figure, kg: @total(figure) })
+  var lock = Lock { name, figure, kg: @total(figure), each }
+  if not each.is_empty() {
+    lock.parts = @parts(figure, each).map(part => LockedPart { figure: part.figure, kg: part.kg })
+  }
+
+  @locks.push(lock)
 }
 
 pub fn Plan.unlock(edit self, name: Str) {

@@ -23,9 +23,10 @@ pub data Write { row: Size, before: Kg, after: Kg }
 
 pub fn Write.change(self) -> Int { @after - @before }
 
-// The figures that an edit has to leave as they are.
-spec fn kept_figures(plan: Plan, request: Request) -> [Figure] {
-  plan.locks.map(lock => lock.figure) + request.holds
+// Whether an edit has to leave a figure as it is.
+spec fn is_kept(plan: Plan, request: Request, figure: Figure) -> Bool {
+  opaque
+  rules.is_locked(plan, figure) or request.holds.has(figure)
 }
 
 spec fn encloses(rows: [Row], outer: Figure, inner: Figure) -> Bool {
@@ -36,15 +37,19 @@ spec fn encloses(rows: [Row], outer: Figure, inner: Figure) -> Bool {
 }
 
 spec fn is_enclosed(plan: Plan, request: Request) -> Bool {
-  any kept in kept_figures(plan, request) { encloses(plan.rows, kept, request.figure) }
+  any kept: Figure {
+    is_kept(plan, request, kept) and encloses(plan.rows, kept, request.figure)
+  }
 }
 
 // A row may move if it's inside each lock and hold around the total, and outside all the others.
 // If there's one around the total, that takes a rebalance. If not, it has to be the total's own.
 spec fn may_move(plan: Plan, request: Request, key: Key) -> Bool {
   opaque
-  every kept in kept_figures(plan, request) {
-    meets(key, kept) == encloses(plan.rows, kept, request.figure)
+  every kept: Figure {
+    if is_kept(plan, request, kept) {
+      meets(key, kept) == encloses(plan.rows, kept, request.figure)
+    }
   } and if is_enclosed(plan, request) { request.rebalance } else { meets(key, request.figure) }
 }
 
@@ -82,6 +87,10 @@ pub fn set_total(edit plan: Plan, request: Request) -> List<Write> {
     kg_of(plan.rows, lock.figure) == kg_of(old plan.rows, lock.figure)
   }
 
+  claim every part: Figure {
+    if rules.is_locked(old plan, part) { kg_of(plan.rows, part) == kg_of(old plan.rows, part) }
+  }
+
   claim every hold in request.holds { kg_of(plan.rows, hold) == kg_of(old plan.rows, hold) }
   claim plan.locks == old plan.locks and plan.limits == old plan.limits
   claim if succeeds { is_written(old plan, result, plan) }
@@ -103,12 +112,10 @@ pub fn set_total(edit plan: Plan, request: Request) -> List<Write> {
   writes = plan_writes(plan, request)
 
   // Each lock and hold has none of the writes, or else all of them, which then cancel.
-  proof {
-    kept = kept_figures(plan, request)
-    prove every at, lock in plan.locks { kept[at] == lock.figure }
-    prove every figure in kept { change_in(plan.rows, writes, figure) == 0 } by {
-      kept_figure_is_unchanged(plan, request, writes, figure)
-    }
+  prove every figure: Figure {
+    if is_kept(plan, request, figure) { change_in(plan.rows, writes, figure) == 0 }
+  } by {
+    kept_figure_is_unchanged(plan, request, writes, figure)
   }
 
   apply(edit plan, writes)
@@ -404,9 +411,9 @@ spec fn is_in_any(regions: [Region], row: Int) -> Bool {
 }
 
 fn locks_and_holds(plan: Plan, request: Request) -> List<Region> {
-  claim if succeeds { are_regions_of(plan, kept_figures(plan, request), result) }
+  claim if succeeds { are_regions_of(plan, request, result) }
 
-  locks = plan.locks.map(lock => Region(plan, lock.label(), lock.figure))
+  locks = rules.locked_parts(plan).map(lock => lock.region())
   holds = request.holds.map(hold => {
     Region { label: Label { kind: :hold, name: hold.text() }, rows: plan.find(hold) }
   })

@@ -51,7 +51,7 @@ pub fn previewed(revision: Size) -> Text {
 pub fn locks_and_limits(plan: Plan) -> Text {
   var lines = List<List<Text>>()
   for lock in plan.locks {
-    lines.push([lock.name, lock.figure.text(), "locked", "{lock.kg}"])
+    lines.push([lock.name, lock.figure.text(), "locked{for_each(lock.each)}", "{lock.kg}"])
   }
 
   for limit in plan.limits {

@@ -1,12 +1,25 @@
 // The rules that every saved plan keeps, whichever command changed it.
 import ./figure { Figure, meets }
 import ./nesting { cross, has_no_repeats }
-import ./plan { Plan, Row, Subtotal, is_part, kg_of }
+import ./plan { Lock, Plan, Row, Subtotal, is_part, kg_of }
 import ./refusal { Label, Refusal }
 import ./sharing { Kg }
 
 pub spec fn keeps_locks(plan: Plan) -> Bool {
-  every lock in plan.locks { kg_of(plan.rows, lock.figure) == lock.kg }
+  every lock in plan.locks {
+    kg_of(plan.rows, lock.figure) == lock.kg and every part: Figure {
+      if is_part(plan.rows, lock.figure, lock.each, part) {
+        kg_of(plan.rows, part) == locked_kg(lock, part)
+      }
+    }
+  }
+}
+
+// A part that had no rows when its lock was made is fixed at 0.
+pub spec fn locked_kg(lock: Lock, part: Figure) -> Int {
+  opaque
+  if lock.each.is_empty() { return lock.kg }
+  lock.parts.sum(locked => if locked.figure == part { locked.kg } else { 0 })
 }
 
 pub spec fn keeps_limits(plan: Plan) -> Bool {
@@ -21,6 +34,17 @@ pub spec fn keeps_limits(plan: Plan) -> Bool {
 
 spec fn is_within(kg: Int, min: Int, max: Kg?) -> Bool {
   kg >= min and if max is some(most) { kg <= most } else { true }
+}
+
+// Whether a figure has a lock, of its own or as a part.
+pub spec fn is_locked(plan: Plan, part: Figure) -> Bool {
+  any lock in plan.locks { is_part(plan.rows, lock.figure, lock.each, part) }
+}
+
+spec fn names_lock(plan: Plan, label: Label, part: Figure) -> Bool {
+  any lock in plan.locks {
+    is_part(plan.rows, lock.figure, lock.each, part) and label == lock.label(part)
+  }
 }
 
 // Whether a figure has a limit, of its own or as a part.
@@ -43,8 +67,10 @@ pub spec fn overlap(rows: [Row], a: Figure, b: Figure) -> Bool {
 }
 
 pub spec fn locks_nest(plan: Plan) -> Bool {
-  every a in plan.locks {
-    every b in plan.locks { not overlap(plan.rows, a.figure, b.figure) }
+  every a: Figure {
+    every b: Figure {
+      if is_locked(plan, a) and is_locked(plan, b) { not overlap(plan.rows, a, b) }
+    }
   }
 }
 
@@ -69,24 +95,29 @@ pub fn verify(plan: Plan) {
 
   // The two that are named are two locks or two limits, and they do overlap without nesting.
   claim if fails :overlap(first, second) {
-    any a in plan.locks {
-      any b in plan.locks {
-        a.label() == first and b.label() == second and overlap(plan.rows, a.figure, b.figure)
+    any a: Figure {
+      any b: Figure {
+        overlap(plan.rows, a, b)
+          and ((names_lock(plan, first, a) and names_lock(plan, second, b))
+            or (names_limit(plan, first, a) and names_limit(plan, second, b)))
       }
     }
-      or any a: Figure {
-        any b: Figure {
-          names_limit(plan, first, a) and names_limit(plan, second, b) and overlap(plan.rows, a, b)
-        }
-      }
   }
 
   // This comes first, because it's what lets every figure be added up without overflow.
   if plan.rows.sum(row => i128(row.kg)) > Int.max_value() { fail Refusal.too_many_kg }
 
+  locks = locked_parts(plan)
+  for lock in locks {
+    if lock.part.kg != lock.min { fail Refusal.lock_broken(lock.label, lock.min, lock.part.kg) }
+  }
+
+  // No command removes a part that has feed, but only the whole figure would show it if one did.
   for lock in plan.locks {
     kg = plan.total(lock.figure)
-    if kg != lock.kg { fail Refusal.lock_broken(lock.label(), lock.kg, kg) }
+    if kg != lock.kg {
+      fail Refusal.lock_broken(Label { kind: :lock, name: lock.name }, lock.kg, kg)
+    }
   }
 
   limits = limited_parts(plan)
@@ -96,11 +127,6 @@ pub fn verify(plan: Plan) {
     if limit.max is some(max) and kg > max { fail Refusal.above_limit(limit.label, max, kg) }
   }
 
-  locks = plan.locks.flat_map(lock => {
-    plan.parts(lock.figure, [])
-      .map(part => Bounded { label: lock.label(), part, min: lock.kg, max: lock.kg })
-  })
-
   verify_parts_nest(plan, locks)
   verify_parts_nest(plan, limits)
 }
@@ -109,6 +135,22 @@ pub fn verify(plan: Plan) {
 pub data Bounded { label: Label, part: Subtotal, min: Kg, max: Kg? }
 
 pub fn Bounded.region(self) -> Region { Region { label: @label, rows: @part.rows } }
+
+// The locks in their order, with each part as if it had a lock of its own.
+pub fn locked_parts(plan: Plan) -> List<Bounded> {
+  plan.locks.flat_map(lock => {
+    values = locked_values(lock)
+    plan.parts(lock.figure, lock.each).map(part => {
+      kg = values.get(part.figure) else 0
+      Bounded { label: lock.label(part.figure), part, min: kg, max: kg }
+    })
+  })
+}
+
+fn locked_values(lock: Lock) -> Map<Figure, Kg> {
+  if lock.each.is_empty() { return Map.of_pairs([(lock.figure, lock.kg)]) }
+  Map.of(lock.parts, part => (part.figure, part.kg))
+}
 
 // The limits in their order, with each part as if it had a limit of its own.
 pub fn limited_parts(plan: Plan) -> List<Bounded> {
@@ -167,12 +209,6 @@ proof fn rows_cross_as_figures_do(
 
 // The rows under a lock or a limit, in rising order.
 pub data Region { label: Label, rows: List<Size> }
-
-pub fn Region.new(plan: Plan, take label: Label, figure: Figure) -> Region {
-  claim result.label == label and plan.are_rows_of(figure, result.rows)
-
-  Region { label, rows: plan.rows_of(figure) }
-}
 
 pub fn verify_nesting(regions: [Region], row_count: Size) {
   claim if succeeds {

@@ -57,3 +57,11 @@ test "a figure may reach its limits but not pass them" {
   plan.put_rows([row_of("P1", 9, kg)], [])
   expect verdict(plan) == expected
 }
+
+test "a locked part with feed can't just vanish" {
+  var locked = small_plan()
+  locked.lock("order", Figure.all(), [:pen])
+  var plan = plan_of(locked.rows[..6])
+  plan.locks = locked.locks
+  expect verdict(plan) == "lock 'order' is fixed at 1800 kg, but would be 900 kg"
+}

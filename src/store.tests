@@ -75,3 +75,14 @@ test "a file from the first version is read, and nothing is lost when it's saved
   expect snapshot.plan.limits.all(limit => limit.each.is_empty())
   expect decode(encode(snapshot)) == snapshot
 }
+
+// That plan, after the first version with --each gave it a lock and a limit.
+const file_with_parts: [u8] = embed "../test/golden/plan-with-parts"
+
+test "a file with parts is read, and written back as it was" {
+  snapshot = decode(file_with_parts)
+  expect snapshot.plan.locks.map(lock => lock.parts.map(part => part.kg)) == [[], [720, 800, 880]]
+  expect snapshot.plan.limits.map(limit => limit.each) == [[], [:pen]]
+  expect rules.verify(snapshot.plan) succeeds
+  expect encode(snapshot) == file_with_parts
+}

@@ -1,9 +1,18 @@
 // The lemmas behind the planner's claims.
 part of planner
 
-spec fn are_regions_of(plan: Plan, figures: [Figure], regions: [Region]) -> Bool {
-  regions.size == figures.size
-    and every at, region in regions { plan.are_rows_of(figures[at], region.rows) }
+// The regions have the rows of just the figures that an edit has to leave as they are.
+spec fn are_regions_of(plan: Plan, request: Request, regions: [Region]) -> Bool {
+  every region in regions {
+    any kept: Figure {
+      is_kept(plan, request, kept) and plan.are_rows_of(kept, region.rows)
+    }
+  }
+    and every kept: Figure {
+      if is_kept(plan, request, kept) {
+        any region in regions { plan.are_rows_of(kept, region.rows) }
+      }
+    }
 }
 
 // Whether a row is in a region that has only some of `rows`.
@@ -36,7 +45,7 @@ proof fn regions_decide_what_may_move(
   rows: [Size],
   is_balanced: Bool,
 ) {
-  require are_regions_of(plan, kept_figures(plan, request), regions)
+  require are_regions_of(plan, request, regions)
   require plan.are_rows_of(request.figure, total_rows) and is_inside(total_rows, rows)
   require every region in regions {
     if is_inside(total_rows, region.rows) { is_balanced and is_inside(rows, region.rows) }
@@ -55,13 +64,13 @@ proof fn regions_decide_what_may_move(
     unfold may_move(plan, request, row.key)
   }
 
-  kept = kept_figures(plan, request)
-  prove every at, region in regions {
-    is_inside(total_rows, region.rows) == encloses(plan.rows, kept[at], request.figure)
-  }
-
-  prove every at, region in regions {
-    is_inside(rows, region.rows) == encloses(plan.rows, kept[at], request.figure)
+  prove every region in regions {
+    every kept: Figure {
+      if plan.are_rows_of(kept, region.rows) {
+        is_inside(total_rows, region.rows) == encloses(plan.rows, kept, request.figure)
+          and is_inside(rows, region.rows) == encloses(plan.rows, kept, request.figure)
+      }
+    }
   }
 }
 
@@ -102,7 +111,7 @@ proof fn change_in_all_or_none(rows: [Row], writes: [Write], figure: Figure, is_
 
 // A lock or a hold has either all of the writes, which then cancel, or none of them.
 proof fn kept_figure_is_unchanged(plan: Plan, request: Request, writes: [Write], figure: Figure) {
-  require kept_figures(plan, request).has(figure)
+  require is_kept(plan, request, figure)
   require every write in writes {
     write.row < plan.rows.size and may_move(plan, request, plan.rows[write.row].key)
   }
