@@ -465,6 +465,32 @@ test "a lock is repeated only with the same dimensions, in any order" with scena
   })
 }
 
+test "the first part that doesn't nest is named, even if a later one is larger" with scenarios {
+  (kind, bounds) = each(("lock", ""), ("limit", "--max 99999"))
+  with_farm(() => {
+    _ = printed("{kind} vet pen=P2 {bounds}")
+    expect failure("{kind} order all --each month {bounds}", 1)
+      == "{kind} 'vet' and {kind} 'order' for month=2027-02 overlap without nesting"
+    _ = printed("un{kind} vet")
+    _ = printed("{kind} order all --each month {bounds}")
+    expect failure("{kind} vet site=Nordvik --each pen {bounds}", 1)
+      == "{kind} 'order' for month=2027-02 and {kind} 'vet' for site=Nordvik,pen=P1 overlap without nesting"
+  })
+}
+
+test "a part has to nest with a hold, and when an import gives it a row" with scenarios {
+  with_farm(() => {
+    _ = printed("lock order site=Nordvik --each month")
+    expect failure("set all 1 --hold pen=P2", 1)
+      == "lock 'order' for site=Nordvik,month=2027-02 and hold 'pen=P2' overlap without nesting"
+    _ = printed("import pen.csv")
+    _ = printed("lock fallow pen=P5")
+    write_file("x.csv", "{new_pen_csv}Nordvik,P5,2027-W13,Starter,0\n")
+    expect failure("import x.csv", 1)
+      == "lock 'order' for site=Nordvik,month=2027-03 and lock 'fallow' overlap without nesting"
+  })
+}
+
 test "--each needs dimensions that are known and different" with scenarios {
   command = each("limit feeder all --max 99999", "lock order all")
   with_farm(() => {

@@ -51,6 +51,28 @@ pub fn arrange(sets: [List<Size>], item_count: Size) -> Nesting {
   Nesting { around_item, around_set }
 }
 
+// Of sets that don't nest, finds the first that crosses an earlier one, and the first that it
+// crosses.
+pub fn first_overlap(sets: [List<Size>], item_count: Size) -> Overlap {
+  claim result.first < result.second < sets.size and cross(sets[result.first], sets[result.second])
+
+  positions: List<Size> = List.filled_by(sets.size, at => at)
+  second = positions.partition_point(at => all_nest(sets[..=at], item_count))
+  items = Set.of(sets[second])
+  first = sets[..second].find_where(set => {
+    set.any(item => items.has(item))
+      and set.any(item => not items.has(item))
+      and not Set.of(set).has_all(items)
+  })
+
+  Overlap { first: first else panic("the earlier sets nest without it"), second }
+}
+
+fn all_nest(sets: [List<Size>], item_count: Size) -> Bool {
+  _ = arrange(sets, item_count) catch _ { return false }
+  true
+}
+
 fn largest_first(sets: [List<Size>]) -> List<Size> {
   claim every at in result { at < sets.size }
   claim every at in 0..sets.size { result.has(at) }

@@ -24,3 +24,12 @@ test "any four sets of four items are refused just if two cross, and those two a
     expect not sets.any(a => sets.any(b => cross(a, b)))
   }
 }
+
+test "the first overlap is the one that's met first, if the sets are added in turn" {
+  for bits in 0..65_536 by 7 {
+    sets = [0, 4, 8, 12].map(shift => items_of(bits >> shift))
+    pairs = [(0, 1), (0, 2), (1, 2), (0, 3), (1, 3), (2, 3)]
+    (first, second) = pairs.first_where(((a, b)) => cross(sets[a], sets[b])) else continue
+    expect first_overlap(sets, 4) == Overlap { first, second }
+  }
+}

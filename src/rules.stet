@@ -225,7 +225,11 @@ pub fn verify_nesting(regions: [Region], row_count: Size) {
     }
   }
 
-  _ = nesting.arrange(regions.map(region => region.rows), row_count) catch pair {
+  sets = regions.map(region => region.rows)
+  _ = nesting.arrange(sets, row_count) catch found {
+    // `arrange` starts with the largest, but it's the first of several parts that is named.
+    has_part = [found.first, found.second].any(at => regions[at].label.part is not none)
+    pair = if has_part { nesting.first_overlap(sets, row_count) } else { found }
     fail Refusal.overlap(regions[pair.first].label, regions[pair.second].label)
   }
 }
