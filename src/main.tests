@@ -491,6 +491,23 @@ test "a part has to nest with a hold, and when an import gives it a row" with sc
   })
 }
 
+test "a shortfall names three parts of each lock or limit, and counts the rest" with scenarios {
+  with_farm(() => {
+    _ = printed("lock vet site=Sandvik --each week")
+    _ = printed("limit vet site=Nordvik --each week,pen --max 3400")
+
+    // This one isn't reached, but the parts inside it are found in another order.
+    _ = printed("limit barge site=Nordvik,pen=P1 --max 99999")
+    expect failure("set all 99999", 1)
+      == "the free rows can take all no higher than 43200 kg, because of "
+        + "lock 'vet' for site=Sandvik,week=2027-W08, lock 'vet' for site=Sandvik,week=2027-W09, "
+        + "lock 'vet' for site=Sandvik,week=2027-W10, "
+        + "limit 'vet' for site=Nordvik,week=2027-W08,pen=P1, "
+        + "limit 'vet' for site=Nordvik,week=2027-W08,pen=P2, "
+        + "limit 'vet' for site=Nordvik,week=2027-W08,pen=P3, and 9 more"
+  })
+}
+
 test "--each needs dimensions that are known and different" with scenarios {
   command = each("limit feeder all --max 99999", "lock order all")
   with_farm(() => {

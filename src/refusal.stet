@@ -1,5 +1,5 @@
 // The reasons for which the plan refuses a request that is well formed.
-import ./figure { Figure, Key, Member, Name }
+import ./figure { Figure, Key, Member, Name, in_show_order }
 import ./sharing { Kg }
 
 // A hold is a lock that lasts for one edit, and its name is its figure.
@@ -76,7 +76,7 @@ pub data Shortfall {
 }
 
 fn Shortfall.text(self) -> Text {
-  var causes = @obstacles.map(label => label.text())
+  var causes = name_obstacles(@obstacles)
   if @weightless_rows > 0 {
     causes.push("{@weightless_rows.with_noun("row", "rows")} with nothing to share by")
   }
@@ -84,4 +84,22 @@ fn Shortfall.text(self) -> Text {
   further = if @wanted > @nearest { "higher" } else { "lower" }
   because = if causes.is_empty() { "" } else { ", because of {causes.join(", ")}" }
   "the free rows can take {@figure} no {further} than {@nearest} kg{because}"
+}
+
+const most_parts_named = 3
+
+// The parts of one lock or limit are named together, where the first of them was found.
+fn name_obstacles(obstacles: [Label]) -> List<Text> {
+  var parts = obstacles.group_by(label => (label.kind, label.name)), names = List<Text>()
+  for label in obstacles {
+    if label.part is none {
+      names.push(label.text())
+    } else if parts.swap_remove((label.kind, label.name)) is some(all) {
+      ordered = in_show_order(all, each => each.part else panic("they're all parts"))
+      names.append(ordered.first_items(most_parts_named).map(each => each.text()))
+      if all.size > most_parts_named { names.push("and {all.size - most_parts_named} more") }
+    }
+  }
+
+  names
 }
