@@ -32,7 +32,7 @@ type Command =
   | unlock(name: Text)                           // remove a lock
   | limit(name: Text, figure: Text, Bounds)      // keep a figure within bounds
   | unlimit(name: Text)                          // remove a limit
-  | locks                                        // list the locks and limits
+  | locks(ListOptions)                           // list the locks and limits
   | history                                      // list the changes so far
 
 Command is cli.Cli { import_rows as "import" }
@@ -75,6 +75,10 @@ Bounds is cli.Cli {
   min as "--min KG", max as "--max KG", each as "--each DIMENSIONS"
 }
 
+data ListOptions {
+  reached: Bool,  // list just the limits and parts that have no room left
+}
+
 fn run(folder: Path, command: Command) -> Text {
   claim io.save.calls.size <= 1
 
@@ -103,7 +107,7 @@ fn run(folder: Path, command: Command) -> Text {
       :unlock(_) => any Plan.unlock(edited) returned _ { edited == saved.plan }
       :limit(_, _, _) => any Plan.limit(edited) returned _ { edited == saved.plan }
       :unlimit(_) => any Plan.unlimit(edited) returned _ { edited == saved.plan }
-      :init | :export | :show(_, _) | :locks | :history => false
+      :init | :export | :show(_, _) | :locks(_) | :history => false
     }
   }
 
@@ -176,7 +180,11 @@ fn run(folder: Path, command: Command) -> Text {
     :unlock(name) => unlock(folder, parse_name(name))
     :limit(name, figure, bounds) => limit(folder, parse_name(name), Figure.parse(figure), bounds)
     :unlimit(name) => unlimit(folder, parse_name(name))
-    :locks => report.locks_and_limits(store.load(folder).plan)
+    :locks(options) => if options.reached {
+      report.reached_limits(store.load(folder).plan)
+    } else {
+      report.locks_and_limits(store.load(folder).plan)
+    }
     :history => report.history(store.load(folder).history)
   }
 }

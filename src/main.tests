@@ -508,6 +508,82 @@ test "a shortfall names three parts of each lock or limit, and counts the rest" 
   })
 }
 
+test "a limit is reached at its maximum, or at a minimum above 0" with scenarios {
+  with_farm(() => {
+    _ = printed("import pen.csv")
+    _ = printed("lock order all --each site")
+    _ = printed("limit pens site=Nordvik --each pen --max 9001")
+    expect printed("locks --reached") == "No limit is reached."
+    _ = printed("limit weeks site=Sandvik --each week --min 720 --max 880")
+    _ = printed("limit fallow pen=P5 --max 0")
+    _ = printed("limit barge all --min 24900")
+    expect printed("locks --reached") == """
+      name    figure                      rule                kg
+      weeks   site=Sandvik,week=2027-W08  from 720 to 880    720
+      weeks   site=Sandvik,week=2027-W10  from 720 to 880    880
+      fallow  pen=P5                      at most 0            0
+      barge   all                         at least 24900   24900
+      """
+  })
+}
+
+const three_pens_csv = """
+  site,pen,week,feed,kg
+  Nordvik,P1,2027-W08,Grower,900
+  Nordvik,P1,2027-W09,Grower,1000
+  Nordvik,P1,2027-W10,Grower,1100
+  Nordvik,P2,2027-W08,Grower,2400
+  Nordvik,P2,2027-W09,Grower,1500
+  Nordvik,P2,2027-W10,Grower,1650
+  Nordvik,P3,2027-W08,Grower,1800
+  Nordvik,P3,2027-W09,Grower,2000
+  Nordvik,P3,2027-W10,Grower,1800
+  Nordvik,P3,2027-W10,Medicated,400
+  Sandvik,P1,2027-W09,Grower,5000
+  """
+
+const april_csv = """
+  site,pen,week,feed,kg
+  Nordvik,P1,2027-W13,Grower,2400
+  Nordvik,P2,2027-W13,Grower,2000
+  Nordvik,P2,2027-W13,Medicated,401
+  """
+
+test "a pen is raised within its month's order until a feeder is full" with scenarios {
+  files = [("rows.csv", three_pens_csv), ("april.csv", april_csv)]
+  scenarios.run(main, autostart: false, files: files.map(x => (x.0, x.1.bytes)), () => {
+    _ = printed("init")
+    _ = printed("import rows.csv")
+    expect printed("limit feeder site=Nordvik --each pen,week --max 2400")
+      == "Committed as revision 2."
+    expect printed("lock order site=Nordvik,month=2027-02,month=2027-03 --each month")
+      == "Committed as revision 3."
+    expect printed("set site=Nordvik,pen=P3,month=2027-03 4750 --rebalance --commit") == """
+      site     pen  week      feed       before  after  change
+      Nordvik  P3   2027-W09  Grower       2000   2350    +350
+      Nordvik  P3   2027-W10  Grower       1800   1964    +164
+      Nordvik  P3   2027-W10  Medicated     400    436     +36
+      Nordvik  P1   2027-W09  Grower       1000    895    -105
+      Nordvik  P1   2027-W10  Grower       1100    985    -115
+      Nordvik  P2   2027-W09  Grower       1500   1343    -157
+      Nordvik  P2   2027-W10  Grower       1650   1477    -173
+      site=Nordvik,pen=P3,month=2027-03: 4200 -> 4750 kg, in 7 writes
+      Committed as revision 4.
+      """
+    expect failure("import april.csv", 1).contains("site=Nordvik,pen=P2,week=2027-W13")
+    expect printed("locks") == """
+      name    figure                                    rule                               kg
+      order   site=Nordvik,month=2027-02,month=2027-03  locked for each month           14550
+      feeder  site=Nordvik                              at most 2400 for each pen,week  14550
+      """
+    expect printed("locks --reached") == """
+      name    figure                             rule            kg
+      feeder  site=Nordvik,pen=P2,week=2027-W08  at most 2400  2400
+      feeder  site=Nordvik,pen=P3,week=2027-W10  at most 2400  2400
+      """
+  })
+}
+
 test "--each needs dimensions that are known and different" with scenarios {
   command = each("limit feeder all --max 99999", "lock order all")
   with_farm(() => {

@@ -3,6 +3,7 @@ import unicode
 import ./figure { Dimension, Figure, Key }
 import ./plan { Plan }
 import ./planner { Request, Write }
+import ./rules { Bounded }
 import ./sharing { Kg }
 import ./store { Outcome }
 
@@ -61,6 +62,20 @@ pub fn locks_and_limits(plan: Plan) -> Text {
 
   if lines.is_empty() { return "There are no locks or limits.\n" }
   table_of(["name", "figure", "rule"], ["kg"], lines)
+}
+
+// The limits and parts that have no room left.
+pub fn reached_limits(plan: Plan) -> Text {
+  lines: List<List<Text>> = rules.limited_parts(plan).filter(is_reached).map(limit => {
+    [limit.label.name, limit.part.figure.text(), bounds(limit.min, limit.max), "{limit.part.kg}"]
+  })
+
+  if lines.is_empty() { return "No limit is reached.\n" }
+  table_of(["name", "figure", "rule"], ["kg"], lines)
+}
+
+fn is_reached(limit: Bounded) -> Bool {
+  limit.part.kg == limit.max or (limit.min > 0 and limit.part.kg == limit.min)
 }
 
 pub fn bounds(min: Kg, max: Kg?) -> Text {
