@@ -550,8 +550,7 @@ const april_csv = """
   """
 
 test "a pen is raised within its month's order until a feeder is full" with scenarios {
-  files = [("rows.csv", three_pens_csv), ("april.csv", april_csv)]
-  scenarios.run(main, autostart: false, files: files.map(x => (x.0, x.1.bytes)), () => {
+  scenarios.run(main, autostart: false, files: [("rows.csv", three_pens_csv)], () => {
     _ = printed("init")
     _ = printed("import rows.csv")
     expect printed("limit feeder site=Nordvik --each pen,week --max 2400")
@@ -570,6 +569,7 @@ test "a pen is raised within its month's order until a feeder is full" with scen
       site=Nordvik,pen=P3,month=2027-03: 4200 -> 4750 kg, in 7 writes
       Committed as revision 4.
       """
+    write_file("april.csv", april_csv)
     expect failure("import april.csv", 1).contains("site=Nordvik,pen=P2,week=2027-W13")
     expect printed("locks") == """
       name    figure                                    rule                               kg
