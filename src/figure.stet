@@ -1,5 +1,7 @@
 // A figure is any number that a planner can point at, from one cell to the grand total. It's
 // written as conditions on a row's key, such as `site=Nordvik,month=2027-03`.
+part proofs/figure
+
 import bytes { Bytes }
 import csv
 import time
@@ -174,8 +176,29 @@ pub spec fn is_part_for(key: Key, figure: Figure, each: [Dimension], part: Figur
         + key.members(each).map(member => [member])
 }
 
+// A part has just those of the figure's rows that have its values.
+pub proof fn part_covers_alike(key: Key, figure: Figure, each: [Dimension], part: Figure) {
+  require is_part_for(key, figure, each, part)
+  claim meets(key, figure)
+  claim every other: Key {
+    meets(other, part) == (meets(other, figure) and other.members(each) == key.members(each))
+  } by {
+    alike_is_in_part(key, figure, each, part, other)
+  }
+}
+
 // The figure's conditions on the other dimensions, and then a part's own values.
 pub fn Figure.part(self, each: [Dimension], values: [Member]) -> Figure {
+  claim every key: Key {
+    if meets(key, self) and key.members(each) == values { is_part_for(key, self, each, result) }
+  }
+
+  claim every key: Key {
+    every part: Figure {
+      if is_part_for(key, self, each, part) and key.members(each) == values { part == result }
+    }
+  }
+
   others = @conditions.filter(members => not is_on(members, each))
   Figure { conditions: others + values.map(member => [member]) }
 }

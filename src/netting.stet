@@ -253,11 +253,9 @@ fn Ledger.fill_to_capacity(edit self, pool: Pool, parts: [Size], edit shares: Li
   own_ledger = @around(parts)
   amount = own_ledger.capacity(own_pool, own_pool.takers())
   own_shares = own_ledger.share(own_pool, amount)
-  for done, kg in own_shares {
-    invariant shares.sum() == (old shares).sum() + own_shares[..done].sum()
-
-    shares[parts[done]] += kg
-    @record(parts[done], kg)
+  for at, kg in own_shares {
+    shares[parts[at]] += kg
+    @record(parts[at], kg)
   }
 
   amount

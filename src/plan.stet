@@ -1,7 +1,11 @@
 // The feed plan: its rows, and the locks and limits on their figures. These methods just make the
 // change that they're asked for, and rules.stet decides whether the result may be saved.
+part proofs/plan
+
 import bytes { Bytes }
-import ./figure { Dimension, Figure, Key, Name, in_show_order, is_part_for, is_visible, meets }
+import ./figure {
+  Dimension, Figure, Key, Name, in_show_order, is_part_for, is_visible, meets, part_covers_alike,
+}
 import ./nesting { has_no_repeats }
 import ./refusal { Label, Refusal }
 import ./sharing { Kg }
@@ -100,6 +104,14 @@ pub spec fn is_part(rows: [Row], figure: Figure, each: [Dimension], part: Figure
   any row in rows { is_part_for(row.key, figure, each, part) }
 }
 
+// A figure's parts lie inside it, and between them they have all of its rows.
+pub spec fn are_parts_of(rows: [Row], figure: Figure, each: [Dimension]) -> Bool {
+  every row in rows {
+    meets(row.key, figure)
+      == any part: Figure { is_part(rows, figure, each, part) and meets(row.key, part) }
+  }
+}
+
 // A figure, with the rows that contribute to it and what they come to.
 pub data Subtotal { figure: Figure, rows: List<Size>, kg: Kg }
 
@@ -109,6 +121,7 @@ pub spec fn Plan.has_subtotal(self, subtotal: Subtotal) -> Bool {
 
 // A figure's parts, in the order that `show` lists them.
 pub fn Plan.parts(self, figure: Figure, each: [Dimension]) -> List<Subtotal> {
+  claim are_parts_of(@rows, figure, each)
   claim every part in result {
     @has_subtotal(part) and is_part(@rows, figure, each, part.figure)
   }
@@ -122,12 +135,44 @@ pub fn Plan.parts(self, figure: Figure, each: [Dimension]) -> List<Subtotal> {
   rows = @rows_of(figure)
   if each.is_empty() { return [@subtotal(figure, rows)] }
   groups = rows.group_by(at => @rows[at].key.members(each))
-  parts = groups.map((values, group) => @subtotal(figure.part(each, values), group))
+  var parts = List<Subtotal>()
+  for values, group in groups {
+    invariant every part in parts {
+      @has_subtotal(part) and is_part(@rows, figure, each, part.figure)
+    }
+
+    invariant every row in @rows {
+      every part: Figure {
+        if is_part_for(row.key, figure, each, part) and not _rest.has(row.key.members(each)) {
+          any found in parts { found.figure == part }
+        }
+      }
+    }
+
+    invariant every row in @rows {
+      if meets(row.key, figure) and not _rest.has(row.key.members(each)) {
+        any found in parts { meets(row.key, found.figure) }
+      }
+    }
+
+    part = figure.part(each, values)
+    prove group == rows.filter(at => @rows[at].key.members(each) == values)
+    prove has_no_repeats(group)
+    prove is_part_for(@rows[group[0]].key, figure, each, part)
+    proof part_covers_alike(@rows[group[0]].key, figure, each, part)
+    parts.push(@subtotal(part, group))
+  }
+
+  proof parts_lie_inside(@rows, figure, each)
   in_show_order(parts, part => part.figure)
 }
 
 fn Plan.subtotal(self, take figure: Figure, take rows: List<Size>) -> Subtotal {
+  proved require @are_rows_of(figure, rows)
+  claim result.figure == figure and @has_subtotal(result)
+
   kg = rows.sum(at => @rows[at].kg)
+  proof rows_add_up(self, figure, rows, @rows.size)
   Subtotal { figure, rows, kg }
 }
 

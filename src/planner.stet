@@ -3,7 +3,7 @@ part proofs/planner
 
 import ./figure { Figure, Key, meets }
 import ./nesting { has_no_repeats, is_inside }
-import ./plan { Plan, Row, kg_of }
+import ./plan { Lock, Plan, Row, are_parts_of, is_part, kg_of }
 import ./refusal { Label, Refusal, Shortfall }
 import ./rules { Bounded, Region }
 import ./sharing { Cap, Exchange, Kg, Part, Pool, Tie, Weight }
@@ -118,6 +118,14 @@ pub fn set_total(edit plan: Plan, request: Request) -> List<Write> {
     kept_figure_is_unchanged(plan, request, writes, figure)
   }
 
+  prove every lock in plan.locks {
+    change_in(plan.rows, writes, lock.figure) == 0 and every write in writes {
+      request.rebalance or not meets(plan.rows[write.row].key, lock.figure)
+    }
+  } by {
+    if not writes.is_empty() { whole_lock_is_unchanged(plan, request, writes, lock) }
+  }
+
   apply(edit plan, writes)
   writes
 }
@@ -152,6 +160,7 @@ fn plan_writes(plan: Plan, request: Request) -> List<Write> {
   }
 
   claim if succeeds and is_enclosed(plan, request) { net_change(result) == 0 }
+  claim if succeeds { result.is_empty() or rules.locks_have_parts(plan) }
 
   rows = plan.find(request.figure)
   current = plan.total(request.figure)
@@ -213,6 +222,7 @@ fn Scope.new(plan: Plan, request: Request, total_rows: [Size]) -> Scope {
   proved require plan.are_rows_of(request.figure, total_rows) and total_rows.size > 0
   claim if succeeds {
     result.is_balanced == is_enclosed(plan, request)
+      and rules.locks_have_parts(plan)
       and has_no_repeats(result.free)
       and every at in result.free {
         at < plan.rows.size and (result.is_balanced or meets(plan.rows[at].key, request.figure))
@@ -411,7 +421,9 @@ spec fn is_in_any(regions: [Region], row: Int) -> Bool {
 }
 
 fn locks_and_holds(plan: Plan, request: Request) -> List<Region> {
-  claim if succeeds { are_regions_of(plan, request, result) }
+  claim if succeeds {
+    are_regions_of(plan, request, result) and rules.locks_have_parts(plan)
+  }
 
   locks = rules.locked_parts(plan).map(lock => lock.region())
   holds = request.holds.map(hold => {

@@ -1,7 +1,7 @@
 // The rules that every saved plan keeps, whichever command changed it.
 import ./figure { Figure, meets }
 import ./nesting { cross, has_no_repeats }
-import ./plan { Lock, Plan, Row, Subtotal, is_part, kg_of }
+import ./plan { Limit, Lock, Plan, Row, Subtotal, are_parts_of, is_part, kg_of }
 import ./refusal { Label, Refusal }
 import ./sharing { Kg }
 
@@ -19,7 +19,7 @@ pub spec fn keeps_locks(plan: Plan) -> Bool {
 pub spec fn locked_kg(lock: Lock, part: Figure) -> Int {
   opaque
   if lock.each.is_empty() { return lock.kg }
-  lock.parts.sum(locked => if locked.figure == part { locked.kg } else { 0 })
+  lock.parts.last_where(locked => locked.figure == part)?.kg else 0
 }
 
 pub spec fn keeps_limits(plan: Plan) -> Bool {
@@ -136,28 +136,103 @@ pub data Bounded { label: Label, part: Subtotal, min: Kg, max: Kg? }
 
 pub fn Bounded.region(self) -> Region { Region { label: @label, rows: @part.rows } }
 
+pub spec fn locks_have_parts(plan: Plan) -> Bool {
+  opaque
+  every lock in plan.locks { are_parts_of(plan.rows, lock.figure, lock.each) }
+}
+
+spec fn stands_for_lock(plan: Plan, lock: Lock, bounded: Bounded) -> Bool {
+  is_part(plan.rows, lock.figure, lock.each, bounded.part.figure)
+    and bounded.label == lock.label(bounded.part.figure)
+    and bounded.min == locked_kg(lock, bounded.part.figure)
+}
+
 // The locks in their order, with each part as if it had a lock of its own.
 pub fn locked_parts(plan: Plan) -> List<Bounded> {
-  plan.locks.flat_map(lock => {
-    values = locked_values(lock)
-    plan.parts(lock.figure, lock.each).map(part => {
-      kg = values.get(part.figure) else 0
-      Bounded { label: lock.label(part.figure), part, min: kg, max: kg }
-    })
+  claim locks_have_parts(plan)
+  claim every found in result {
+    plan.has_subtotal(found.part) and any lock in plan.locks { stands_for_lock(plan, lock, found) }
+  }
+
+  claim every lock in plan.locks {
+    every part: Figure {
+      if is_part(plan.rows, lock.figure, lock.each, part) {
+        any found in result {
+          found.part.figure == part and stands_for_lock(plan, lock, found)
+        }
+      }
+    }
+  }
+
+  plan.locks.flat_map(lock => parts_of_lock(plan, lock))
+}
+
+fn parts_of_lock(plan: Plan, lock: Lock) -> List<Bounded> {
+  claim are_parts_of(plan.rows, lock.figure, lock.each)
+  claim every found in result {
+    plan.has_subtotal(found.part) and stands_for_lock(plan, lock, found)
+  }
+
+  claim every part: Figure {
+    if is_part(plan.rows, lock.figure, lock.each, part) {
+      any found in result { found.part.figure == part }
+    }
+  }
+
+  values = locked_values(lock)
+  plan.parts(lock.figure, lock.each).map(part => {
+    kg = if lock.each.is_empty() { lock.kg } else { values.get(part.figure) else 0 }
+    Bounded { label: lock.label(part.figure), part, min: kg, max: kg }
   })
 }
 
 fn locked_values(lock: Lock) -> Map<Figure, Kg> {
-  if lock.each.is_empty() { return Map.of_pairs([(lock.figure, lock.kg)]) }
+  claim every part: Figure {
+    result.get(part) == lock.parts.last_where(locked => locked.figure == part)?.kg
+  }
+
   Map.of(lock.parts, part => (part.figure, part.kg))
+}
+
+spec fn stands_for_limit(plan: Plan, limit: Limit, bounded: Bounded) -> Bool {
+  is_part(plan.rows, limit.figure, limit.each, bounded.part.figure)
+    and bounded.label == limit.label(bounded.part.figure)
+    and (bounded.min, bounded.max) == (limit.min, limit.max)
 }
 
 // The limits in their order, with each part as if it had a limit of its own.
 pub fn limited_parts(plan: Plan) -> List<Bounded> {
-  plan.limits.flat_map(limit => {
-    plan.parts(limit.figure, limit.each).map(part => {
-      Bounded { label: limit.label(part.figure), part, min: limit.min, max: limit.max }
-    })
+  claim every found in result {
+    plan.has_subtotal(found.part)
+      and any limit in plan.limits { stands_for_limit(plan, limit, found) }
+  }
+
+  claim every limit in plan.limits {
+    every part: Figure {
+      if is_part(plan.rows, limit.figure, limit.each, part) {
+        any found in result {
+          found.part.figure == part and stands_for_limit(plan, limit, found)
+        }
+      }
+    }
+  }
+
+  plan.limits.flat_map(limit => parts_of_limit(plan, limit))
+}
+
+fn parts_of_limit(plan: Plan, limit: Limit) -> List<Bounded> {
+  claim every found in result {
+    plan.has_subtotal(found.part) and stands_for_limit(plan, limit, found)
+  }
+
+  claim every part: Figure {
+    if is_part(plan.rows, limit.figure, limit.each, part) {
+      any found in result { found.part.figure == part }
+    }
+  }
+
+  plan.parts(limit.figure, limit.each).map(part => {
+    Bounded { label: limit.label(part.figure), part, min: limit.min, max: limit.max }
   })
 }
 
