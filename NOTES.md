@@ -1,7 +1,7 @@
 # Notes
 
 ## Open questions
-None.
+- What should a rename do to locks and limits? The ticket doesn't say. Left with the old name, they'd stop guarding their rows, against rules 2 and 3. So they take the new name, and a rename that would still change their rows or parts is refused, as when `pen=P1` is locked at two sites and renamed at one. Is that refusal too strict for a limit that would still be met?
 
 ## Rules that must always hold
 1. The total that I edit comes out exactly as I entered it, in whole kilograms.
@@ -16,6 +16,8 @@ None.
 10. An import with `--revision` never saves over a later revision.
 11. With `--each`, an edit has the same writes, or is refused just the same, as with a separate lock or limit on each part.
 12. No part is ever saved outside its bounds or away from its locked value, even one that's imported later.
+13. A rename changes only that name in those rows. Every row keeps its kilograms and measures, and none is added or lost.
+14. After a rename, every lock and limit has the same rows in the same parts, and the same value or bounds.
 
 ## Other rules
 - A week belongs to its Thursday's month, and is never split.
@@ -43,6 +45,9 @@ None.
 - An import keeps the measures that it has no column for, and a blank cell clears one. A measure is 0 or more, with up to six decimals.
 - An import with `--revision` is refused at any other revision, even if it would change nothing.
 - An invisible character is refused by the row, so a pen that already has one can't be given a new week or feed. The names of locks, limits and measures aren't checked.
+- A rename is refused if the new name has an invisible character. The old name may have one, and so may the row's other names.
+- A lock or a limit takes a new name even if it has no rows just now, unless `--site` names a site that its figure leaves out. It keeps the old name if only that gives it the same rows.
+- A lock or a limit that names a value with no rows doesn't make that name "in use". But a rename that would bring rows under it is refused, by its name.
 - Case matters in names, but not in column headings. In a figure, quote a name that has a comma as CSV does: `"site=Våg, north",pen=P1`.
 - A command that changes nothing succeeds, and makes no revision. That includes an import of values that the plan already has, whichever columns it lists, and setting a total to what it is.
 - Setting a total to what it is doesn't check its holds or measure, even if they're mistyped.
