@@ -8,6 +8,7 @@ import ./figure {
 }
 import ./nesting { has_no_repeats }
 import ./refusal { Label, Refusal }
+import ./renaming { Rename }
 import ./sharing { Kg }
 
 pub type Quantity = Decimal(6)
@@ -345,6 +346,30 @@ pub fn Plan.remove_rows(edit self, figure: Figure) {
   proof keys_rise(@rows)
   @rows.retain(row => not figure.covers(row.key))
   prove is_in_order(@rows)
+}
+
+pub fn Plan.rename(edit self, rename: Rename) {
+  if not @rows.any(row => rename.covers(row.key)) { fail Refusal.nothing_to_rename(rename) }
+  if rename.to == rename.from { return }
+  verify_unused(@rows, rename)
+
+  var rows = @rows.map(row => Row { ..row, key: rename.new_key(row.key) })
+  sort_by_key(edit rows)
+  @rows = rows
+}
+
+// A pen's name has to be free only at the sites where it's renamed.
+fn verify_unused(rows: [Row], rename: Rename) {
+  var sites = Set<Name>()
+  for row in rows {
+    if rename.covers(row.key) { sites.add(row.key.site) }
+  }
+
+  for row in rows {
+    if rename.has_new_name(row.key) and (rename.dimension is not :pen or sites.has(row.key.site)) {
+      fail Refusal.in_use(rename, row.key.site)
+    }
+  }
 }
 
 fn are_same(a: [Dimension], b: [Dimension]) -> Bool {

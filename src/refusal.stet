@@ -1,5 +1,6 @@
 // The reasons for which the plan refuses a request that is well formed.
 import ./figure { Figure, Key, Member, Name, in_show_order }
+import ./renaming { Rename }
 import ./sharing { Kg }
 
 // A hold is a lock that lasts for one edit, and its name is its figure.
@@ -37,6 +38,8 @@ pub type Refusal =
   | stale(View, seen: Int, revision: Size)
   | unknown_row(Key)
   | invisible(row: Text, Char)
+  | nothing_to_rename(Rename)
+  | in_use(Rename, site: Name)
 
 pub Refusal is Shown {
   fn text(self) -> Text {
@@ -62,6 +65,12 @@ pub Refusal is Shown {
       :unknown_row(key) => "the plan has no row {key}, and --measures-only adds none"
       :invisible(row, c) =>
         "the new row {row} has the invisible character U+{Int(c).hex(4).upper_ascii()}"
+      :nothing_to_rename(rename) =>
+        "there is no {rename.dimension.name} '{rename.from}'{rename.place()}"
+      :in_use(rename, site) => {
+        place = if rename.dimension is :pen { " at site '{site}'" } else { "" }
+        "the {rename.dimension.name} name '{rename.to}' is in use{place}"
+      }
     }
   }
 }
