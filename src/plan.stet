@@ -4,7 +4,8 @@ part proofs/plan
 
 import bytes { Bytes }
 import ./figure {
-  Dimension, Figure, Key, Name, in_show_order, is_part_for, is_visible, meets, part_covers_alike,
+  Dimension, Figure, Key, Member, Name, in_show_order, is_part_for, is_visible, meets,
+  part_covers_alike,
 }
 import ./nesting { has_no_repeats }
 import ./refusal { Label, Refusal }
@@ -348,14 +349,66 @@ pub fn Plan.remove_rows(edit self, figure: Figure) {
   prove is_in_order(@rows)
 }
 
+// Gives rows a new name, and takes their locks and limits with them.
 pub fn Plan.rename(edit self, rename: Rename) {
   if not @rows.any(row => rename.covers(row.key)) { fail Refusal.nothing_to_rename(rename) }
   if rename.to == rename.from { return }
   verify_unused(@rows, rename)
 
   var rows = @rows.map(row => Row { ..row, key: rename.new_key(row.key) })
+  var locks = @locks.map(lock => {
+    figure = follow(@rows, rows, rename, lock.figure, lock.each)
+      else fail Refusal.regrouped(Label { kind: :lock, name: lock.name })
+    Lock { ..lock, figure }
+  })
+
+  limits = @limits.map(limit => {
+    figure = follow(@rows, rows, rename, limit.figure, limit.each)
+      else fail Refusal.regrouped(Label { kind: :limit, name: limit.name })
+    Limit { ..limit, figure }
+  })
+
   sort_by_key(edit rows)
   @rows = rows
+
+  // Each part has the rows that it had, so it comes to its locked value under its new figure.
+  for edit lock in locks { lock.parts = @parts_to_lock(lock.figure, lock.each) }
+  (@locks, @limits) = (locks, limits)
+}
+
+// The figure that has the same rows in the same parts after a rename, if there is one. The old name
+// may be the right one if a pen is renamed at just one site.
+fn follow(
+  before: [Row],
+  after: [Row],
+  rename: Rename,
+  figure: Figure,
+  each: [Dimension],
+) -> Figure? {
+  renamed = rename.new_figure(figure)
+  if has_same_parts(before, figure, after, renamed, each) { return renamed }
+  if has_same_parts(before, figure, after, figure, each) { figure } else { none }
+}
+
+// `before` and `after` have the same rows at the same positions, but for their names.
+fn has_same_parts(
+  before: [Row],
+  was: Figure,
+  after: [Row],
+  now: Figure,
+  each: [Dimension],
+) -> Bool {
+  var went_to = Map<List<Member>, List<Member>>(), came_from = Map<List<Member>, List<Member>>()
+  for at, row in before {
+    is_covered = was.covers(row.key)
+    if is_covered != now.covers(after[at].key) { return false }
+    if not is_covered or each.is_empty() { continue }
+    (from, to) = (row.key.members(each), after[at].key.members(each))
+    if went_to.get_or_insert(from, to) != to { return false }
+    if came_from.get_or_insert(to, from) != from { return false }
+  }
+
+  true
 }
 
 // A pen's name has to be free only at the sites where it's renamed.
@@ -386,12 +439,12 @@ pub fn Plan.lock(edit self, name: Name, figure: Figure, each: [Dimension] = []) 
     return
   }
 
-  var lock = Lock { name, figure, kg: @total(figure), each }
-  if not each.is_empty() {
-    lock.parts = @parts(figure, each).map(part => LockedPart { figure: part.figure, kg: part.kg })
-  }
+  @locks.push(Lock { name, figure, kg: @total(figure), each, parts: @parts_to_lock(figure, each) })
+}
 
-  @locks.push(lock)
+fn Plan.parts_to_lock(self, figure: Figure, each: [Dimension]) -> List<LockedPart> {
+  if each.is_empty() { return [] }
+  @parts(figure, each).map(part => LockedPart { figure: part.figure, kg: part.kg })
 }
 
 pub fn Plan.unlock(edit self, name: Str) {

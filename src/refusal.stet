@@ -40,6 +40,7 @@ pub type Refusal =
   | invisible(row: Text, Char)
   | nothing_to_rename(Rename)
   | in_use(Rename, site: Name)
+  | regrouped(Label)
 
 pub Refusal is Shown {
   fn text(self) -> Text {
@@ -71,6 +72,8 @@ pub Refusal is Shown {
         place = if rename.dimension is :pen { " at site '{site}'" } else { "" }
         "the {rename.dimension.name} name '{rename.to}' is in use{place}"
       }
+      :regrouped(label) =>
+        "this would change which rows {label} adds up, so un{label.kind.name} it first"
     }
   }
 }

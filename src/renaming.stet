@@ -1,5 +1,5 @@
-// A new name for a site, a pen or a feed, and what it does to one key.
-import ./figure { Key, Name }
+// A new name for a site, a pen or a feed, and what it does to a key or a figure.
+import ./figure { Figure, Key, Member, Name }
 
 // The dimensions whose values are names.
 pub type Named = site | pen | feed
@@ -36,4 +36,29 @@ pub fn Rename.new_key(self, key: Key) -> Key {
     :pen => Key { ..key, pen: @to }
     :feed => Key { ..key, feed: @to }
   }
+}
+
+fn Rename.member(self, name: Name) -> Member {
+  match @dimension {
+    :site => :site(name)
+    :pen => :pen(name)
+    :feed => :feed(name)
+  }
+}
+
+// The figure with the new name in place of the old, unless it's only about other sites.
+pub fn Rename.new_figure(self, figure: Figure) -> Figure {
+  if @site is some(site) and leaves_out(figure, site) { return figure }
+  (from, to) = (@member(@from), @member(@to))
+  conditions = figure.conditions.map(members => {
+    if members.has(to) { return members.filter(member => member != from) }
+    members.map(member => if member == from { to } else { member })
+  })
+
+  Figure { conditions }
+}
+
+fn leaves_out(figure: Figure, site: Name) -> Bool {
+  members = figure.members()
+  members.any(member => member is :site(_)) and not members.has(:site(site))
 }

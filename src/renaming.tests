@@ -1,5 +1,6 @@
-import ./plan { Measure, Plan, Row }
-import ./samples { plan_of, row_of }
+import ./figure { Dimension }
+import ./plan { Limit, Measure, Plan, Row }
+import ./samples { figure_of, plan_of, row_of }
 
 // Each row is written as its site, pen and feed, and its kilograms.
 fn plan_with(lines: [Str]) -> Plan {
@@ -50,4 +51,63 @@ test "two names are never merged, even if no two rows would have one key" {
 test "a pen may take a name that only other sites have" {
   expect renamed(farm(), :pen, "P1", "P3", site: "A") succeeds
   expect renamed(farm(), :pen, "P2", "P3") succeeds
+}
+
+// Adds a lock or a limit whose name is "it".
+fn guarded(take edited: Plan, is_lock: Bool, typed: Str, each: [Dimension] = []) -> Plan {
+  figure = figure_of(typed)
+  if is_lock {
+    edited.lock("it", figure, each)
+  } else {
+    edited.limit(Limit { name: "it", figure, min: 1, max: 99, each })
+  }
+
+  edited
+}
+
+test "a lock or a limit is left as if it had been made after the rename" {
+  is_lock = each(true, false)
+  split: List<Dimension> = each([], [:site, :pen], [:feed, :week])
+  cases: List<(Named, Name, Name, Name?, Str, Str)> = [
+    (:site, "A", "C", none, "site=A,site=B,pen=P1", "site=C,site=B,pen=P1"),
+    (:site, "A", "C", none, "all", "all"),
+    (:feed, "X", "Z9", none, "feed=X,feed=Y", "feed=Z9,feed=Y"),
+    (:feed, "X", "P1", none, "pen=P1,feed=X", "pen=P1,feed=P1"),
+    (:pen, "P1", "P4", none, "pen=P1", "pen=P4"),
+    (:pen, "P2", "P3", none, "pen=P2,pen=P3", "pen=P3"),
+    (:pen, "P1", "P3", "A", "site=A,pen=P1", "site=A,pen=P3"),
+    (:pen, "P1", "P3", "A", "site=B,pen=P1", "site=B,pen=P1"),
+    (:pen, "P1", "P3", "A", "pen=P1,pen=P3", "pen=P1,pen=P3"),
+    (:pen, "P2", "P4", "A", "pen=P2", "pen=P4"),
+  ]
+  for (dimension, from, to, site, was, now) in cases {
+    expect renamed(guarded(farm(), is_lock, was, split), dimension, from, to, site)
+      == guarded(renamed(farm(), dimension, from, to, site), is_lock, now, split)
+  }
+}
+
+test "a rename is refused if a lock or a limit would lose or gain rows" {
+  before = guarded(farm(), each(true, false), each("pen=P1", "pen=P3", "pen=P1,pen=P2"))
+  expect renamed(before, :pen, "P1", "P3", site: "A") fails :regrouped(_)
+}
+
+test "a rename is refused if it would split a part, or join two" {
+  before = guarded(farm(), each(true, false), "all", [:pen])
+  expect renamed(before, :pen, "P1", "P4", site: "A") fails :regrouped(_)
+  expect renamed(before, :pen, "P2", "P3") fails :regrouped(_)
+  expect renamed(before, :pen, "P2", "P4", site: "A") succeeds
+}
+
+fn with_idle_limit(typed: Str) -> Plan {
+  var idle = farm()
+  idle.limits.push(Limit { name: "it", figure: figure_of(typed), max: 99 })
+  idle
+}
+
+test "a limit with no rows takes the new name for later ones, but gains no rows" {
+  expect renamed(with_idle_limit("site=A,pen=P9"), :site, "A", "C").limits
+    == with_idle_limit("site=C,pen=P9").limits
+  elsewhere = with_idle_limit("site=B,pen=P2")
+  expect renamed(elsewhere, :pen, "P2", "P4", site: "A").limits == elsewhere.limits
+  expect renamed(with_idle_limit("feed=W"), :feed, "X", "W") fails :regrouped(_)
 }
