@@ -6,6 +6,7 @@ import ./figure { BadFigure, Dimension, Figure, Name, read_name }
 import ./plan { Limit, Plan, has_same_kilograms, is_imported, is_removed, kg_of }
 import ./planner { Basis, Edit, Request }
 import ./refusal { Refusal, View }
+import ./renaming { Named, Rename }
 import ./report
 import ./sharing { Kg }
 import ./sheet { Sheet }
@@ -22,18 +23,19 @@ data Options { folder: cli.File, command: Command }
 Options is cli.Cli { folder as "FOLDER", command as "COMMAND" }
 
 type Command =
-  | init                                         // make an empty plan
-  | import_rows(file: cli.File, ImportOptions)   // add or replace rows from a CSV file
-  | export                                       // print every row as CSV
-  | remove(figure: Text)                         // remove rows that have no feed
-  | show(figure: Text?, ShowOptions)             // print a total
-  | set(figure: Text, kg: Kg, SetOptions)        // preview or commit a new value for a total
+  | init  // make an empty plan
+  | import_rows(file: cli.File, ImportOptions)  // add or replace rows from a CSV file
+  | export  // print every row as CSV
+  | remove(figure: Text)  // remove rows that have no feed
+  | rename(dimension: Named, old: Text, new: Text, RenameOptions)  // rename a site, pen or feed
+  | show(figure: Text?, ShowOptions)  // print a total
+  | set(figure: Text, kg: Kg, SetOptions)  // preview or commit a new value for a total
   | lock(name: Text, figure: Text, LockOptions)  // keep a figure as it is
-  | unlock(name: Text)                           // remove a lock
-  | limit(name: Text, figure: Text, Bounds)      // keep a figure within bounds
-  | unlimit(name: Text)                          // remove a limit
-  | locks(ListOptions)                           // list the locks and limits
-  | history                                      // list the changes so far
+  | unlock(name: Text)  // remove a lock
+  | limit(name: Text, figure: Text, Bounds)  // keep a figure within bounds
+  | unlimit(name: Text)  // remove a limit
+  | locks(ListOptions)  // list the locks and limits
+  | history  // list the changes so far
 
 Command is cli.Cli { import_rows as "import" }
 
@@ -41,6 +43,12 @@ data ImportOptions {
   revision: Int?,       // refuse unless the plan is still at this revision
   measures_only: Bool,  // import just the measures, and change no kilograms
 }
+
+data RenameOptions {
+  site: Text?,  // rename a pen at just this site
+}
+
+RenameOptions is cli.Cli { site as "--site SITE" }
 
 data ShowOptions {
   by: Text?,  // print subtotals too, as in --by pen,month
@@ -102,6 +110,7 @@ fn run(folder: Path, command: Command) -> Text {
         any Plan.put_rows(edited) returned _ { edited == saved.plan }
       }
       :remove(_) => any Plan.remove_rows(edited) returned _ { edited == saved.plan }
+      :rename(_, _, _, _) => any Plan.rename(edited) returned _ { edited == saved.plan }
       :set(_, _, _) => any planner.set_total(edited) returned _ { edited == saved.plan }
       :lock(_, _, _) => any Plan.lock(edited) returned _ { edited == saved.plan }
       :unlock(_) => any Plan.unlock(edited) returned _ { edited == saved.plan }
@@ -174,6 +183,8 @@ fn run(folder: Path, command: Command) -> Text {
     }
     :export => sheet.format(store.load(folder).plan.rows)
     :remove(figure) => remove(folder, Figure.parse(figure))
+    :rename(dimension, from, to, options) =>
+      rename(folder, parse_rename(dimension, from, to, options))
     :show(figure, options) => show(folder, Figure.parse(figure else "all"), options)
     :set(figure, kg, options) => set(folder, Figure.parse(figure), kg, options)
     :lock(name, figure, options) => lock(folder, parse_name(name), Figure.parse(figure), options)
@@ -251,6 +262,26 @@ fn remove(folder: Path, figure: Figure) -> Text {
   }
 
   commit(folder, "remove {figure}", (edit plan) => plan.remove_rows(figure))
+}
+
+fn parse_rename(dimension: Named, from: Str, to: Str, options: RenameOptions) -> Rename {
+  if options.site is not none and dimension is not :pen {
+    fail BadInput { message: "--site is only for renaming a pen" }
+  }
+
+  Rename {
+    dimension,
+    from: parse_row_name(from),
+    to: parse_row_name(to),
+    site: options.site.map(site => parse_row_name(site)),
+  }
+}
+
+// Reads a site, a pen or a feed as an import does.
+fn parse_row_name(typed: Str) -> Name { parse_name(sheet.cell_text(typed)) }
+
+fn rename(folder: Path, wanted: Rename) -> Text {
+  commit(folder, "rename {wanted}", (edit plan) => plan.rename(wanted))
 }
 
 fn show(folder: Path, figure: Figure, options: ShowOptions) -> Text {

@@ -754,6 +754,110 @@ test "a row that already has an invisible character keeps working" with scenario
   })
 }
 
+const two_sites_csv = """
+  site,pen,week,feed,kg,biomass
+  Nordvik,P1,2027-W09,Grower,1000,120.5
+  Nordvik,P1,2027-W10,Grower,1100,
+  Nordvik,P2,2027-W09,Grower,1500,180
+  Nordvik,P2,2027-W09,Medicated,400,180
+  Sandvik,P1,2027-W09,Grower,800,95
+  Sandvik,P3,2027-W09,Grower,0,
+  """
+
+test "a pen, a feed and a site are renamed, each in one revision" with scenarios {
+  scenarios.run(main, autostart: false, files: [("rows.csv", two_sites_csv)], () => {
+    _ = printed("init")
+    _ = printed("import rows.csv")
+    expect failure("rename pen P1 P3", 1) == "the pen name 'P3' is in use at site 'Sandvik'"
+    expect printed("rename pen P1 P3 --site Nordvik") == "Committed as revision 2."
+    expect printed("rename feed Grower 'Supreme 9'") == "Committed as revision 3."
+    expect printed("rename site Sandvik Alvik") == "Committed as revision 4."
+    expect printed("export") == """
+      site,pen,week,feed,kg,biomass
+      Alvik,P1,2027-W09,Supreme 9,800,95
+      Alvik,P3,2027-W09,Supreme 9,0,
+      Nordvik,P2,2027-W09,Medicated,400,180
+      Nordvik,P2,2027-W09,Supreme 9,1500,180
+      Nordvik,P3,2027-W09,Supreme 9,1000,120.5
+      Nordvik,P3,2027-W10,Supreme 9,1100,
+      """
+    expect printed("history") == """
+      1: import 6 rows
+      2: rename pen 'P1' to 'P3' at site 'Nordvik'
+      3: rename feed 'Grower' to 'Supreme 9'
+      4: rename site 'Sandvik' to 'Alvik'
+      """
+  })
+}
+
+test "a rename needs a name that's there, and one that's free" with scenarios {
+  with_farm(() => {
+    expect failure("rename feed grower grower", 1) == "there is no feed 'grower'"
+    expect failure("rename pen P2 P9 --site Sandvik", 1) == "there is no pen 'P2' at site 'Sandvik'"
+    expect failure("rename site Nordvik Sandvik", 1) == "the site name 'Sandvik' is in use"
+    expect printed("rename pen P1 P1") == "Nothing to change. The plan stays at revision 1."
+  })
+}
+
+test "a rename needs a site, a pen or a feed, and names that aren't blank" with scenarios {
+  with_farm(() => {
+    for arguments in [
+      "week 2027-W09 2027-W11",
+      "cage P1 P9",
+      "pen P1",
+      "pen '' P9",
+      "pen P8 ' '",
+      "pen P1 P9 --site ''",
+      "feed Grower Starter --site Nordvik",
+      "site Nordvik Alvik --site Nordvik",
+    ] {
+      _ = failure("rename {arguments}", 2)
+    }
+  })
+}
+
+test "a rename reads names as an import does" with scenarios {
+  with_farm(() => {
+    _ = printed("rename site ' Sandvik ' 'Va\u{30a}g, north\u{a0}'")
+    _ = printed("rename pen P1 \"'+1\" --site ' Va\u{30a}g, north'")
+    expect printed("history").ends_with("3: rename pen 'P1' to '+1' at site 'Våg, north'")
+    write_file("x.csv", printed("export"))
+    expect printed("import x.csv") == "Nothing to change. The plan stays at revision 3."
+  })
+}
+
+test "locks and limits guard their rows under the new names" with scenarios {
+  with_farm(() => {
+    _ = printed("lock vet site=Nordvik,pen=P1 --each week")
+    _ = printed("limit feeder site=Nordvik,feed=Grower --each pen,week --max 3400")
+    earlier = printed("history")
+    expect failure("rename pen P1 P2", 1).contains("in use")
+    _ = printed("rename pen P1 P9 --site Nordvik")
+    _ = printed("rename site Nordvik Alvik")
+    _ = printed("rename feed Grower Supreme")
+    expect printed("history").starts_with(earlier)
+    expect printed("locks") == """
+      name    figure                   rule                               kg
+      vet     site=Alvik,pen=P9        locked for each week             3000
+      feeder  site=Alvik,feed=Supreme  at most 3400 for each pen,week  22500
+      """
+    expect failure("set pen=P9,week=2027-W09 1", 1)
+      == "pen=P9,week=2027-W09 is fixed by lock 'vet' for site=Alvik,pen=P9,week=2027-W09"
+    expect failure("set pen=P4,week=2027-W09 3401", 1)
+      .ends_with("because of limit 'feeder' for site=Alvik,feed=Supreme,pen=P4,week=2027-W09")
+  })
+}
+
+test "a pen can't be renamed out of a lock or a limit on two sites" with scenarios {
+  (kind, bounds) = each(("lock", ""), ("limit", "--max 99999"))
+  with_farm(() => {
+    _ = printed("{kind} vet pen=P1 {bounds}")
+    expect failure("rename pen P1 P9 --site Nordvik", 1)
+      == "this would change which rows {kind} 'vet' adds up, so un{kind} it first"
+    expect printed("rename pen P1 P9") == "Committed as revision 3."
+  })
+}
+
 test "each kind of failure has its exit code" with scenarios {
   with_farm(() => {
     expect run_command("--help").stdout.contains("usage")
@@ -784,6 +888,7 @@ table Concurrent | arguments: Str {
   import_at_1    | "farm import fish.csv --revision 1"
   import_fish    | "farm import fish.csv --measures-only"
   remove_pen     | "farm remove pen=P5"
+  rename_pen     | "farm rename pen P2 P5"
   lock_pen       | "farm lock vet pen=P2"
   lock_march     | "farm lock order month=2027-03"
   lock_months    | "farm lock order all --each month"
@@ -806,4 +911,11 @@ test "whatever fails, an import is saved whole or not at all" with scenarios {
 
 test "whatever fails, an edit is saved whole or not at all" with scenarios {
   with_farm(() => check_all_or_nothing("farm {raise_march} --commit", reads: state_commands))
+}
+
+test "whatever fails, a rename is saved with its locks or not at all" with scenarios {
+  with_farm(() => {
+    _ = printed("lock vet pen=P2")
+    check_all_or_nothing("farm rename pen P2 P9", reads: state_commands + ["farm locks"])
+  })
 }

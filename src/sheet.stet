@@ -106,8 +106,10 @@ fn read_quantity(text: Str) -> Quantity? {
 }
 
 fn cell(reader: csv.Reader, column: Str) -> Text {
-  csv.unescape_formula(reader.get(column) else panic("the headings have this column")).trim()
+  cell_text(reader.get(column) else panic("the headings have this column"))
 }
+
+pub fn cell_text(written: Str) -> Text { csv.unescape_formula(written).trim() }
 
 fn read_cell<T: Owned>(
   reader: csv.Reader,
