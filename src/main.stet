@@ -2,7 +2,7 @@
 import cli
 import io
 import system
-import ./figure { BadFigure, Dimension, Figure, Name, read_name }
+import ./figure { BadFigure, Dimension, Figure, Name, first_invisible, read_name }
 import ./plan { Limit, Plan, has_same_kilograms, is_imported, is_removed, kg_of }
 import ./planner { Basis, Edit, Request }
 import ./refusal { Refusal, View }
@@ -277,8 +277,14 @@ fn parse_rename(dimension: Named, from: Str, to: Str, options: RenameOptions) ->
   }
 }
 
-// Reads a site, a pen or a feed as an import does.
-fn parse_row_name(typed: Str) -> Name { parse_name(sheet.cell_text(typed)) }
+// Reads a site, a pen or a feed as an import does, which refuses a direction mark as invisible.
+fn parse_row_name(typed: Str) -> Name {
+  text = sheet.cell_text(typed)
+  parse_name(text) catch bad {
+    invisible = first_invisible(text) else fail bad
+    fail Refusal.invisible_name(text, invisible)
+  }
+}
 
 fn rename(folder: Path, wanted: Rename) -> Text {
   commit(folder, "rename {wanted}", (edit plan) => plan.rename(wanted))

@@ -826,6 +826,28 @@ test "a rename reads names as an import does" with scenarios {
   })
 }
 
+test "a rename can't give a name an invisible character" with scenarios {
+  with_farm(() => {
+    for c in "\u{ad}\u{200b}\u{200d}\u{200e}\u{202a}\u{202e}\u{2060}\u{feff}".chars {
+      for name in ["P2{c}", "{c}P2", "P{c}2", "{c}"] {
+        expect failure("rename pen P1 '{name}'", 1)
+          .ends_with(" has the invisible character U+{Int(c).hex(4).upper_ascii()}")
+      }
+    }
+  })
+}
+
+test "a name that has an invisible character can be kept, or renamed" with scenarios {
+  with_farm(() => {
+    write_file("farm/plan", look_alike_plan)
+    expect printed("rename pen P1\u{200b} P1\u{200b}").starts_with("Nothing to change.")
+    expect printed("rename feed Grower Supreme") == "Committed as revision 2."
+    expect failure("rename pen P1\u{200b} P1", 1).contains("in use")
+    expect printed("rename pen P1\u{200b} P2") == "Committed as revision 3."
+    expect not printed("export").contains("\u{200b}")
+  })
+}
+
 test "locks and limits guard their rows under the new names" with scenarios {
   with_farm(() => {
     _ = printed("lock vet site=Nordvik,pen=P1 --each week")

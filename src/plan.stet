@@ -4,8 +4,8 @@ part proofs/plan
 
 import bytes { Bytes }
 import ./figure {
-  Dimension, Figure, Key, Member, Name, in_show_order, is_part_for, is_visible, meets,
-  part_covers_alike,
+  Dimension, Figure, Key, Member, Name, first_invisible, in_show_order, is_part_for, is_visible,
+  meets, part_covers_alike,
 }
 import ./nesting { has_no_repeats }
 import ./refusal { Label, Refusal }
@@ -353,6 +353,7 @@ pub fn Plan.remove_rows(edit self, figure: Figure) {
 pub fn Plan.rename(edit self, rename: Rename) {
   if not @rows.any(row => rename.covers(row.key)) { fail Refusal.nothing_to_rename(rename) }
   if rename.to == rename.from { return }
+  if first_invisible(rename.to) is some(c) { fail Refusal.invisible_name(rename.to, c) }
   verify_unused(@rows, rename)
 
   var rows = @rows.map(row => Row { ..row, key: rename.new_key(row.key) })

@@ -38,6 +38,7 @@ pub type Refusal =
   | stale(View, seen: Int, revision: Size)
   | unknown_row(Key)
   | invisible(row: Text, Char)
+  | invisible_name(Text, Char)
   | nothing_to_rename(Rename)
   | in_use(Rename, site: Name)
   | regrouped(Label)
@@ -64,8 +65,8 @@ pub Refusal is Shown {
       :stale(view, seen, revision) =>
         "the plan is at revision {revision}, not {seen}, so {view.name} again"
       :unknown_row(key) => "the plan has no row {key}, and --measures-only adds none"
-      :invisible(row, c) =>
-        "the new row {row} has the invisible character U+{Int(c).hex(4).upper_ascii()}"
+      :invisible(row, c) => "the new row {row} has the invisible character {code_point(c)}"
+      :invisible_name(name, c) => "the name '{name}' has the invisible character {code_point(c)}"
       :nothing_to_rename(rename) =>
         "there is no {rename.dimension.name} '{rename.from}'{rename.place()}"
       :in_use(rename, site) => {
@@ -77,6 +78,8 @@ pub Refusal is Shown {
     }
   }
 }
+
+fn code_point(c: Char) -> Text { "U+{Int(c).hex(4).upper_ascii()}" }
 
 // Why a total can't be reached. `nearest` is the closest that the same request could make it.
 pub data Shortfall {
