@@ -39,7 +39,7 @@ fn typed(chosen: [Text]) -> Figure {
 }
 
 // A lock or a limit as it was typed, and what each of its parts came to when it was made.
-data Rule {
+pub data Rule {
   label: Label,
   terms: List<Text>,
   each: List<Dimension>,
@@ -123,7 +123,7 @@ fn verdict(plan: Plan) -> Text {
 }
 
 // Tries a few locks and limits, and keeps those that are accepted.
-fn random_plan(edit rng: random.Rng) -> (Plan, List<Rule>) {
+pub fn random_plan(edit rng: random.Rng) -> (Plan, List<Rule>) {
   var plan = plan_of(random_rows(edit rng, 1 + rng.below(2))), made = List<Rule>()
   for name in 0..5 {
     rule = Rule(edit rng, "{name}", plan) catch _ { continue }

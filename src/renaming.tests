@@ -1,5 +1,8 @@
+import random
 import ./figure { Dimension }
 import ./plan { Limit, Measure, Plan, Row }
+import ./parts { random_plan }
+import ./rules
 import ./samples { figure_of, plan_of, row_of }
 
 // Each row is written as its site, pen and feed, and its kilograms.
@@ -110,4 +113,101 @@ test "a limit with no rows takes the new name for later ones, but gains no rows"
   elsewhere = with_idle_limit("site=B,pen=P2")
   expect renamed(elsewhere, :pen, "P2", "P4", site: "A").limits == elsewhere.limits
   expect renamed(with_idle_limit("feed=W"), :feed, "X", "W") fails :regrouped(_)
+}
+
+// The rest is a slow model from the ticket's words. Each row's names are its site, pen and feed.
+fn names_of(row: Row) -> List<Text> { [row.key.site, row.key.pen, row.key.feed] }
+
+fn is_chosen(row: Row, rename: Rename) -> Bool {
+  names_of(row)[Int(rename.dimension)] == rename.from
+    and (rename.site else row.key.site) == row.key.site
+}
+
+fn model_row(row: Row, rename: Rename) -> Row {
+  var names = names_of(row)
+  if is_chosen(row, rename) { names[Int(rename.dimension)] = rename.to }
+  Row { ..row, key: Key { site: names[0], pen: names[1], week: row.key.week, feed: names[2] } }
+}
+
+fn model_ending(rows: [Row], rename: Rename) -> Text {
+  chosen = rows.filter(row => is_chosen(row, rename))
+  if chosen.is_empty() { return "no row" }
+  if rename.from == rename.to { return "done" }
+  rivals = rows.filter(row => names_of(row)[Int(rename.dimension)] == rename.to)
+  is_taken = rivals.any(rival => {
+    rename.dimension is not :pen or chosen.any(row => row.key.site == rival.key.site)
+  })
+
+  if is_taken { "in use" } else { "done" }
+}
+
+// What each part of each lock and limit has to keep, with the keys that `key_of` gives its rows.
+fn guards(given: Plan, key_of: fn(Row) -> Key) -> List<Text> {
+  (rules.locked_parts(given) + rules.limited_parts(given))
+    .map(guard => {
+      keys = guard.part.rows.map(at => key_of(given.rows[at])).sorted()
+      "{guard.label.kind.name} {guard.label.name} {guard.min} {guard.max else -1} {keys}"
+    })
+    .sorted()
+}
+
+fn random_rename(edit rng: random.Rng) -> Rename {
+  dimension = [Named.site, :pen, :pen, :pen, :feed][rng.below(5)]
+  names: List<Name> = match dimension {
+    :site => ["A", "B", "AB"]
+    :pen => ["P1", "P2", "P10", "P0"]
+    :feed => ["X", "Y", "Z"]
+  }
+
+  site: Name? = if dimension is :pen and rng.below(3) > 0 { ["A", "B"][rng.below(2)] } else { none }
+  Rename { dimension, from: names[rng.below(names.size)], to: names[rng.below(names.size)], site }
+}
+
+// Renames, compares the result with the model's, and says how it ended.
+fn checked_rename(edit edited: Plan, rename: Rename) -> Text {
+  before = copy edited
+  edited.rename(rename) catch refusal {
+    expect edited == before
+    return match refusal {
+      :nothing_to_rename(_) => "no row"
+      :in_use(_, _) => "in use"
+      :regrouped(_) => "regrouped"
+      else => refusal.text()
+    }
+  }
+
+  expect edited.rows == before.rows.map(row => model_row(row, rename)).sorted_by(row => row.key)
+  expect rules.verify(edited) succeeds
+  expect guards(edited, row => row.key) == guards(before, row => model_row(row, rename).key)
+  "done"
+}
+
+test "renames in random plans match the model, and every lock and limit keeps its rows" {
+  var rng = random.new(7), endings = Map<Text, Int>()
+  for _ in 0..200 {
+    var edited = random_plan(edit rng).0
+    for _ in 0..12 {
+      rename = random_rename(edit rng)
+      expected = model_ending(edited.rows, rename)
+
+      // Locks and limits can be in the way only if one name becomes two, or two become one.
+      splits_or_joins = rename.dimension is :pen and edited.rows.any(row => {
+        row.key.pen == rename.to or (row.key.pen == rename.from and not is_chosen(row, rename))
+      })
+
+      names_new = (
+        edited.locks.map(lock => lock.figure) + edited.limits.map(limit => limit.figure)
+      ).any(guarded_figure => guarded_figure.members().any(member => member.label() == rename.to))
+      ended = checked_rename(edit edited, rename)
+      if ended == "regrouped" {
+        expect expected == "done" and (splits_or_joins or names_new)
+      } else {
+        expect ended == expected
+      }
+
+      endings.increment(ended)
+    }
+  }
+
+  expect ["done", "no row", "in use", "regrouped"].all(ending => endings[ending] > 50)
 }
