@@ -1,6 +1,6 @@
 #!/bin/sh
 # Gives a million rows a limit for each site, pen and week, and a lock for each site and month, with
-# the built program. awk checks what the edits left.
+# the built program. awk checks what the edits and renames left.
 set -eu
 
 awk 'BEGIN {
@@ -41,6 +41,12 @@ plan set site=S2,week=2027-W10 3390000 --rebalance --commit | tail -2 > summary
 grep -qF -- '-> 3390000 kg' summary
 plan show --by site,month | cmp - months
 check_parts 100
+
+# A rename changes nothing else in the export.
+plan export | sed 's/,F1,/,Z,/; s/^S1,P1,/S1,Q,/' | sort > expected_rows
+plan rename feed F1 Z
+plan rename pen P1 Q --site S1
+plan export | sort | cmp - expected_rows
 
 plan unlock order
 plan set all 840000000 --commit | tail -2 > summary
