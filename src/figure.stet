@@ -32,7 +32,7 @@ fn is_invisible(c: Char) -> Bool {
   c is '\u{ad}' | '\u{200b}'..='\u{200f}' | '\u{202a}'..='\u{202e}' | '\u{2060}' | '\u{feff}'
 }
 
-spec fn has_invisible(text: Str) -> Bool {
+pub spec fn has_invisible(text: Str) -> Bool {
   any c in text.chars { is_invisible(c) }
 }
 

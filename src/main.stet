@@ -3,11 +3,14 @@ import cli
 import io
 import system
 import ./figure { BadFigure, Dimension, Figure, Name, first_invisible, read_name }
-import ./plan { Limit, Plan, has_same_kilograms, is_imported, is_removed, kg_of }
+import ./plan {
+  Limit, Plan, are_guards_renamed, has_same_kilograms, is_imported, is_removed, is_renamed, kg_of,
+}
 import ./planner { Basis, Edit, Request }
 import ./refusal { Refusal, View }
 import ./renaming { Named, Rename }
 import ./report
+import ./rules
 import ./sharing { Kg }
 import ./sheet { Sheet }
 import ./store
@@ -120,10 +123,22 @@ fn run(folder: Path, command: Command) -> Text {
     }
   }
 
-  // No command changes a locked figure or drops its lock, except to unlock it by name.
+  // A rename changes just the name that was typed, and every lock and limit keeps its rows.
+  claim before store.save(_, saved) {
+    if command is :rename(dimension, from, to, options) {
+      wanted = parse_rename(dimension, from, to, options)
+      last store.load returned loaded
+        and is_renamed(loaded.plan.rows, wanted, saved.plan.rows)
+        and are_guards_renamed(loaded.plan, wanted, saved.plan)
+        and rules.keeps_locks(saved.plan)
+    }
+  }
+
+  // No other command changes a locked figure or drops its lock, except to unlock it by name.
   claim before store.save(_, saved) {
     last store.load returned loaded and every lock in loaded.plan.locks {
-      (command is :unlock(name) and parse_name(name) == lock.name)
+      command is :rename(_, _, _, _)
+        or (command is :unlock(name) and parse_name(name) == lock.name)
         or (saved.plan.locks.has(lock) and kg_of(saved.plan.rows, lock.figure) == lock.kg)
     }
   }
@@ -131,7 +146,8 @@ fn run(folder: Path, command: Command) -> Text {
   // Nor does one drop or alter a limit that it doesn't name.
   claim before store.save(_, saved) {
     last store.load returned loaded and every limit in loaded.plan.limits {
-      (command is :unlimit(name) | :limit(name, _, _) and parse_name(name) == limit.name)
+      command is :rename(_, _, _, _)
+        or (command is :unlimit(name) | :limit(name, _, _) and parse_name(name) == limit.name)
         or saved.plan.limits.has(limit)
     }
   }

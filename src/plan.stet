@@ -4,8 +4,8 @@ part proofs/plan
 
 import bytes { Bytes }
 import ./figure {
-  Dimension, Figure, Key, Member, Name, first_invisible, in_show_order, is_part_for, is_visible,
-  meets, part_covers_alike,
+  Dimension, Figure, Key, Member, Name, first_invisible, has_invisible, in_show_order, is_part_for,
+  is_visible, meets, part_covers_alike,
 }
 import ./nesting { has_no_repeats }
 import ./refusal { Label, Refusal }
@@ -216,7 +216,8 @@ pub fn Plan.put_rows(edit self, take rows: List<Row>, measure_names: [Name]) {
 
   claim if succeeds { is_imported(old @rows, rows, @rows) }
 
-  // This is the only way that a plan gains a row, so it never gains an invisible character.
+  // This is the only way that a plan gains a row, and a rename checks its new name, so a plan never
+  // gains a name with an invisible character.
   claim adds_only_visible(old @rows, @rows)
   claim succeeds == adds_only_visible(old @rows, rows)
 
@@ -349,8 +350,67 @@ pub fn Plan.remove_rows(edit self, figure: Figure) {
   prove is_in_order(@rows)
 }
 
+// The same rows are there afterward, with their kilograms and measures, under their new keys.
+pub spec fn is_renamed(before: [Row], rename: Rename, after: [Row]) -> Bool {
+  is_permutation(after, before.map(row => Row { ..row, key: rename.new_key(row.key) }))
+}
+
+// Whether `now` has just the rows that `was` had before a rename, and splits them in the same way.
+pub spec fn follows(
+  rows: [Row],
+  rename: Rename,
+  was: Figure,
+  now: Figure,
+  each: [Dimension],
+) -> Bool {
+  opaque
+  every row in rows { meets(rename.new_key(row.key), now) == meets(row.key, was) }
+    and every a in rows {
+      every b in rows {
+        if meets(a.key, was) and meets(b.key, was) {
+          (a.key.members(each) == b.key.members(each))
+            == (rename.new_key(a.key).members(each) == rename.new_key(b.key).members(each))
+        }
+      }
+    }
+}
+
+// Each lock and limit keeps its name, its value or bounds, its rows and its parts.
+pub spec fn are_guards_renamed(before: Plan, rename: Rename, after: Plan) -> Bool {
+  after.locks.size == before.locks.size
+    and after.limits.size == before.limits.size
+    and every at, was in before.locks {
+      now = after.locks[at]
+      (now.name, now.kg, now.each) == (was.name, was.kg, was.each)
+        and follows(before.rows, rename, was.figure, now.figure, was.each)
+    }
+    and every at, was in before.limits {
+      now = after.limits[at]
+      now == Limit { ..was, figure: now.figure }
+        and follows(before.rows, rename, was.figure, now.figure, was.each)
+    }
+}
+
+// Whether a rename would give rows a name that others have already.
+pub spec fn merges(rows: [Row], rename: Rename) -> Bool {
+  any other in rows {
+    match rename.dimension {
+      :site => other.key.site == rename.to
+      :feed => other.key.feed == rename.to
+      :pen => other.key.pen == rename.to
+        and any row in rows { rename.covers(row.key) and row.key.site == other.key.site }
+    }
+  }
+}
+
 // Gives rows a new name, and takes their locks and limits with them.
 pub fn Plan.rename(edit self, rename: Rename) {
+  claim if succeeds { is_renamed(old @rows, rename, @rows) }
+  claim if succeeds { are_guards_renamed(old self, rename, self) }
+  claim if succeeds and rename.to != rename.from {
+    not merges(old @rows, rename) and not has_invisible(rename.to)
+  }
+
   if not @rows.any(row => rename.covers(row.key)) { fail Refusal.nothing_to_rename(rename) }
   if rename.to == rename.from { return }
   if first_invisible(rename.to) is some(c) { fail Refusal.invisible_name(rename.to, c) }
@@ -386,6 +446,9 @@ fn follow(
   figure: Figure,
   each: [Dimension],
 ) -> Figure? {
+  proved require after == before.map(row => Row { ..row, key: rename.new_key(row.key) })
+  claim if result is some(now) { follows(before, rename, figure, now, each) }
+
   renamed = rename.new_figure(figure)
   if has_same_parts(before, figure, after, renamed, each) { return renamed }
   if has_same_parts(before, figure, after, figure, each) { figure } else { none }
@@ -399,8 +462,32 @@ fn has_same_parts(
   now: Figure,
   each: [Dimension],
 ) -> Bool {
+  proved require after.size == before.size
+  claim if result {
+    every at, row in before { meets(after[at].key, now) == meets(row.key, was) }
+  }
+
+  claim if result {
+    every a in 0..before.size {
+      every b in 0..before.size {
+        if meets(before[a].key, was) and meets(before[b].key, was) {
+          (before[a].key.members(each) == before[b].key.members(each))
+            == (after[a].key.members(each) == after[b].key.members(each))
+        }
+      }
+    }
+  }
+
   var went_to = Map<List<Member>, List<Member>>(), came_from = Map<List<Member>, List<Member>>()
   for at, row in before {
+    invariant every done in 0..at {
+      meets(after[done].key, now) == meets(before[done].key, was)
+        and if meets(before[done].key, was) and not each.is_empty() {
+          went_to.get(before[done].key.members(each)) == after[done].key.members(each)
+            and came_from.get(after[done].key.members(each)) == before[done].key.members(each)
+        }
+    }
+
     is_covered = was.covers(row.key)
     if is_covered != now.covers(after[at].key) { return false }
     if not is_covered or each.is_empty() { continue }
@@ -414,8 +501,15 @@ fn has_same_parts(
 
 // A pen's name has to be free only at the sites where it's renamed.
 fn verify_unused(rows: [Row], rename: Rename) {
+  claim fails == merges(rows, rename)
+
   var sites = Set<Name>()
-  for row in rows {
+  for at, row in rows {
+    invariant every site: Name {
+      sites.has(site)
+        == any done in rows[..at] { rename.covers(done.key) and done.key.site == site }
+    }
+
     if rename.covers(row.key) { sites.add(row.key.site) }
   }
 

@@ -29,7 +29,33 @@ pub fn Rename.covers(self, key: Key) -> Bool {
 
 pub fn Rename.has_new_name(self, key: Key) -> Bool { @has_name(key, @to) }
 
+// Whether `now` is what a rename should make of the key `was`.
+pub spec fn is_new_key(was: Key, rename: Rename, now: Key) -> Bool {
+  is_here = rename.site is none or rename.site == was.site
+  site = if rename.dimension is :site and is_here and was.site == rename.from {
+    rename.to
+  } else {
+    was.site
+  }
+
+  pen = if rename.dimension is :pen and is_here and was.pen == rename.from {
+    rename.to
+  } else {
+    was.pen
+  }
+
+  feed = if rename.dimension is :feed and is_here and was.feed == rename.from {
+    rename.to
+  } else {
+    was.feed
+  }
+
+  now == Key { site, pen, week: was.week, feed }
+}
+
 pub fn Rename.new_key(self, key: Key) -> Key {
+  claim is_new_key(key, self, result)
+
   if not @covers(key) { return key }
   match @dimension {
     :site => Key { ..key, site: @to }
