@@ -6,6 +6,8 @@ proof fn alike_is_in_part(key: Key, figure: Figure, each: [Dimension], part: Fig
   claim meets(other, part) == (meets(other, figure) and other.members(each) == key.members(each))
 
   values = key.members(each)
+
+  // A row meets one of the part's own conditions just if it has that value.
   prove every at, value in values { belongs(other, value) == (other.members(each)[at] == value) }
   prove if other.members(each) == values {
     every member: Member {
@@ -13,5 +15,6 @@ proof fn alike_is_in_part(key: Key, figure: Figure, each: [Dimension], part: Fig
     }
   }
 
+  // The part's own values stand in for the conditions that it leaves out.
   prove if meets(other, part) { meets(other, figure) }
 }

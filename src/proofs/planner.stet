@@ -136,7 +136,10 @@ proof fn whole_lock_is_unchanged(plan: Plan, request: Request, writes: [Write], 
     request.rebalance or not meets(plan.rows[write.row].key, lock.figure)
   }
 
+  // The lock's rows are just those of its parts.
   prove are_parts_of(plan.rows, lock.figure, lock.each)
+
+  // The edit keeps each of those parts.
   prove every part: Figure {
     if is_part(plan.rows, lock.figure, lock.each, part) { is_kept(plan, request, part) }
   }
