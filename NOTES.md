@@ -46,6 +46,7 @@
 - An import with `--revision` is refused at any other revision, even if it would change nothing.
 - An invisible character is refused by the row, so a pen that already has one can't be given a new week or feed. The names of locks, limits and measures aren't checked.
 - A rename is refused if the new name has an invisible character. The old name may have one, and so may the row's other names.
+- A rename drops the `'` that an export puts before a name like `+1`, as an import does.
 - A lock or a limit takes a new name even if it has no rows just now, unless `--site` names a site that its figure leaves out. It keeps the old name if only that gives it the same rows.
 - A lock or a limit that names a value with no rows doesn't make that name "in use". But a rename that would bring rows under it is refused, by its name.
 - Case matters in names, but not in column headings. In a figure, quote a name that has a comma as CSV does: `"site=Våg, north",pen=P1`.
