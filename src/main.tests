@@ -880,6 +880,34 @@ test "a pen can't be renamed out of a lock or a limit on two sites" with scenari
   })
 }
 
+test "an export from before a rename doesn't count its feed twice" with scenarios {
+  with_farm(() => {
+    write_file("x.csv", printed("export"))
+    _ = printed("lock order feed=Grower")
+    _ = printed("rename feed Grower 'Grower 9'")
+    for option in ["", "--revision 3"] {
+      message = failure("import x.csv {option}", 1)
+      expect message.contains("feed 'Grower'") and message.contains("--new-names")
+    }
+
+    expect printed("show") == "all: 24900 kg"
+  })
+}
+
+const one_pen_csv = "site,pen,week,feed,kg\nVåg,01,2027-W09,Grower,1000\n"
+
+test "a name that a spreadsheet altered doesn't count its feed twice" with scenarios {
+  (was, now, named) = each(("Våg", "VÃ¥g", "site 'VÃ¥g'"), (",01,", ",1,", "pen '1'"))
+  scenarios.run(main, autostart: false, files: [("rows.csv", one_pen_csv)], () => {
+    _ = printed("init")
+    _ = printed("import rows.csv")
+    _ = printed("lock order site=Våg")
+    write_file("x.csv", printed("export").replace(was, now))
+    message = failure("import x.csv --revision 2", 1)
+    expect message.contains(named) and message.contains("--new-names")
+  })
+}
+
 test "each kind of failure has its exit code" with scenarios {
   with_farm(() => {
     expect run_command("--help").stdout.contains("usage")
