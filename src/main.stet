@@ -4,7 +4,8 @@ import io
 import system
 import ./figure { BadFigure, Dimension, Figure, Name, first_invisible, read_name }
 import ./plan {
-  Limit, Plan, are_guards_renamed, has_same_kilograms, is_imported, is_removed, is_renamed, kg_of,
+  Limit, Plan, are_guards_renamed, brings_no_names, has_same_kilograms, is_imported, is_removed,
+  is_renamed, kg_of,
 }
 import ./planner { Basis, Edit, Request }
 import ./refusal { Refusal, View }
@@ -45,6 +46,7 @@ Command is cli.Cli { import_rows as "import" }
 data ImportOptions {
   revision: Int?,       // refuse unless the plan is still at this revision
   measures_only: Bool,  // import just the measures, and change no kilograms
+  new_names: Bool,      // allow a new site, a new feed, or a pen that's new at its site
 }
 
 data RenameOptions {
@@ -174,6 +176,14 @@ fn run(folder: Path, command: Command) -> Text {
         and (options.revision is none or options.revision == loaded.revision())
         and (not options.measures_only or has_same_kilograms(loaded.plan.rows, saved.plan.rows))
     }
+  }
+
+  // Feed would count twice under a second name, so a plan that has rows gains one only on request.
+  claim before store.save(_, saved) {
+    last store.load returned loaded
+      and (command is :rename(_, _, _, _)
+        or (command is :import_rows(_, options) and options.new_names)
+        or brings_no_names(loaded.plan.rows, saved.plan.rows))
   }
 
   // A preview or a commit plans the edit that was typed, so it rebalances only if it's told to.

@@ -209,6 +209,17 @@ pub spec fn is_imported(before: [Row], rows: [Row], after: [Row]) -> Bool {
     }
 }
 
+// Whether some row has the key's pen at the key's site, and some row has its feed.
+spec fn has_names_of(rows: [Row], key: Key) -> Bool {
+  any row in rows { row.key.site == key.site and row.key.pen == key.pen }
+    and any row in rows { row.key.feed == key.feed }
+}
+
+// No site or feed is new, and no pen is new at its site. A plan with no rows takes any names.
+pub spec fn brings_no_names(before: [Row], after: [Row]) -> Bool {
+  before.is_empty() or every row in after { has_names_of(before, row.key) }
+}
+
 // Adds the rows, replacing any with the same keys. A replaced row keeps the measures that aren't
 // among `measure_names`.
 pub fn Plan.put_rows(edit self, take rows: List<Row>, measure_names: [Name]) {
