@@ -18,6 +18,7 @@
 12. No part is ever saved outside its bounds or away from its locked value, even one that's imported later.
 13. A rename changes only that name in those rows. Every row keeps its kilograms and measures, and none is added or lost.
 14. After a rename, every lock and limit has the same rows in the same parts, and the same value or bounds.
+15. Without `--new-names`, no import gives a plan that has rows a new site or feed, or a site a new pen.
 
 ## Other rules
 - A week belongs to its Thursday's month, and is never split.
@@ -44,6 +45,8 @@
 - "No higher than" and "no lower than" name the first three parts of each lock or limit that's in the way, and count the rest.
 - An import keeps the measures that it has no column for, and a blank cell clears one. A measure is 0 or more, with up to six decimals.
 - An import with `--revision` is refused at any other revision, even if it would change nothing.
+- A name is known while a row has it, even one with 0 kg. One that only a lock or a limit has is new.
+- The file's first new name is in its first row that has any, where the site comes before the pen, and the pen before the feed. A stale revision or an invisible character is reported before a new name, and a broken lock or limit after it.
 - An invisible character is refused by the row, so a pen that already has one can't be given a new week or feed. The names of locks, limits and measures aren't checked.
 - A rename is refused if the new name has an invisible character. The old name may have one, and so may the row's other names.
 - A rename drops the `'` that an export puts before a name like `+1`, as an import does.

@@ -205,7 +205,7 @@ fn run(folder: Path, command: Command) -> Text {
     :import_rows(file, options) => if options.measures_only {
       import_measures(folder, file, options.revision)
     } else {
-      import_rows(folder, file, options.revision)
+      import_rows(folder, file, options)
     }
     :export => sheet.format(store.load(folder).plan.rows)
     :remove(figure) => remove(folder, Figure.parse(figure))
@@ -235,7 +235,7 @@ fn commit<E>(folder: Path, summary: Str, make: fn(edit Plan) fails E) -> Text {
 
 data BadInput { message: Text }
 
-fn import_rows(folder: Path, file: cli.File, exported: Int?) -> Text {
+fn import_rows(folder: Path, file: cli.File, options: ImportOptions) -> Text {
   claim before store.save(_, saved) {
     last sheet.parse returned parsed
       and last store.load returned loaded
@@ -250,8 +250,8 @@ fn import_rows(folder: Path, file: cli.File, exported: Int?) -> Text {
   }
 
   imported = read_sheet(file, reads_kg: true)
-  commit_import(folder, imported, exported, (edit plan) => {
-    plan.put_rows(imported.rows, imported.measure_names)
+  commit_import(folder, imported, options.revision, (edit plan) => {
+    plan.put_rows(imported.rows, imported.measure_names, options.new_names)
   })
 }
 

@@ -55,7 +55,7 @@ test "imported rows are shown as totals and exported again" with scenarios {
 test "the history has a line for each change" with scenarios {
   with_farm(() => {
     expect printed("import farm.csv") == "Nothing to change. The plan stays at revision 1."
-    expect printed("import pen.csv") == "Committed as revision 2."
+    expect printed("import pen.csv --new-names") == "Committed as revision 2."
     expect printed("remove pen=P5") == "Committed as revision 3."
     expect printed("history") == "1: import 15 rows\n2: import 1 row\n3: remove pen=P5"
   })
@@ -66,7 +66,7 @@ test "importing the same values again changes nothing, whichever columns they're
   (columns, cells) = each(("biomass", "1"), ("fish", "2"), ("fish,biomass", "2,1"))
   with_farm(() => {
     write_file("x.csv", "site,pen,week,feed,kg,biomass,fish\nNordvik,P5,2027-W09,Starter,0,1,2\n")
-    expect printed("import x.csv") == "Committed as revision 2."
+    expect printed("import x.csv --new-names") == "Committed as revision 2."
     write_file("x.csv", "site,pen,week,feed,kg,{columns}\nNordvik,P5,2027-W09,Starter,0,{cells}\n")
     expect printed("import x.csv") == "Nothing to change. The plan stays at revision 2."
   })
@@ -153,7 +153,7 @@ test "a tie goes to the first row by site, pen, week and feed, in any import" wi
   with_farm(() => {
     for at in [3, 1, 4, 0, 2] {
       write_file("x.csv", "site,pen,week,feed,kg\n{ordered[at]},0\n")
-      _ = printed("import x.csv")
+      _ = printed("import x.csv --new-names")
     }
 
     _ = printed("set feed=A,feed=B {kg} --evenly --commit")
@@ -362,13 +362,13 @@ test "a limit is refused whole, and names the first part that's out of bounds" w
 test "a part that's imported later has the same bounds at once" with scenarios {
   with_farm(() => {
     _ = printed("{limit_feeders} --min 1")
-    expect failure("import pen.csv", 1)
+    expect failure("import pen.csv --new-names", 1)
       == "limit 'feeder' for site=Nordvik,pen=P5,week=2027-W09 needs at least 1 kg, but would have 0 kg"
     write_file("x.csv", new_pen_csv.replace(",0\n", ",3401\n"))
-    expect failure("import x.csv", 1)
+    expect failure("import x.csv --new-names", 1)
       == "limit 'feeder' for site=Nordvik,pen=P5,week=2027-W09 allows at most 3400 kg, but would have 3401 kg"
     write_file("x.csv", new_pen_csv.replace(",0\n", ",3400\n"))
-    expect printed("import x.csv") == "Committed as revision 3."
+    expect printed("import x.csv --new-names") == "Committed as revision 3."
   })
 }
 
@@ -438,7 +438,7 @@ test "an import can't move feed between locked parts, or give a new part any" wi
 
 test "a lock or a limit stays when its last part is removed" with scenarios {
   with_farm(() => {
-    _ = printed("import pen.csv")
+    _ = printed("import pen.csv --new-names")
     _ = printed("lock fallow pen=P5 --each week")
     _ = printed("limit feeder pen=P5 --each week --max 9")
     _ = printed("remove pen=P5")
@@ -448,7 +448,7 @@ test "a lock or a limit stays when its last part is removed" with scenarios {
       feeder  pen=P5  at most 9 for each week   0
       """
     write_file("x.csv", new_pen_csv.replace(",0\n", ",1\n"))
-    expect failure("import x.csv", 1)
+    expect failure("import x.csv --new-names", 1)
       == "lock 'fallow' for pen=P5,week=2027-W09 is fixed at 0 kg, but would be 1 kg"
   })
 }
@@ -483,7 +483,7 @@ test "a part has to nest with a hold, and when an import gives it a row" with sc
     _ = printed("lock order site=Nordvik --each month")
     expect failure("set all 1 --hold pen=P2", 1)
       == "lock 'order' for site=Nordvik,month=2027-02 and hold 'pen=P2' overlap without nesting"
-    _ = printed("import pen.csv")
+    _ = printed("import pen.csv --new-names")
     _ = printed("lock fallow pen=P5")
     write_file("x.csv", "{new_pen_csv}Nordvik,P5,2027-W13,Starter,0\n")
     expect failure("import x.csv", 1)
@@ -510,7 +510,7 @@ test "a shortfall names three parts of each lock or limit, and counts the rest" 
 
 test "a limit is reached at its maximum, or at a minimum above 0" with scenarios {
   with_farm(() => {
-    _ = printed("import pen.csv")
+    _ = printed("import pen.csv --new-names")
     _ = printed("lock order all --each site")
     _ = printed("limit pens site=Nordvik --each pen --max 9001")
     expect printed("locks --reached") == "No limit is reached."
@@ -666,7 +666,7 @@ table Colleague | arguments: Str {
   only_looks    | "show"
   sets_total    | "set month=2027-03 20000 --commit"
   locks_pen     | "lock vet pen=P2"
-  adds_row      | "import pen.csv"
+  adds_row      | "import pen.csv --new-names"
 }
 
 // Each row of an export, without its measures.
@@ -732,7 +732,7 @@ test "the characters next to the invisible ones are allowed in a name" with scen
   with_farm(() => {
     for code in "00AC 00AE 200A 2010 202F 205F 2061 FEFE FF00".words() {
       write_row_with(code, 1, other => "P{other}1")
-      expect printed("import x.csv").starts_with("Committed")
+      expect printed("import x.csv --new-names").starts_with("Committed")
     }
   })
 }
@@ -908,6 +908,61 @@ test "a name that a spreadsheet altered doesn't count its feed twice" with scena
   })
 }
 
+// Writes x.csv. Each row is given as its site, pen, week and feed, and has 5 kg.
+fn write_rows(keys: [Str]) {
+  write_file("x.csv", "site,pen,week,feed,kg\n" + keys.map(key => "{key},5\n").join(""))
+}
+
+test "a new site, pen or feed needs --new-names, and the file's first is named" with scenarios {
+  (first, expected) = each(
+    ("Vik,P9,2027-W09,Mix", "site 'Vik' is new, in the row site=Vik,pen=P9"),
+    (
+      "Sandvik,P2,2027-W09,Mix",
+      "pen 'P2' is new at site 'Sandvik', in the row site=Sandvik,pen=P2",
+    ),
+    ("Sandvik,P1,2027-W09,Mix", "feed 'Mix' is new, in the row site=Sandvik,pen=P1"),
+  )
+  with_farm(() => {
+    write_rows(["Nordvik,P1,2027-W20,Grower", first, "Alvik,P1,2027-W09,Grower"])
+    expect failure("import x.csv", 1)
+      == "the {expected},week=2027-W09,feed=Mix. If that's what you mean, add --new-names"
+    expect printed("import x.csv --new-names") == "Committed as revision 2."
+    expect printed("show") == "all: 24915 kg"
+  })
+}
+
+test "a new week, or a known feed in another pen, needs no option" with scenarios {
+  with_farm(() => {
+    _ = printed("import pen.csv --new-names")
+    write_rows(["Nordvik,P5,2028-W01,Grower", "Sandvik,P1,2027-W09,Starter"])
+    expect printed("import x.csv") == "Committed as revision 3."
+  })
+}
+
+test "a name is known while a row has it, and a plan with no rows takes any" with scenarios {
+  with_farm(() => {
+    _ = printed("import pen.csv --new-names")
+    _ = printed("limit feeder pen=P5 --max 9")
+    _ = printed("remove pen=P5")
+    expect failure("import pen.csv", 1).starts_with("the pen 'P5' is new")
+    _ = printed("set all 0 --commit")
+    _ = printed("remove all")
+    expect printed("import pen.csv") == "Committed as revision 7."
+  })
+}
+
+test "--new-names lifts no other refusal" with scenarios {
+  with_farm(() => {
+    _ = printed("lock vet site=Sandvik")
+    write_rows(["Sandvik,P9,2027-W09,Grower"])
+    expect failure("import x.csv --new-names", 1).starts_with("lock 'vet' is fixed at 2400 kg")
+    expect failure("import pen.csv --new-names --revision 1", 1).ends_with("so export again")
+    expect failure("import pen.csv --new-names --measures-only", 1).ends_with("adds none")
+    write_rows(["Nordvik,P1\u{200b},2027-W09,Grower"])
+    expect failure("import x.csv --new-names", 1).ends_with("U+200B")
+  })
+}
+
 test "each kind of failure has its exit code" with scenarios {
   with_farm(() => {
     expect run_command("--help").stdout.contains("usage")
@@ -934,7 +989,8 @@ test "a reader that goes away ends the tool with 141" with scenarios {
 const state_commands: List<Text> = ["farm export", "farm history"]
 
 table Concurrent | arguments: Str {
-  import_pen     | "farm import pen.csv"
+  import_pen     | "farm import pen.csv --new-names"
+  import_known   | "farm import fish.csv"
   import_at_1    | "farm import fish.csv --revision 1"
   import_fish    | "farm import fish.csv --measures-only"
   remove_pen     | "farm remove pen=P5"
@@ -956,7 +1012,7 @@ test "two commands at once act as if one ran after the other" (
 }
 
 test "whatever fails, an import is saved whole or not at all" with scenarios {
-  with_farm(() => check_all_or_nothing("farm import pen.csv", reads: state_commands))
+  with_farm(() => check_all_or_nothing("farm import pen.csv --new-names", reads: state_commands))
 }
 
 test "whatever fails, an edit is saved whole or not at all" with scenarios {

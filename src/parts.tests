@@ -176,7 +176,7 @@ test "an import is refused just as if each part, old or new, had a separate lock
     (plan, made) = random_plan(edit rng)
     for _ in 0..5 {
       var imported = copy plan
-      imported.put_rows(random_rows(edit rng, 24), ["fish"])
+      imported.put_rows(random_rows(edit rng, 24), ["fish"], allows_new_names: true)
       expect verdict(imported) == verdict(separately(made, imported.rows))
       verdicts.increment(verdict(imported) == "ok")
     }

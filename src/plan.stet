@@ -222,7 +222,12 @@ pub spec fn brings_no_names(before: [Row], after: [Row]) -> Bool {
 
 // Adds the rows, replacing any with the same keys. A replaced row keeps the measures that aren't
 // among `measure_names`.
-pub fn Plan.put_rows(edit self, take rows: List<Row>, measure_names: [Name]) {
+pub fn Plan.put_rows(
+  edit self,
+  take rows: List<Row>,
+  measure_names: [Name],
+  allows_new_names: Bool = false,
+) {
   proved require has_no_key_twice(rows)
 
   claim if succeeds { is_imported(old @rows, rows, @rows) }
@@ -230,9 +235,13 @@ pub fn Plan.put_rows(edit self, take rows: List<Row>, measure_names: [Name]) {
   // This is the only way that a plan gains a row, and a rename checks its new name, so a plan never
   // gains a name with an invisible character.
   claim adds_only_visible(old @rows, @rows)
-  claim succeeds == adds_only_visible(old @rows, rows)
+  claim allows_new_names or brings_no_names(old @rows, @rows)
+  claim succeeds
+    == (adds_only_visible(old @rows, rows)
+      and (allows_new_names or brings_no_names(old @rows, rows)))
 
   verify_visible(@rows, rows)
+  if not allows_new_names { verify_known_names(@rows, rows) }
   var added = List<Row>()
   for done, row in take rows {
     invariant every at, was in old @rows {
@@ -275,6 +284,39 @@ fn verify_visible(known: [Row], rows: [Row]) {
     if row.key.first_invisible() is some(c) and position_of(known, row.key) is none {
       fail Refusal.invisible(row.key.text(), c)
     }
+  }
+}
+
+fn verify_known_names(known: [Row], rows: [Row]) {
+  claim succeeds == brings_no_names(known, rows)
+
+  if known.is_empty() { return }
+  var sites = Set<Name>(), pens = Set<(Name, Name)>(), feeds = Set<Name>()
+  for at, row in known {
+    invariant every done in known[..at] {
+      sites.has(done.key.site)
+        and pens.has((done.key.site, done.key.pen))
+        and feeds.has(done.key.feed)
+    }
+
+    invariant every pen in pens {
+      any done in known[..at] { (done.key.site, done.key.pen) == pen }
+    }
+
+    invariant every feed in feeds {
+      any done in known[..at] { done.key.feed == feed }
+    }
+
+    sites.add(row.key.site)
+    pens.add((row.key.site, row.key.pen))
+    feeds.add(row.key.feed)
+  }
+
+  for row in rows {
+    key = row.key
+    if not sites.has(key.site) { fail Refusal.new_name(:site, key.site, key) }
+    if not pens.has((key.site, key.pen)) { fail Refusal.new_name(:pen, key.pen, key) }
+    if not feeds.has(key.feed) { fail Refusal.new_name(:feed, key.feed, key) }
   }
 }
 

@@ -38,7 +38,11 @@ test "rows are added in order, and a replaced row keeps its other measures" {
   var plan = Plan {}
   first = Row { ..row_of("P2", 9, 5), measures: [fish, Measure { name: "biomass", value: 1.5 }] }
   plan.put_rows([first], ["fish", "biomass"])
-  plan.put_rows([row_of("P3", 9, 1), row_of("P2", 9, 7), row_of("P1", 9, 2)], ["biomass"])
+  plan.put_rows(
+    [row_of("P3", 9, 1), row_of("P2", 9, 7), row_of("P1", 9, 2)],
+    ["biomass"],
+    allows_new_names: true,
+  )
   expect plan.rows
     == [row_of("P1", 9, 2), Row { ..row_of("P2", 9, 7), measures: [fish] }, row_of("P3", 9, 1)]
 }
@@ -51,7 +55,7 @@ test "a replaced measure keeps its place, and a new one goes last" {
 
 test "only rows with no feed can be removed" {
   var plan = small_plan()
-  plan.put_rows([row_of("P4", 9, 0)], [])
+  plan.put_rows([row_of("P4", 9, 0)], [], allows_new_names: true)
   expect plan.remove_rows(figure_of("week=2027-W09")) fails :not_empty(_, 600)
   plan.remove_rows(figure_of("pen=P4"))
   expect plan == small_plan()

@@ -1,6 +1,6 @@
 // The reasons for which the plan refuses a request that is well formed.
 import ./figure { Figure, Key, Member, Name, in_show_order }
-import ./renaming { Rename }
+import ./renaming { Named, Rename }
 import ./sharing { Kg }
 
 // A hold is a lock that lasts for one edit, and its name is its figure.
@@ -37,6 +37,7 @@ pub type Refusal =
   | cannot_absorb(Shortfall)
   | stale(View, seen: Int, revision: Size)
   | unknown_row(Key)
+  | new_name(Named, Name, row: Key)
   | invisible(row: Text, Char)
   | invisible_name(Text, Char)
   | nothing_to_rename(Rename)
@@ -65,6 +66,11 @@ pub Refusal is Shown {
       :stale(view, seen, revision) =>
         "the plan is at revision {revision}, not {seen}, so {view.name} again"
       :unknown_row(key) => "the plan has no row {key}, and --measures-only adds none"
+      :new_name(dimension, name, row) => {
+        place = if dimension is :pen { " at site '{row.site}'" } else { "" }
+        "the {dimension.name} '{name}' is new{place}, in the row {row}. "
+          + "If that's what you mean, add --new-names"
+      }
       :invisible(row, c) => "the new row {row} has the invisible character {code_point(c)}"
       :invisible_name(name, c) => "the name '{name}' has the invisible character {code_point(c)}"
       :nothing_to_rename(rename) =>
