@@ -896,6 +896,17 @@ test "an export from before a rename doesn't count its feed twice" with scenario
 
 const one_pen_csv = "site,pen,week,feed,kg\nVåg,01,2027-W09,Grower,1000\n"
 
+test "an export of Våg tells a spreadsheet that it's UTF-8, and imports again" with scenarios {
+  scenarios.run(main, autostart: false, files: [("rows.csv", one_pen_csv)], () => {
+    _ = printed("init")
+    _ = printed("import rows.csv")
+    exported = run_command("farm export").stdout
+    expect exported == "\u{feff}{one_pen_csv}"
+    write_file("x.csv", exported)
+    expect printed("import x.csv") == "Nothing to change. The plan stays at revision 1."
+  })
+}
+
 test "a name that a spreadsheet altered doesn't count its feed twice" with scenarios {
   (was, now, named) = each(("Våg", "VÃ¥g", "site 'VÃ¥g'"), (",01,", ",1,", "pen '1'"))
   scenarios.run(main, autostart: false, files: [("rows.csv", one_pen_csv)], () => {
