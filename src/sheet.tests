@@ -59,6 +59,23 @@ test "any name survives a round trip" (typed: Text) {
   expect parse(format([row_of(pen, 9, 1)])).rows == [row_of(pen, 9, 1)]
 }
 
+test "wherever a name is, an export is ASCII or else has one byte order mark" (typed: Text) {
+  column = each(0..4)
+  var names: List<Name> = ["Nordvik", "P1", "Grower", "fish"]
+  names[column] = read_name(typed) else return
+  key = Key { ..row_of("P1", 9, 1).key, site: names[0], pen: names[1], feed: names[2] }
+  exported = format([Row { key, kg: 1, measures: [Measure { name: names[3], value: 1 }] }])
+  mark = if names[column].is_ascii() { "" } else { "\u{feff}" }
+
+  // The first heading is quoted if a later one looks like a formula.
+  expect exported.starts_with("{mark}site,") or exported.starts_with("{mark}\"site\",")
+}
+
+test "a mark is read back even before a quoted heading" {
+  rows: List<Row> = [Row { ..row_of("P1", 9, 1), measures: [Measure { name: "=blå", value: 1 }] }]
+  expect format(rows).starts_with("\u{feff}\"site\",") and parse(format(rows)).rows == rows
+}
+
 test "a sheet that's cut off in its last number is read as it stands" {
   expect parse("site,pen,week,feed,kg\nNordvik,P1,2027-W09,Grower,30").rows == [row_of("P1", 9, 30)]
 }
