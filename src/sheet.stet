@@ -136,7 +136,9 @@ pub fn format(rows: [Row]) -> Text {
     writer.write_row(cells + measure_names.map(name => measure_cell(row, name)))
   }
 
-  writer.take_text()
+  // Without a byte order mark, a spreadsheet may read å as Ã¥.
+  text = writer.take_text()
+  if text.is_ascii() { text } else { "\u{feff}{text}" }
 }
 
 fn measure_cell(row: Row, name: Str) -> Text {

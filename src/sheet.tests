@@ -11,7 +11,7 @@ const sample = """
 test "a sheet is written as it was read" {
   sheet = parse(sample)
   expect sheet.rows[0].key.feed == "=Grower" and sheet.rows[0].measure("fish") is none
-  expect format(sheet.rows) == sample
+  expect format(sheet.rows) == "\u{feff}{sample}"
 }
 
 test "a spreadsheet's own CSV is read" {
