@@ -880,6 +880,27 @@ test "a pen can't be renamed out of a lock or a limit on two sites" with scenari
   })
 }
 
+const medicated_csv = """
+  site,pen,week,feed,kg
+  Nordvik,P1,2027-W09,Medicated,300
+  Sandvik,P1,2027-W09,Grower,800
+  """
+
+test "a pen can't be renamed at one site out of a guard that has no rows at the other"
+    with scenarios {
+  (kind, bounds) = each(("limit", "--max 400"), ("lock", ""))
+  site = each("Nordvik", "Sandvik")
+  scenarios.run(main, autostart: false, files: [("rows.csv", medicated_csv)], () => {
+    _ = printed("init")
+    _ = printed("import rows.csv")
+    _ = printed("{kind} vet pen=P1,feed=Medicated {bounds}")
+    expect failure("rename pen P1 P5 --site {site}", 1).contains("{kind} 'vet'")
+    expect printed("rename pen P1 P1 --site {site}").starts_with("Nothing to change.")
+    write_file("x.csv", "site,pen,week,feed,kg\nSandvik,P1,2027-W10,Medicated,9000\n")
+    expect failure("import x.csv", 1).starts_with("{kind} 'vet'")
+  })
+}
+
 test "an export from before a rename doesn't count its feed twice" with scenarios {
   with_farm(() => {
     write_file("x.csv", printed("export"))
