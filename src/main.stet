@@ -125,7 +125,8 @@ fn run(folder: Path, command: Command) -> Text {
     }
   }
 
-  // A rename changes just the name that was typed, and every lock and limit keeps its rows.
+  // A rename changes just the name that was typed, and every lock and limit keeps its rows and
+  // pens.
   claim before store.save(_, saved) {
     if command is :rename(dimension, from, to, options) {
       wanted = parse_rename(dimension, from, to, options)

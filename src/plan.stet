@@ -428,7 +428,19 @@ pub spec fn follows(
     }
 }
 
-// Each lock and limit keeps its name, its value or bounds, its rows and its parts.
+// Whether `now` covers all that `was` did of each pen that a pen's rename leaves alone, even in a
+// week or with a feed that it has no row for yet.
+pub spec fn stays_on_other_pens(rows: [Row], rename: Rename, was: Figure, now: Figure) -> Bool {
+  opaque
+  rename.dimension is not :pen or every row in rows {
+    every key: Key {
+      is_same_pen = key.site == row.key.site and key.pen == row.key.pen
+      if is_same_pen and not rename.covers(key) and meets(key, was) { meets(key, now) }
+    }
+  }
+}
+
+// Each lock and limit keeps its name, its value or bounds, its rows, its parts and its other pens.
 pub spec fn are_guards_renamed(before: Plan, rename: Rename, after: Plan) -> Bool {
   after.locks.size == before.locks.size
     and after.limits.size == before.limits.size
@@ -436,11 +448,13 @@ pub spec fn are_guards_renamed(before: Plan, rename: Rename, after: Plan) -> Boo
       now = after.locks[at]
       (now.name, now.kg, now.each) == (was.name, was.kg, was.each)
         and follows(before.rows, rename, was.figure, now.figure, was.each)
+        and stays_on_other_pens(before.rows, rename, was.figure, now.figure)
     }
     and every at, was in before.limits {
       now = after.limits[at]
       now == Limit { ..was, figure: now.figure }
         and follows(before.rows, rename, was.figure, now.figure, was.each)
+        and stays_on_other_pens(before.rows, rename, was.figure, now.figure)
     }
 }
 
