@@ -889,12 +889,13 @@ const medicated_csv = """
 test "a pen can't be renamed at one site out of a guard that has no rows at the other"
     with scenarios {
   (kind, bounds) = each(("limit", "--max 400"), ("lock", ""))
-  site = each("Nordvik", "Sandvik")
+  (site, other) = each(("Nordvik", "Sandvik"), ("Sandvik", "Nordvik"))
   scenarios.run(main, autostart: false, files: [("rows.csv", medicated_csv)], () => {
     _ = printed("init")
     _ = printed("import rows.csv")
     _ = printed("{kind} vet pen=P1,feed=Medicated {bounds}")
-    expect failure("rename pen P1 P5 --site {site}", 1).contains("{kind} 'vet'")
+    expect failure("rename pen P1 P5 --site {site}", 1)
+      == "{kind} 'vet' is also on pen 'P1' at site '{other}', so un{kind} it first"
     expect printed("rename pen P1 P1 --site {site}").starts_with("Nothing to change.")
     write_file("x.csv", "site,pen,week,feed,kg\nSandvik,P1,2027-W10,Medicated,9000\n")
     expect failure("import x.csv", 1).starts_with("{kind} 'vet'")

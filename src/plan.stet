@@ -485,15 +485,13 @@ pub fn Plan.rename(edit self, rename: Rename) {
 
   var rows = @rows.map(row => Row { ..row, key: rename.new_key(row.key) })
   var locks = @locks.map(lock => {
-    figure = follow(@rows, rows, rename, lock.figure, lock.each)
-      else fail Refusal.regrouped(Label { kind: :lock, name: lock.name })
-    Lock { ..lock, figure }
+    label = Label { kind: :lock, name: lock.name }
+    Lock { ..lock, figure: follow(@rows, rows, rename, label, lock.figure, lock.each) }
   })
 
   limits = @limits.map(limit => {
-    figure = follow(@rows, rows, rename, limit.figure, limit.each)
-      else fail Refusal.regrouped(Label { kind: :limit, name: limit.name })
-    Limit { ..limit, figure }
+    label = Label { kind: :limit, name: limit.name }
+    Limit { ..limit, figure: follow(@rows, rows, rename, label, limit.figure, limit.each) }
   })
 
   sort_by_key(edit rows)
@@ -504,21 +502,31 @@ pub fn Plan.rename(edit self, rename: Rename) {
   (@locks, @limits) = (locks, limits)
 }
 
-// The figure that has the same rows in the same parts after a rename, if there is one. The old name
-// may be the right one if a pen is renamed at just one site.
+// The figure that a lock or a limit needs after a rename, to have the same rows in the same parts.
+// It keeps the old name if the new one would bring it other rows.
 fn follow(
   before: [Row],
   after: [Row],
   rename: Rename,
+  label: Label,
   figure: Figure,
   each: [Dimension],
-) -> Figure? {
+) -> Figure {
   proved require after == before.map(row => Row { ..row, key: rename.new_key(row.key) })
-  claim if result is some(now) { follows(before, rename, figure, now, each) }
+  claim if succeeds { follows(before, rename, figure, result, each) }
+  claim if succeeds { stays_on_other_pens(before, rename, figure, result) }
 
   renamed = rename.new_figure(figure)
-  if has_same_parts(before, figure, after, renamed, each) { return renamed }
-  if has_same_parts(before, figure, after, figure, each) { figure } else { none }
+  takes_new_name = has_same_parts(before, figure, after, renamed, each)
+  if not takes_new_name and not has_same_parts(before, figure, after, figure, each) {
+    fail Refusal.regrouped(label)
+  }
+
+  if before.first_where(row => rename.leaves_behind(row.key, figure)) is some(row) {
+    fail Refusal.guards_both(label, row.key.pen, row.key.site)
+  }
+
+  if takes_new_name { renamed } else { figure }
 }
 
 // `before` and `after` have the same rows at the same positions, but for their names.

@@ -1,5 +1,5 @@
 // A new name for a site, a pen or a feed, and what it does to a key or a figure.
-import ./figure { Figure, Key, Member, Name }
+import ./figure { Figure, Key, Member, Name, meets }
 
 // The dimensions whose values are names.
 pub type Named = site | pen | feed
@@ -74,7 +74,16 @@ fn Rename.member(self, name: Name) -> Member {
 
 // The figure with the new name in place of the old, unless it's only about other sites.
 pub fn Rename.new_figure(self, figure: Figure) -> Figure {
-  if @site is some(site) and leaves_out(figure, site) { return figure }
+  claim every key: Key {
+    if @dimension is :pen
+        and not @covers(key)
+        and not @leaves_behind(key, figure)
+        and meets(key, figure) {
+      meets(key, result)
+    }
+  }
+
+  if @site is some(site) and not takes_in(figure, site) { return figure }
   (from, to) = (@member(@from), @member(@to))
   conditions = figure.conditions.map(members => {
     if members.has(to) { return members.filter(member => member != from) }
@@ -84,7 +93,20 @@ pub fn Rename.new_figure(self, figure: Figure) -> Figure {
   Figure { conditions }
 }
 
-fn leaves_out(figure: Figure, site: Name) -> Bool {
-  members = figure.members()
-  members.any(member => member is :site(_)) and not members.has(:site(site))
+// Whether the key's pen keeps the old name at another site, while the figure names that pen and
+// takes in both sites. No one name would then do for the figure, whatever rows it has.
+pub fn Rename.leaves_behind(self, key: Key, figure: Figure) -> Bool {
+  site = @site else return false
+  key.pen == @from
+    and key.site != site
+    and figure.conditions.any(members => members.has(:pen(@from)))
+    and takes_in(figure, site)
+    and takes_in(figure, key.site)
+}
+
+// A figure that names no site takes in them all.
+fn takes_in(figure: Figure, site: Name) -> Bool {
+  figure.conditions.all(
+    members => members.any(member => member is not :site(_) or member == :site(site))
+  )
 }

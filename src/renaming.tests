@@ -80,7 +80,8 @@ test "a lock or a limit is left as if it had been made after the rename" {
     (:pen, "P2", "P3", none, "pen=P2,pen=P3", "pen=P3"),
     (:pen, "P1", "P3", "A", "site=A,pen=P1", "site=A,pen=P3"),
     (:pen, "P1", "P3", "A", "site=B,pen=P1", "site=B,pen=P1"),
-    (:pen, "P1", "P3", "A", "pen=P1,pen=P3", "pen=P1,pen=P3"),
+    (:pen, "P1", "P4", "A", "feed=Y", "feed=Y"),
+    (:pen, "P2", "P4", "A", "site=A,site=B,pen=P2,pen=P3", "site=A,site=B,pen=P4,pen=P3"),
     (:pen, "P2", "P4", "A", "pen=P2", "pen=P4"),
   ]
   for (dimension, from, to, site, was, now) in cases {
@@ -115,6 +116,27 @@ test "a limit with no rows takes the new name for later ones, but gains no rows"
   expect renamed(with_idle_limit("feed=W"), :feed, "X", "W") fails :regrouped(_)
 }
 
+test "a limit with no rows keeps the old name if the new one would bring it some" {
+  idle = with_idle_limit("pen=P2,feed=Z")
+  expect renamed(idle, :pen, "P2", "P3", site: "A").limits == idle.limits
+}
+
+test "a figure that's on a pen at two sites refuses its rename at one, whatever rows it has" {
+  site = each("A", "B")
+  both = guarded(farm(), each(true, false), "pen=P1,pen=P3")
+  expect renamed(both, :pen, "P1", "P3", site: "A") fails :guards_both(_, "P1", "B")
+  idle = with_idle_limit(each("pen=P1,feed=Y", "site=B,site=A,pen=P1,year=2028"))
+  expect renamed(idle, :pen, "P1", "P4", site) fails :guards_both(_, "P1", _)
+  expect renamed(idle, :pen, "P1", "P1", site) == idle
+  expect renamed(idle, :pen, "P1", "P4") succeeds
+}
+
+test "a site that the figure leaves out, or that has no such pen, isn't in the way" {
+  var three = plan_with(["A P1 X 1", "B P1 X 2", "C P2 X 4"])
+  three = guarded(three, each(true, false), "site=A,site=C,pen=P1,pen=P2")
+  expect renamed(three, :pen, "P1", "P4", site: each("A", "B")) succeeds
+}
+
 // The rest is a slow model from the ticket's words. Each row's names are its site, pen and feed.
 fn names_of(row: Row) -> List<Text> { [row.key.site, row.key.pen, row.key.feed] }
 
@@ -129,7 +151,7 @@ fn model_row(row: Row, rename: Rename) -> Row {
   Row { ..row, key: Key { site: names[0], pen: names[1], week: row.key.week, feed: names[2] } }
 }
 
-fn model_ending(rows: [Row], rename: Rename) -> Text {
+fn model_ending(rows: [Row], figures: [Figure], rename: Rename) -> Text {
   chosen = rows.filter(row => is_chosen(row, rename))
   if chosen.is_empty() { return "no row" }
   if rename.from == rename.to { return "done" }
@@ -138,7 +160,21 @@ fn model_ending(rows: [Row], rename: Rename) -> Text {
     rename.dimension is not :pen or chosen.any(row => row.key.site == rival.key.site)
   })
 
-  if is_taken { "in use" } else { "done" }
+  if is_taken { return "in use" }
+  if model_guards_both(rows, figures, rename) { "guards both" } else { "done" }
+}
+
+// Whether some figure names the old pen, and takes in its site and another that has such a pen.
+fn model_guards_both(rows: [Row], figures: [Figure], rename: Rename) -> Bool {
+  site = rename.site else return false
+  others = rows.filter(row => row.key.pen == rename.from and row.key.site != site)
+  figures.any(guarded_figure => {
+    terms = guarded_figure.members().map(member => member.text())
+    is_everywhere = not terms.any(term => term.starts_with("site="))
+    terms.has("pen={rename.from}") and others.any(other => {
+      is_everywhere or (terms.has("site={site}") and terms.has("site={other.key.site}"))
+    })
+  })
 }
 
 // What each part of each lock and limit has to keep, with the keys that `key_of` gives its rows.
@@ -172,6 +208,7 @@ fn checked_rename(edit edited: Plan, rename: Rename) -> Text {
       :nothing_to_rename(_) => "no row"
       :in_use(_, _) => "in use"
       :regrouped(_) => "regrouped"
+      :guards_both(_, _, _) => "guards both"
       else => refusal.text()
     }
   }
@@ -188,19 +225,20 @@ test "renames in random plans match the model, and every lock and limit keeps it
     var edited = random_plan(edit rng).0
     for _ in 0..12 {
       rename = random_rename(edit rng)
-      expected = model_ending(edited.rows, rename)
+      figures = edited.locks.map(lock => lock.figure) + edited.limits.map(limit => limit.figure)
+      expected = model_ending(edited.rows, figures, rename)
 
       // Locks and limits can be in the way only if one name becomes two, or two become one.
       splits_or_joins = rename.dimension is :pen and edited.rows.any(row => {
         row.key.pen == rename.to or (row.key.pen == rename.from and not is_chosen(row, rename))
       })
 
-      names_new = (
-        edited.locks.map(lock => lock.figure) + edited.limits.map(limit => limit.figure)
-      ).any(guarded_figure => guarded_figure.members().any(member => member.label() == rename.to))
+      names_new = figures.any(
+        guarded_figure => guarded_figure.members().any(member => member.label() == rename.to)
+      )
       ended = checked_rename(edit edited, rename)
       if ended == "regrouped" {
-        expect expected == "done" and (splits_or_joins or names_new)
+        expect (expected == "done" or expected == "guards both") and (splits_or_joins or names_new)
       } else {
         expect ended == expected
       }
@@ -210,4 +248,26 @@ test "renames in random plans match the model, and every lock and limit keeps it
   }
 
   expect ["done", "no row", "in use", "regrouped"].all(ending => endings[ending] > 50)
+}
+
+// The items whose bits are set.
+fn subset(items: [Text], bits: Int) -> List<Text> {
+  List.filled_by(items.size, at => at).filter(at => ((bits >> at) & 1) == 1).map(at => items[at])
+}
+
+// A random plan's figures nearly always have rows at both sites, so here they have none.
+test "a rename at one site matches the model, whichever pens there are and a limit names" {
+  pens: List<Text> = ["A P1 X 1", "A P2 X 1", "B P1 X 1", "B P2 X 1", "C P1 X 1", "C P2 X 1"]
+  terms: List<Text> = ["site=A", "site=B", "site=C", "pen=P1", "pen=P2"]
+  rename = Rename { dimension: :pen, from: "P1", to: each("P1", "P2", "P9"), site: "A" }
+  for stocked in 0..64 {
+    for named in 0..32 {
+      lines = subset(pens, stocked)
+      var edited = plan_with(lines.map(line => line[..]))
+      figure = figure_of((subset(terms, named) + ["feed=Medicated"]).join(","))
+      edited.limits.push(Limit { name: "vet", figure, max: 400 })
+      expected = model_ending(edited.rows, [figure], rename)
+      expect checked_rename(edit edited, rename) == expected
+    }
+  }
 }
