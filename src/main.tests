@@ -996,6 +996,30 @@ test "--new-names lifts no other refusal" with scenarios {
   })
 }
 
+test "an option that takes one value can't be given twice, even with the same one" with scenarios {
+  (command, option, first, other) = each(
+    ("rename pen P1 P9", "--site", "Nordvik", "Sandvik"),
+    ("show", "--by", "pen", "site"),
+    ("set all 25000 --commit", "--by", "kg", "biomass"),
+    ("set all 25000 --commit", "--revision", "0", "1"),
+    ("import fish.csv", "--revision", "0", "1"),
+    ("limit x all", "--min", "1", "2"),
+    ("limit x all", "--max", "30000", "40000"),
+  )
+  with_farm(() => {
+    for again in [" {other}", " {first}", "={other}"] {
+      expect failure("{command} {option} {first} {option}{again}", 2)
+        == "{option} was given twice (see --help)"
+    }
+  })
+}
+
+test "a flag has no value to lose, so it can be given twice" with scenarios {
+  with_farm(() => {
+    expect printed("{raise_march} --commit --commit").ends_with("Committed as revision 2.")
+  })
+}
+
 test "each kind of failure has its exit code" with scenarios {
   with_farm(() => {
     expect run_command("--help").stdout.contains("usage")
