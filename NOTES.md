@@ -20,6 +20,7 @@
 14. After a rename, every lock and limit has the same rows in the same parts, and the same value or bounds.
 15. Without `--new-names`, no import gives a plan that has rows a new site or feed, or a site a new pen.
 16. Renaming a pen at one site never takes a lock or a limit off a pen at another.
+17. No value that I give an option is replaced by a later one.
 
 ## Other rules
 - A week belongs to its Thursday's month, and is never split.

@@ -451,7 +451,7 @@ fn stop(exit: Exit, message: Str) -> u8 {
 }
 
 fn main() -> u8 {
-  options = cli.read<Options>("feedplan") catch e { return cli.report(e) }
+  options = cli.read<Options>("feedplan", reject_repeats: true) catch e { return cli.report(e) }
   output = run(options.folder.path(), options.command) catch failure {
     return match failure {
       Refusal(refusal) => stop(:refused, "refused, and nothing was written: {refusal}")
