@@ -1020,6 +1020,15 @@ test "a flag has no value to lose, so it can be given twice" with scenarios {
   })
 }
 
+test "a plan whose folder ends in /. can be changed" with scenarios {
+  scenarios.run(main, autostart: false, files: [("farm.csv", farm_csv)], () => {
+    expect run_command("farm/. init").exit_code == 0
+    expect run_command("farm/. import farm.csv")
+      == CommandResult { exit_code: 0, stdout: "Committed as revision 1.\n" }
+    expect printed("show") == "all: 24900 kg"
+  })
+}
+
 test "each kind of failure has its exit code" with scenarios {
   with_farm(() => {
     expect run_command("--help").stdout.contains("usage")
