@@ -450,9 +450,17 @@ fn stop(exit: Exit, message: Str) -> u8 {
   io.report(exit.code, "feedplan: {system.unquoted_line(message)}")
 }
 
+// In a Path, /./ is a marker, and the store would make one by adding to a folder that ends in `/.`.
+// One that's already in the argument is read as a plain slash, so the slash is added here.
+fn folder_path(folder: cli.File) -> Path {
+  if not folder.text().ends_with("/.") { return folder.path() }
+  with_slash: system.Setting = "{folder.setting()}/"
+  "{with_slash}"
+}
+
 fn main() -> u8 {
   options = cli.read<Options>("feedplan", reject_repeats: true) catch e { return cli.report(e) }
-  output = run(options.folder.path(), options.command) catch failure {
+  output = run(folder_path(options.folder), options.command) catch failure {
     return match failure {
       Refusal(refusal) => stop(:refused, "refused, and nothing was written: {refusal}")
       BadFigure(e) => stop(:bad_input, e.text())
