@@ -1,7 +1,7 @@
 # Notes
 
 ## Open questions
-- What should a rename do to locks and limits? The ticket doesn't say. Left with the old name, they'd stop guarding their rows, against rules 2 and 3. So they take the new name, and a rename that would still change their rows or parts is refused, as when `pen=P1` is locked at two sites and renamed at one. Is that refusal too strict for a limit that would still be met?
+None.
 
 ## Rules that must always hold
 1. The total that I edit comes out exactly as I entered it, in whole kilograms.
@@ -11,7 +11,7 @@
 5. Locks that overlap without nesting are refused, and I'm told which ones.
 6. If the free rows can't absorb the change, or I only asked for a preview, nothing is written.
 7. A change is saved whole or not at all, and never overwrites a colleague's. But an import with no option sets its file's kilograms, however old they are.
-8. A rebalance that can keep every lock and limit is accepted, and keeps them, with my total exactly as entered.
+8. A rebalance is for a total inside one lock, and the rows of the locks within that one don't move. If it can keep every lock and limit that way, it's accepted, and keeps them, with my total exactly as entered.
 9. An import with `--measures-only` never changes a kilogram or adds a row.
 10. An import with `--revision` never saves over a later revision.
 11. With `--each`, an edit has the same writes, or is refused just the same, as with a separate lock or limit on each part.
@@ -32,8 +32,8 @@
 - Spare kilograms go to the largest remainders. A tie goes to the first row by site, pen, week and feed. A limit that the exact shares reach is filled to the kilogram by its own rows, and a row is passed over if the limits leave no room for it.
 - A row whose kilograms or measure is zero gets no share by that column, so a fallow pen isn't fed by accident. To fill an empty total, use `--evenly` or a measure. An edit never creates a row.
 - Sharing by a measure is refused if a free row lacks it.
-- Whether two figures nest depends on the rows that they have, and not on how they're written. A hold has to nest only among the rows of its edit, and is refused if it has none of them.
-- In a rebalance, the rows of a lock inside the enclosing one don't move, and every limit counts only its net change, at both bounds.
+- Whether two figures nest depends on the rows that they have, and not on how they're written. A hold has to nest only among the rows of its edit, and is refused if it has none of them. But one that contains the whole total has to nest in the whole plan with the other locks and holds that do.
+- In a rebalance, every limit counts only its net change, at both bounds.
 - A rebalance shares the total's own rows first. One is held back only when no sharing among the other free rows could make up for it, and its part goes to the total's remaining rows. The other free rows then make up for those rounded shares. They all move the opposite way, in proportion, except as far as a limit or zero makes some give more or less.
 - An edit is refused for lack of room only if no such result exists, and "no higher than" or "no lower than" gives the true furthest value.
 - A figure is refused if any value that it names matches none of its rows.
@@ -54,6 +54,7 @@
 - A rename drops the `'` that an export puts before a name like `+1`, as an import does.
 - A lock or a limit takes a new name even if it has no rows just now, unless `--site` names a site that its figure leaves out. It keeps the old name if only that gives it the same rows.
 - A lock or a limit that names a value with no rows doesn't make that name "in use". But a rename that would bring rows under it is refused, by its name.
+- A rename that would change a limit's rows or parts is refused even if the limit would still be met.
 - Case matters in names, but not in column headings. In a figure, quote a name that has a comma as CSV does: `"site=Våg, north",pen=P1`.
 - A command that changes nothing succeeds, and makes no revision. That includes an import of values that the plan already has, whichever columns it lists, and setting a total to what it is.
 - Setting a total to what it is doesn't check its holds or measure, even if they're mistyped.
