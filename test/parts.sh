@@ -48,6 +48,10 @@ plan rename feed F1 Z
 plan rename pen P1 Q --site S1
 plan export | sort | cmp - expected_rows
 
+# The first file still has the old names.
+if plan import rows.csv 2> err; then exit 1; fi
+grep -qF "the pen 'P1' is new at site 'S1'" err
+
 plan unlock order
 plan set all 840000000 --commit | tail -2 > summary
 grep -qF -- '-> 840000000 kg' summary
