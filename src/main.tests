@@ -1029,6 +1029,30 @@ test "a plan whose folder ends in /. can be changed" with scenarios {
   })
 }
 
+const vet_csv = """
+  site,pen,week,feed,kg
+  Nordvik,P1,2027-W09,Medicated,300
+  Nordvik,P2,2027-W09,Grower,1500
+  Våg,P1,2027-W09,Grower,800
+
+  """
+
+test "after three refused changes, a new pen is stocked and exported with the rest" with scenarios {
+  stocked = "Våg,P2,2027-W10,Starter,250\n"
+  scenarios.run(main, autostart: false, files: [("rows.csv", vet_csv)], () => {
+    _ = printed("init")
+    _ = printed("import rows.csv")
+    _ = printed("limit vet pen=P1,feed=Medicated --max 400")
+    expect failure("rename pen P1 P5 --site Nordvik", 1).contains("vet")
+    expect failure("rename pen P2 P9 --site Våg --site Nordvik", 2).contains("--site")
+    write_file("x.csv", vet_csv.replace("1500", "1600").replace("Våg", "VÃ¥g"))
+    expect failure("import x.csv --revision 2", 1).contains("--new-names")
+    write_file("x.csv", "site,pen,week,feed,kg\n{stocked}")
+    expect printed("import x.csv --new-names") == "Committed as revision 3."
+    expect run_command("farm export").stdout == "\u{feff}{vet_csv}{stocked}"
+  })
+}
+
 test "each kind of failure has its exit code" with scenarios {
   with_farm(() => {
     expect run_command("--help").stdout.contains("usage")
