@@ -458,7 +458,7 @@ fn folder_path(folder: cli.File) -> Path {
   "{with_slash}"
 }
 
-fn main() -> u8 {
+pub fn main() -> u8 {
   options = cli.read<Options>("feedplan", reject_repeats: true) catch e { return cli.report(e) }
   output = run(folder_path(options.folder), options.command) catch failure {
     return match failure {

@@ -3,38 +3,8 @@ import server/scenarios {
   CommandResult, check_all_or_nothing, check_concurrent, read_file_bytes, run_command,
   start_command, write_file,
 }
-
-const farm_csv: Str = embed "../demo/farm.csv"
-const new_pen_csv = "site,pen,week,feed,kg\nNordvik,P5,2027-W09,Starter,0\n"
-const fish_csv = "site,pen,week,feed,kg,fish\nNordvik,P2,2027-W09,Grower,1500,9000\n"
-
-// Runs a test's commands where the folder `farm` has the demo's rows, at revision 1.
-fn with_farm(scene: fn()) {
-  scenarios.run(
-    main,
-    autostart: false,
-    files: [("farm.csv", farm_csv), ("pen.csv", new_pen_csv), ("fish.csv", fish_csv)],
-    () => {
-      expect printed("init") == "Made an empty plan."
-      expect printed("import farm.csv") == "Committed as revision 1."
-      scene()
-    },
-  )
-}
-
-// Runs a command that should succeed.
-fn printed(arguments: Str) -> Text {
-  ran = run_command("farm {arguments}")
-  expect ran.stderr == "" and ran.exit_code == 0
-  ran.stdout.trim_suffix("\n")
-}
-
-// Runs a command that should fail and leave the file as it was, and returns its message.
-fn failure(arguments: Str, exit_code: Int) -> Text {
-  before = read_file_bytes("farm/plan")
-  ran = run_command("farm {arguments}")
-  expect ran.stdout == "" and ran.exit_code == exit_code and read_file_bytes("farm/plan") == before
-  ran.stderr.trim_prefix("feedplan: ").trim_prefix("refused, and nothing was written: ").trim_end()
+import ./commands {
+  failure, farm_csv, new_pen_csv, printed, raise_march, with_farm, with_no_plan, with_plan,
 }
 
 test "imported rows are shown as totals and exported again" with scenarios {
@@ -54,7 +24,7 @@ test "imported rows are shown as totals and exported again" with scenarios {
 
 test "the history has a line for each change" with scenarios {
   with_farm(() => {
-    expect printed("import farm.csv") == "Nothing to change. The plan stays at revision 1."
+    expect printed("import rows.csv") == "Nothing to change. The plan stays at revision 1."
     expect printed("import pen.csv --new-names") == "Committed as revision 2."
     expect printed("remove pen=P5") == "Committed as revision 3."
     expect printed("history") == "1: import 15 rows\n2: import 1 row\n3: remove pen=P5"
@@ -71,8 +41,6 @@ test "importing the same values again changes nothing, whichever columns they're
     expect printed("import x.csv") == "Nothing to change. The plan stays at revision 2."
   })
 }
-
-const raise_march = "set site=Nordvik,month=2027-03 17001 --hold pen=P1 --hold pen=P2"
 
 test "a site's March is raised while two pens are held, first as a preview" with scenarios {
   writes = """
@@ -239,9 +207,7 @@ const two_pens_csv = """
 
 test "a pen's other week gives way to its limit, and only then is its share held back"
     with scenarios {
-  scenarios.run(main, autostart: false, files: [("rows.csv", two_pens_csv)], () => {
-    _ = printed("init")
-    expect printed("import rows.csv --revision 0") == "Committed as revision 1."
+  with_plan(two_pens_csv, () => {
     _ = printed("lock order month=2027-03")
     _ = printed("limit feeder pen=P2 --max 4050")
     expect printed("set week=2027-W09 4400 --rebalance") == """
@@ -550,9 +516,7 @@ const april_csv = """
   """
 
 test "a pen is raised within its month's order until a feeder is full" with scenarios {
-  scenarios.run(main, autostart: false, files: [("rows.csv", three_pens_csv)], () => {
-    _ = printed("init")
-    _ = printed("import rows.csv")
+  with_plan(three_pens_csv, () => {
     expect printed("limit feeder site=Nordvik --each pen,week --max 2400")
       == "Committed as revision 2."
     expect printed("lock order site=Nordvik,month=2027-02,month=2027-03 --each month")
@@ -654,10 +618,18 @@ test "only an import of measures can do without kg, and it can't add a row" with
   })
 }
 
+test "an empty plan is at revision 0 for an import" with scenarios {
+  with_no_plan(() => {
+    write_file("x.csv", farm_csv)
+    _ = printed("init")
+    expect printed("import x.csv --revision 0") == "Committed as revision 1."
+  })
+}
+
 test "an import at another revision is refused, even if it would change nothing" with scenarios {
   revision = each(0, 2)
   with_farm(() => {
-    expect failure("import farm.csv --revision {revision}", 1)
+    expect failure("import rows.csv --revision {revision}", 1)
       == "the plan is at revision 1, not {revision}, so export again"
   })
 }
@@ -765,9 +737,7 @@ const two_sites_csv = """
   """
 
 test "a pen, a feed and a site are renamed, each in one revision" with scenarios {
-  scenarios.run(main, autostart: false, files: [("rows.csv", two_sites_csv)], () => {
-    _ = printed("init")
-    _ = printed("import rows.csv")
+  with_plan(two_sites_csv, () => {
     expect failure("rename pen P1 P3", 1) == "the pen name 'P3' is in use at site 'Sandvik'"
     expect printed("rename pen P1 P3 --site Nordvik") == "Committed as revision 2."
     expect printed("rename feed Grower 'Supreme 9'") == "Committed as revision 3."
@@ -890,9 +860,7 @@ test "a pen can't be renamed at one site out of a guard that has no rows at the 
     with scenarios {
   (kind, bounds) = each(("limit", "--max 400"), ("lock", ""))
   (site, other) = each(("Nordvik", "Sandvik"), ("Sandvik", "Nordvik"))
-  scenarios.run(main, autostart: false, files: [("rows.csv", medicated_csv)], () => {
-    _ = printed("init")
-    _ = printed("import rows.csv")
+  with_plan(medicated_csv, () => {
     _ = printed("{kind} vet pen=P1,feed=Medicated {bounds}")
     expect failure("rename pen P1 P5 --site {site}", 1)
       == "{kind} 'vet' is also on pen 'P1' at site '{other}', so un{kind} it first"
@@ -919,9 +887,7 @@ test "an export from before a rename doesn't count its feed twice" with scenario
 const one_pen_csv = "site,pen,week,feed,kg\nVåg,01,2027-W09,Grower,1000\n"
 
 test "an export of Våg tells a spreadsheet that it's UTF-8, and imports again" with scenarios {
-  scenarios.run(main, autostart: false, files: [("rows.csv", one_pen_csv)], () => {
-    _ = printed("init")
-    _ = printed("import rows.csv")
+  with_plan(one_pen_csv, () => {
     exported = run_command("farm export").stdout
     expect exported == "\u{feff}{one_pen_csv}"
     write_file("x.csv", exported)
@@ -931,9 +897,7 @@ test "an export of Våg tells a spreadsheet that it's UTF-8, and imports again" 
 
 test "a name that a spreadsheet altered doesn't count its feed twice" with scenarios {
   (was, now, named) = each(("Våg", "VÃ¥g", "site 'VÃ¥g'"), (",01,", ",1,", "pen '1'"))
-  scenarios.run(main, autostart: false, files: [("rows.csv", one_pen_csv)], () => {
-    _ = printed("init")
-    _ = printed("import rows.csv")
+  with_plan(one_pen_csv, () => {
     _ = printed("lock order site=Våg")
     write_file("x.csv", printed("export").replace(was, now))
     message = failure("import x.csv --revision 2", 1)
@@ -1021,9 +985,10 @@ test "a flag has no value to lose, so it can be given twice" with scenarios {
 }
 
 test "a plan whose folder ends in /. can be changed" with scenarios {
-  scenarios.run(main, autostart: false, files: [("farm.csv", farm_csv)], () => {
+  with_no_plan(() => {
+    write_file("rows.csv", farm_csv)
     expect run_command("farm/. init").exit_code == 0
-    expect run_command("farm/. import farm.csv")
+    expect run_command("farm/. import rows.csv")
       == CommandResult { exit_code: 0, stdout: "Committed as revision 1.\n" }
     expect printed("show") == "all: 24900 kg"
   })
@@ -1039,9 +1004,7 @@ const vet_csv = """
 
 test "after three refused changes, a new pen is stocked and exported with the rest" with scenarios {
   stocked = "Våg,P2,2027-W10,Starter,250\n"
-  scenarios.run(main, autostart: false, files: [("rows.csv", vet_csv)], () => {
-    _ = printed("init")
-    _ = printed("import rows.csv")
+  with_plan(vet_csv, () => {
     _ = printed("limit vet pen=P1,feed=Medicated --max 400")
     expect failure("rename pen P1 P5 --site Nordvik", 1).contains("vet")
     expect failure("rename pen P2 P9 --site Våg --site Nordvik", 2).contains("--site")
@@ -1064,7 +1027,7 @@ test "each kind of failure has its exit code" with scenarios {
     expect failure("import x.csv", 2) == "x.csv: line 3: kg '1.5' isn't a whole number, 0 or more"
     expect failure("init", 3) == "farm already has a plan"
     write_file("farm/plan", "junk")
-    expect failure("import farm.csv", 3) == "farm has a plan file that is damaged"
+    expect failure("import rows.csv", 3) == "farm has a plan file that is damaged"
   })
 }
 
