@@ -963,6 +963,7 @@ test "--new-names lifts no other refusal" with scenarios {
 test "an option that takes one value can't be given twice, even with the same one" with scenarios {
   (command, option, first, other) = each(
     ("rename pen P1 P9", "--site", "Nordvik", "Sandvik"),
+    ("rename pen P2 P9", "--site", "Våg", "Nordvik"),
     ("show", "--by", "pen", "site"),
     ("set all 25000 --commit", "--by", "kg", "biomass"),
     ("set all 25000 --commit", "--revision", "0", "1"),
@@ -994,7 +995,7 @@ test "a plan whose folder ends in /. can be changed" with scenarios {
   })
 }
 
-const vet_csv = """
+const accented_csv = """
   site,pen,week,feed,kg
   Nordvik,P1,2027-W09,Medicated,300
   Nordvik,P2,2027-W09,Grower,1500
@@ -1002,17 +1003,19 @@ const vet_csv = """
 
   """
 
-test "after three refused changes, a new pen is stocked and exported with the rest" with scenarios {
+test "a file with an altered name is refused whole, even its rows with known names" with scenarios {
+  with_plan(accented_csv, () => {
+    write_file("x.csv", accented_csv.replace("1500", "1600").replace("Våg", "VÃ¥g"))
+    expect failure("import x.csv --revision 1", 1).contains("--new-names")
+  })
+}
+
+test "a new pen is stocked, and exported with the rest" with scenarios {
   stocked = "Våg,P2,2027-W10,Starter,250\n"
-  with_plan(vet_csv, () => {
-    _ = printed("limit vet pen=P1,feed=Medicated --max 400")
-    expect failure("rename pen P1 P5 --site Nordvik", 1).contains("vet")
-    expect failure("rename pen P2 P9 --site Våg --site Nordvik", 2).contains("--site")
-    write_file("x.csv", vet_csv.replace("1500", "1600").replace("Våg", "VÃ¥g"))
-    expect failure("import x.csv --revision 2", 1).contains("--new-names")
+  with_plan(accented_csv, () => {
     write_file("x.csv", "site,pen,week,feed,kg\n{stocked}")
-    expect printed("import x.csv --new-names") == "Committed as revision 3."
-    expect run_command("farm export").stdout == "\u{feff}{vet_csv}{stocked}"
+    expect printed("import x.csv --new-names") == "Committed as revision 2."
+    expect run_command("farm export").stdout == "\u{feff}{accented_csv}{stocked}"
   })
 }
 
