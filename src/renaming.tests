@@ -1,7 +1,9 @@
 import random
+import server/scenarios { write_file }
+import ./commands { failure, printed, with_farm, with_plan }
 import ./figure { Dimension }
 import ./plan { Limit, Measure, Plan, Row }
-import ./parts { random_plan }
+import ./random_plans { random_plan }
 import ./rules
 import ./samples { figure_of, plan_of, row_of }
 
@@ -137,7 +139,8 @@ test "a site that the figure leaves out, or that has no such pen, isn't in the w
   expect renamed(three, :pen, "P1", "P4", site: each("A", "B")) succeeds
 }
 
-// The rest is a slow model from the ticket's words. Each row's names are its site, pen and feed.
+// Next is a slow model of a rename, written from the rules in README.md and NOTES.md. Each row's
+// names are its site, pen and feed.
 fn names_of(row: Row) -> List<Text> { [row.key.site, row.key.pen, row.key.feed] }
 
 fn is_chosen(row: Row, rename: Rename) -> Bool {
@@ -270,4 +273,127 @@ test "a rename at one site matches the model, whichever pens there are and a lim
       expect checked_rename(edit edited, rename) == expected
     }
   }
+}
+
+// The rest run the command itself.
+const two_sites_csv = """
+  site,pen,week,feed,kg,biomass
+  Nordvik,P1,2027-W09,Grower,1000,120.5
+  Nordvik,P1,2027-W10,Grower,1100,
+  Nordvik,P2,2027-W09,Grower,1500,180
+  Nordvik,P2,2027-W09,Medicated,400,180
+  Sandvik,P1,2027-W09,Grower,800,95
+  Sandvik,P3,2027-W09,Grower,0,
+  """
+
+test "a pen, a feed and a site are renamed, each in one revision" with scenarios {
+  with_plan(two_sites_csv, () => {
+    expect failure("rename pen P1 P3", 1) == "the pen name 'P3' is in use at site 'Sandvik'"
+    expect printed("rename pen P1 P3 --site Nordvik") == "Committed as revision 2."
+    expect printed("rename feed Grower 'Supreme 9'") == "Committed as revision 3."
+    expect printed("rename site Sandvik Alvik") == "Committed as revision 4."
+    expect printed("export") == """
+      site,pen,week,feed,kg,biomass
+      Alvik,P1,2027-W09,Supreme 9,800,95
+      Alvik,P3,2027-W09,Supreme 9,0,
+      Nordvik,P2,2027-W09,Medicated,400,180
+      Nordvik,P2,2027-W09,Supreme 9,1500,180
+      Nordvik,P3,2027-W09,Supreme 9,1000,120.5
+      Nordvik,P3,2027-W10,Supreme 9,1100,
+      """
+    expect printed("history") == """
+      1: import 6 rows
+      2: rename pen 'P1' to 'P3' at site 'Nordvik'
+      3: rename feed 'Grower' to 'Supreme 9'
+      4: rename site 'Sandvik' to 'Alvik'
+      """
+  })
+}
+
+test "a rename needs a name that's there, and one that's free" with scenarios {
+  with_farm(() => {
+    expect failure("rename feed grower grower", 1) == "there is no feed 'grower'"
+    expect failure("rename pen P2 P9 --site Sandvik", 1) == "there is no pen 'P2' at site 'Sandvik'"
+    expect failure("rename site Nordvik Sandvik", 1) == "the site name 'Sandvik' is in use"
+    expect printed("rename pen P1 P1") == "Nothing to change. The plan stays at revision 1."
+  })
+}
+
+test "a rename needs a site, a pen or a feed, and names that aren't blank" with scenarios {
+  with_farm(() => {
+    for arguments in [
+      "week 2027-W09 2027-W11",
+      "cage P1 P9",
+      "pen P1",
+      "pen '' P9",
+      "pen P8 ' '",
+      "pen P1 P9 --site ''",
+      "feed Grower Starter --site Nordvik",
+      "site Nordvik Alvik --site Nordvik",
+    ] {
+      _ = failure("rename {arguments}", 2)
+    }
+  })
+}
+
+test "a rename reads names as an import does" with scenarios {
+  with_farm(() => {
+    _ = printed("rename site ' Sandvik ' 'Va\u{30a}g, north\u{a0}'")
+    _ = printed("rename pen P1 \"'+1\" --site ' Va\u{30a}g, north'")
+    expect printed("history").ends_with("3: rename pen 'P1' to '+1' at site 'Våg, north'")
+    write_file("x.csv", printed("export"))
+    expect printed("import x.csv") == "Nothing to change. The plan stays at revision 3."
+  })
+}
+
+test "locks and limits guard their rows under the new names" with scenarios {
+  with_farm(() => {
+    _ = printed("lock vet site=Nordvik,pen=P1 --each week")
+    _ = printed("limit feeder site=Nordvik,feed=Grower --each pen,week --max 3400")
+    earlier = printed("history")
+    expect failure("rename pen P1 P2", 1).contains("in use")
+    _ = printed("rename pen P1 P9 --site Nordvik")
+    _ = printed("rename site Nordvik Alvik")
+    _ = printed("rename feed Grower Supreme")
+    expect printed("history").starts_with(earlier)
+    expect printed("locks") == """
+      name    figure                   rule                               kg
+      vet     site=Alvik,pen=P9        locked for each week             3000
+      feeder  site=Alvik,feed=Supreme  at most 3400 for each pen,week  22500
+      """
+    expect failure("set pen=P9,week=2027-W09 1", 1)
+      == "pen=P9,week=2027-W09 is fixed by lock 'vet' for site=Alvik,pen=P9,week=2027-W09"
+    expect failure("set pen=P4,week=2027-W09 3401", 1)
+      .ends_with("because of limit 'feeder' for site=Alvik,feed=Supreme,pen=P4,week=2027-W09")
+  })
+}
+
+test "a pen can't be renamed out of a lock or a limit on two sites" with scenarios {
+  (kind, bounds) = each(("lock", ""), ("limit", "--max 99999"))
+  with_farm(() => {
+    _ = printed("{kind} vet pen=P1 {bounds}")
+    expect failure("rename pen P1 P9 --site Nordvik", 1)
+      == "this would change which rows {kind} 'vet' adds up, so un{kind} it first"
+    expect printed("rename pen P1 P9") == "Committed as revision 3."
+  })
+}
+
+const medicated_csv = """
+  site,pen,week,feed,kg
+  Nordvik,P1,2027-W09,Medicated,300
+  Sandvik,P1,2027-W09,Grower,800
+  """
+
+test "a pen can't be renamed at one site out of a guard that has no rows at the other"
+    with scenarios {
+  (kind, bounds) = each(("limit", "--max 400"), ("lock", ""))
+  (site, other) = each(("Nordvik", "Sandvik"), ("Sandvik", "Nordvik"))
+  with_plan(medicated_csv, () => {
+    _ = printed("{kind} vet pen=P1,feed=Medicated {bounds}")
+    expect failure("rename pen P1 P5 --site {site}", 1)
+      == "{kind} 'vet' is also on pen 'P1' at site '{other}', so un{kind} it first"
+    expect printed("rename pen P1 P1 --site {site}").starts_with("Nothing to change.")
+    write_file("x.csv", "site,pen,week,feed,kg\nSandvik,P1,2027-W10,Medicated,9000\n")
+    expect failure("import x.csv", 1).starts_with("{kind} 'vet'")
+  })
 }
