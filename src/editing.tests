@@ -90,6 +90,55 @@ test "a change is shared by the column that's named, or evenly" with scenarios {
   })
 }
 
+const four_pens_csv = """
+  site,pen,week,feed,kg,biomass
+  Nordvik,P1,2027-W08,Grower,900,120
+  Nordvik,P1,2027-W09,Grower,1000,120
+  Nordvik,P2,2027-W09,Grower,1500,180
+  Nordvik,P3,2027-W09,Grower,2000,300.5
+  Nordvik,P4,2027-W09,Grower,100,50
+  """
+
+test "March is raised by biomass, then cut evenly until a pen is empty and can be removed"
+    with scenarios {
+  with_plan(four_pens_csv, () => {
+    expect printed("set month=2027-03 5601 --hold pen=P1 --by biomass --commit --revision 1") == """
+      site     pen  week      feed    before  after  change
+      Nordvik  P2   2027-W09  Grower    1500   1840    +340
+      Nordvik  P3   2027-W09  Grower    2000   2567    +567
+      Nordvik  P4   2027-W09  Grower     100    194     +94
+      month=2027-03: 4600 -> 5601 kg, in 3 writes
+      Committed as revision 2.
+      """
+    expect printed("limit floor pen=P2 --min 1700") == "Committed as revision 3."
+    expect printed("set month=2027-03 4400 --evenly --commit") == """
+      site     pen  week      feed    before  after  change
+      Nordvik  P1   2027-W09  Grower    1000    566    -434
+      Nordvik  P2   2027-W09  Grower    1840   1700    -140
+      Nordvik  P3   2027-W09  Grower    2567   2134    -433
+      Nordvik  P4   2027-W09  Grower     194      0    -194
+      month=2027-03: 5601 -> 4400 kg, in 4 writes
+      Committed as revision 4.
+      """
+    expect printed("remove pen=P4") == "Committed as revision 5."
+    expect printed("show --by month,pen") == """
+      month    pen    kg
+      2027-02  P1    900
+      2027-03  P1    566
+      2027-03  P2   1700
+      2027-03  P3   2134
+      all: 5300 kg
+      """
+  })
+}
+
+test "two holds that overlap without nesting are refused by name" with scenarios {
+  with_plan(four_pens_csv, () => {
+    expect failure("set all 6000 --hold pen=P1 --hold month=2027-03 --commit", 1)
+      == "hold 'pen=P1' and hold 'month=2027-03' overlap without nesting"
+  })
+}
+
 test "a tie goes to the first row by site, pen, week and feed, in any import" with scenarios {
   ordered: List<Text> = [
     "A,P1,2026-W53,B",
