@@ -1,6 +1,7 @@
 #!/bin/sh
-# Gives a million rows a limit for each site, pen and week, and a lock for each site and month, with
-# the built program. awk checks what the edits and renames left.
+# Runs the built program on a million rows, with a limit for each site, pen and week, and a lock for
+# each site and month. It tries edits, renames and imports that bring new names, and awk checks what
+# they left.
 set -eu
 
 awk 'BEGIN {
