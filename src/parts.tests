@@ -1,10 +1,32 @@
 import random
 import server/scenarios { write_file }
 import ./commands { failure, farm_csv, new_pen_csv, printed, with_farm, with_plan }
-import ./plan { Plan }
 import ./planner { Basis, Request }
 import ./random_plans { gist, random_plan, random_rows, random_terms, separately, typed, verdict }
-import ./samples { figure_of }
+import ./samples { figure_of, small_plan }
+
+fn parts_of(plan: Plan, figure: Str, each: [Dimension]) -> List<Text> {
+  split(plan, figure_of(figure), each).map(part => "{part.figure} {part.rows} {part.kg}")
+}
+
+test "a part has the figure's other conditions, and then its own values" {
+  expect parts_of(small_plan(), "pen=P3,pen=P1,site=Nordvik", [:month, :pen]) == [
+    "site=Nordvik,month=2027-02,pen=P1 [0] 100",
+    "site=Nordvik,month=2027-02,pen=P3 [6] 300",
+    "site=Nordvik,month=2027-03,pen=P1 [1, 2] 200",
+    "site=Nordvik,month=2027-03,pen=P3 [7, 8] 600",
+  ]
+  expect parts_of(small_plan(), "week=2027-W08,week=2027-W10,pen=P2", [:month]) == [
+    "week=2027-W08,week=2027-W10,pen=P2,month=2027-02 [3] 200",
+    "week=2027-W08,week=2027-W10,pen=P2,month=2027-03 [5] 200",
+  ]
+}
+
+test "a figure that isn't split is its own only part, even with no rows" {
+  expect parts_of(small_plan(), "pen=P2", []) == ["pen=P2 [3, 4, 5] 600"]
+  expect parts_of(small_plan(), "pen=P9", []) == ["pen=P9 [] 0"]
+  expect parts_of(small_plan(), "pen=P9", [:week]) == []
+}
 
 fn ending(take plan: Plan, request: Request) -> Text {
   writes = planner.set_total(edit plan, request) catch refusal { return "refused {gist(refusal)}" }

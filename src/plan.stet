@@ -1,13 +1,11 @@
 // The feed plan: its rows, and the locks and limits on their figures. These methods just make the
 // change that they're asked for, and rules.stet decides whether the result may be saved.
-part proofs/plan
-
 import bytes { Bytes }
 import ./figure {
-  Dimension, Figure, Key, Member, Name, first_invisible, has_invisible, in_show_order, is_part_for,
-  is_visible, meets, part_covers_alike,
+  Dimension, Figure, Key, Member, Name, first_invisible, has_invisible, is_visible, meets,
 }
 import ./nesting { has_no_repeats }
+import ./parts
 import ./refusal { Label, Refusal }
 import ./renaming { Rename }
 import ./sharing { Kg }
@@ -96,86 +94,6 @@ pub fn Plan.rows_of(self, figure: Figure) -> List<Size> {
   }
 
   found
-}
-
-// A figure has a part for each set of values that its rows have in some dimensions. With no
-// dimensions, it's its own only part.
-pub spec fn is_part(rows: [Row], figure: Figure, each: [Dimension], part: Figure) -> Bool {
-  opaque
-  if each.is_empty() { return part == figure }
-  any row in rows { is_part_for(row.key, figure, each, part) }
-}
-
-// A figure's parts lie inside it, and between them they have all of its rows.
-pub spec fn are_parts_of(rows: [Row], figure: Figure, each: [Dimension]) -> Bool {
-  every row in rows {
-    meets(row.key, figure)
-      == any part: Figure { is_part(rows, figure, each, part) and meets(row.key, part) }
-  }
-}
-
-// A figure, with the rows that contribute to it and what they come to.
-pub data Subtotal { figure: Figure, rows: List<Size>, kg: Kg }
-
-pub spec fn Plan.has_subtotal(self, subtotal: Subtotal) -> Bool {
-  @are_rows_of(subtotal.figure, subtotal.rows) and subtotal.kg == kg_of(@rows, subtotal.figure)
-}
-
-// A figure's parts, in the order that `show` lists them.
-pub fn Plan.parts(self, figure: Figure, each: [Dimension]) -> List<Subtotal> {
-  claim are_parts_of(@rows, figure, each)
-  claim every part in result {
-    @has_subtotal(part) and is_part(@rows, figure, each, part.figure)
-  }
-
-  claim every part: Figure {
-    if is_part(@rows, figure, each, part) {
-      any found in result { found.figure == part }
-    }
-  }
-
-  rows = @rows_of(figure)
-  if each.is_empty() { return [@subtotal(figure, rows)] }
-  groups = rows.group_by(at => @rows[at].key.members(each))
-  var parts = List<Subtotal>()
-  for values, group in groups {
-    invariant every part in parts {
-      @has_subtotal(part) and is_part(@rows, figure, each, part.figure)
-    }
-
-    invariant every row in @rows {
-      every part: Figure {
-        if is_part_for(row.key, figure, each, part) and not _rest.has(row.key.members(each)) {
-          any found in parts { found.figure == part }
-        }
-      }
-    }
-
-    invariant every row in @rows {
-      if meets(row.key, figure) and not _rest.has(row.key.members(each)) {
-        any found in parts { meets(row.key, found.figure) }
-      }
-    }
-
-    part = figure.part(each, values)
-    prove group == rows.filter(at => @rows[at].key.members(each) == values)
-    prove has_no_repeats(group)
-    prove is_part_for(@rows[group[0]].key, figure, each, part)
-    proof part_covers_alike(@rows[group[0]].key, figure, each, part)
-    parts.push(@subtotal(part, group))
-  }
-
-  proof parts_lie_inside(@rows, figure, each)
-  in_show_order(parts, part => part.figure)
-}
-
-fn Plan.subtotal(self, take figure: Figure, take rows: List<Size>) -> Subtotal {
-  proved require @are_rows_of(figure, rows)
-  claim result.figure == figure and @has_subtotal(result)
-
-  kg = rows.sum(at => @rows[at].kg)
-  proof rows_add_up(self, figure, rows, @rows.size)
-  Subtotal { figure, rows, kg }
 }
 
 // The rows of a figure that a user typed. A member that matches nothing is refused, or else a
@@ -614,7 +532,7 @@ pub fn Plan.lock(edit self, name: Name, figure: Figure, each: [Dimension] = []) 
 
 fn Plan.parts_to_lock(self, figure: Figure, each: [Dimension]) -> List<LockedPart> {
   if each.is_empty() { return [] }
-  @parts(figure, each).map(part => LockedPart { figure: part.figure, kg: part.kg })
+  parts.split(self, figure, each).map(part => LockedPart { figure: part.figure, kg: part.kg })
 }
 
 pub fn Plan.unlock(edit self, name: Str) {

@@ -10,29 +10,6 @@ test "a figure with a member that matches nothing is refused" {
   expect small_plan().find(figure_of("pen=P1,pen=p2")) fails :unused_member(_, :pen("p2"))
 }
 
-fn parts_of(plan: Plan, figure: Str, each: [Dimension]) -> List<Text> {
-  plan.parts(figure_of(figure), each).map(part => "{part.figure} {part.rows} {part.kg}")
-}
-
-test "a part has the figure's other conditions, and then its own values" {
-  expect parts_of(small_plan(), "pen=P3,pen=P1,site=Nordvik", [:month, :pen]) == [
-    "site=Nordvik,month=2027-02,pen=P1 [0] 100",
-    "site=Nordvik,month=2027-02,pen=P3 [6] 300",
-    "site=Nordvik,month=2027-03,pen=P1 [1, 2] 200",
-    "site=Nordvik,month=2027-03,pen=P3 [7, 8] 600",
-  ]
-  expect parts_of(small_plan(), "week=2027-W08,week=2027-W10,pen=P2", [:month]) == [
-    "week=2027-W08,week=2027-W10,pen=P2,month=2027-02 [3] 200",
-    "week=2027-W08,week=2027-W10,pen=P2,month=2027-03 [5] 200",
-  ]
-}
-
-test "a figure that isn't split is its own only part, even with no rows" {
-  expect parts_of(small_plan(), "pen=P2", []) == ["pen=P2 [3, 4, 5] 600"]
-  expect parts_of(small_plan(), "pen=P9", []) == ["pen=P9 [] 0"]
-  expect parts_of(small_plan(), "pen=P9", [:week]) == []
-}
-
 test "rows are added in order, and a replaced row keeps its other measures" {
   fish = Measure { name: "fish", value: 9 }
   var plan = Plan {}

@@ -3,7 +3,8 @@ part proofs/planner
 
 import ./figure { Figure, Key, meets }
 import ./nesting { has_no_repeats, is_inside }
-import ./plan { Lock, Plan, Row, are_parts_of, is_part, kg_of }
+import ./parts { are_parts_of, is_part }
+import ./plan { Lock, Plan, Row, kg_of }
 import ./refusal { Label, Refusal, Shortfall }
 import ./rules { Bounded, Region }
 import ./sharing { Cap, Exchange, Kg, Part, Pool, Tie, Weight }

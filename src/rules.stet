@@ -1,7 +1,8 @@
 // The rules that every saved plan keeps, whichever command changed it.
 import ./figure { Figure, meets }
 import ./nesting { cross, has_no_repeats }
-import ./plan { Limit, Lock, Plan, Row, Subtotal, are_parts_of, is_part, kg_of }
+import ./parts { Subtotal, are_parts_of, has_subtotal, is_part }
+import ./plan { Limit, Lock, Plan, Row, kg_of }
 import ./refusal { Label, Refusal }
 import ./sharing { Kg }
 
@@ -151,7 +152,7 @@ spec fn stands_for_lock(plan: Plan, lock: Lock, bounded: Bounded) -> Bool {
 pub fn locked_parts(plan: Plan) -> List<Bounded> {
   claim locks_have_parts(plan)
   claim every found in result {
-    plan.has_subtotal(found.part) and any lock in plan.locks { stands_for_lock(plan, lock, found) }
+    has_subtotal(plan, found.part) and any lock in plan.locks { stands_for_lock(plan, lock, found) }
   }
 
   claim every lock in plan.locks {
@@ -170,7 +171,7 @@ pub fn locked_parts(plan: Plan) -> List<Bounded> {
 fn parts_of_lock(plan: Plan, lock: Lock) -> List<Bounded> {
   claim are_parts_of(plan.rows, lock.figure, lock.each)
   claim every found in result {
-    plan.has_subtotal(found.part) and stands_for_lock(plan, lock, found)
+    has_subtotal(plan, found.part) and stands_for_lock(plan, lock, found)
   }
 
   claim every part: Figure {
@@ -180,7 +181,7 @@ fn parts_of_lock(plan: Plan, lock: Lock) -> List<Bounded> {
   }
 
   values = locked_values(lock)
-  plan.parts(lock.figure, lock.each).map(part => {
+  parts.split(plan, lock.figure, lock.each).map(part => {
     kg = if lock.each.is_empty() { lock.kg } else { values.get(part.figure) else 0 }
     Bounded { label: lock.label(part.figure), part, min: kg, max: kg }
   })
@@ -203,7 +204,7 @@ spec fn stands_for_limit(plan: Plan, limit: Limit, bounded: Bounded) -> Bool {
 // The limits in their order, with each part as if it had a limit of its own.
 pub fn limited_parts(plan: Plan) -> List<Bounded> {
   claim every found in result {
-    plan.has_subtotal(found.part)
+    has_subtotal(plan, found.part)
       and any limit in plan.limits { stands_for_limit(plan, limit, found) }
   }
 
@@ -222,7 +223,7 @@ pub fn limited_parts(plan: Plan) -> List<Bounded> {
 
 fn parts_of_limit(plan: Plan, limit: Limit) -> List<Bounded> {
   claim every found in result {
-    plan.has_subtotal(found.part) and stands_for_limit(plan, limit, found)
+    has_subtotal(plan, found.part) and stands_for_limit(plan, limit, found)
   }
 
   claim every part: Figure {
@@ -231,13 +232,13 @@ fn parts_of_limit(plan: Plan, limit: Limit) -> List<Bounded> {
     }
   }
 
-  plan.parts(limit.figure, limit.each).map(part => {
+  parts.split(plan, limit.figure, limit.each).map(part => {
     Bounded { label: limit.label(part.figure), part, min: limit.min, max: limit.max }
   })
 }
 
 fn verify_parts_nest(plan: Plan, named: [Bounded]) {
-  proved require every each in named { plan.has_subtotal(each.part) }
+  proved require every each in named { has_subtotal(plan, each.part) }
   claim if succeeds {
     every a in named {
       every b in named { not overlap(plan.rows, a.part.figure, b.part.figure) }

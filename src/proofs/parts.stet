@@ -1,5 +1,5 @@
 // The lemmas behind the claims about a figure's parts.
-part of plan
+part of parts
 
 spec fn kg_at(rows: [Row], at: Int) -> Int {
   if 0 <= at < rows.size { rows[at].kg } else { 0 }
