@@ -3,6 +3,7 @@ import cli
 import io
 import system
 import ./figure { BadFigure, Dimension, Figure, Name, first_invisible, read_name }
+import ./guards
 import ./plan {
   Limit, Plan, are_guards_renamed, brings_no_names, has_same_kilograms, is_imported, is_removed,
   is_renamed, kg_of,
@@ -117,10 +118,10 @@ fn run(folder: Path, command: Command) -> Text {
       :remove(_) => any Plan.remove_rows(edited) returned _ { edited == saved.plan }
       :rename(_, _, _, _) => any Plan.rename(edited) returned _ { edited == saved.plan }
       :set(_, _, _) => any planner.set_total(edited) returned _ { edited == saved.plan }
-      :lock(_, _, _) => any Plan.lock(edited) returned _ { edited == saved.plan }
-      :unlock(_) => any Plan.unlock(edited) returned _ { edited == saved.plan }
-      :limit(_, _, _) => any Plan.limit(edited) returned _ { edited == saved.plan }
-      :unlimit(_) => any Plan.unlimit(edited) returned _ { edited == saved.plan }
+      :lock(_, _, _) => any guards.lock(edited) returned _ { edited == saved.plan }
+      :unlock(_) => any guards.unlock(edited) returned _ { edited == saved.plan }
+      :limit(_, _, _) => any guards.limit(edited) returned _ { edited == saved.plan }
+      :unlimit(_) => any guards.unlimit(edited) returned _ { edited == saved.plan }
       :init | :export | :show(_, _) | :locks(_) | :history => false
     }
   }
@@ -417,11 +418,11 @@ fn parse_name(typed: Str) -> Name {
 fn lock(folder: Path, name: Name, figure: Figure, options: LockOptions) -> Text {
   each = parse_each(options.each)
   summary = "lock '{name}' on {figure}{report.for_each(each)}"
-  commit(folder, summary, (edit plan) => plan.lock(name, figure, each))
+  commit(folder, summary, (edit plan) => guards.lock(edit plan, name, figure, each))
 }
 
 fn unlock(folder: Path, name: Name) -> Text {
-  commit(folder, "unlock '{name}'", (edit plan) => plan.unlock(name))
+  commit(folder, "unlock '{name}'", (edit plan) => guards.unlock(edit plan, name))
 }
 
 fn limit(folder: Path, name: Name, figure: Figure, bounds: Bounds) -> Text {
@@ -432,11 +433,15 @@ fn limit(folder: Path, name: Name, figure: Figure, bounds: Bounds) -> Text {
   }
 
   rule = report.bounds(wanted.min, wanted.max) + report.for_each(each)
-  commit(folder, "limit '{name}' on {figure}, {rule}", (edit plan) => plan.limit(wanted))
+  commit(
+    folder,
+    "limit '{name}' on {figure}, {rule}",
+    (edit plan) => guards.limit(edit plan, wanted),
+  )
 }
 
 fn unlimit(folder: Path, name: Name) -> Text {
-  commit(folder, "unlimit '{name}'", (edit plan) => plan.unlimit(name))
+  commit(folder, "unlimit '{name}'", (edit plan) => guards.unlimit(edit plan, name))
 }
 
 table Exit       | code: u8 {

@@ -4,8 +4,8 @@ import bytes { Bytes }
 import ./figure {
   Dimension, Figure, Key, Member, Name, first_invisible, has_invisible, is_visible, meets,
 }
+import ./guards
 import ./nesting { has_no_repeats }
-import ./parts
 import ./refusal { Label, Refusal }
 import ./renaming { Rename }
 import ./sharing { Kg }
@@ -416,7 +416,10 @@ pub fn Plan.rename(edit self, rename: Rename) {
   @rows = rows
 
   // Each part has the rows that it had, so it comes to its locked value under its new figure.
-  for edit lock in locks { lock.parts = @parts_to_lock(lock.figure, lock.each) }
+  for edit lock in locks {
+    lock.parts = guards.parts_to_lock(self, lock.figure, lock.each)
+  }
+
   (@locks, @limits) = (locks, limits)
 }
 
@@ -511,66 +514,4 @@ fn verify_unused(rows: [Row], rename: Rename) {
       fail Refusal.in_use(rename, row.key.site)
     }
   }
-}
-
-fn are_same(a: [Dimension], b: [Dimension]) -> Bool {
-  a.all(dimension => b.has(dimension)) and b.all(dimension => a.has(dimension))
-}
-
-pub fn Plan.lock(edit self, name: Name, figure: Figure, each: [Dimension] = []) {
-  _ = @find(figure)
-  if @locks.first_where(lock => lock.name == name) is some(existing) {
-    if not (existing.figure.is_same_as(figure) and are_same(existing.each, each)) {
-      fail Refusal.name_taken(name)
-    }
-
-    return
-  }
-
-  @locks.push(Lock { name, figure, kg: @total(figure), each, parts: @parts_to_lock(figure, each) })
-}
-
-fn Plan.parts_to_lock(self, figure: Figure, each: [Dimension]) -> List<LockedPart> {
-  if each.is_empty() { return [] }
-  parts.split(self, figure, each).map(part => LockedPart { figure: part.figure, kg: part.kg })
-}
-
-pub fn Plan.unlock(edit self, name: Str) {
-  claim every lock in old @locks { lock.name == name or @locks.has(lock) }
-
-  at = @locks.find_where(lock => lock.name == name)
-    else fail Refusal.unknown_name(Label { kind: :lock, name })
-  _ = @locks.remove(at)
-}
-
-// Adds a limit, or gives new bounds to the one with the same name, figure and dimensions.
-pub fn Plan.limit(edit self, take limit: Limit) {
-  claim if succeeds {
-    any kept in @limits {
-      kept == Limit { ..limit, figure: kept.figure, each: kept.each }
-        and (kept.figure == limit.figure or kept.figure.is_same_as(limit.figure))
-        and are_same(kept.each, limit.each)
-    }
-  }
-
-  claim every other in old @limits { other.name == limit.name or @limits.has(other) }
-
-  _ = @find(limit.figure)
-  at = @limits.find_where(other => other.name == limit.name) else return @limits.push(limit)
-  edit existing = @limits[at]
-  if not (existing.figure.is_same_as(limit.figure) and are_same(existing.each, limit.each)) {
-    fail Refusal.name_taken(limit.name)
-  }
-
-  // The figure and dimensions keep their order, so that giving the same bounds again isn't a
-  // change.
-  (existing.min, existing.max) = (limit.min, limit.max)
-}
-
-pub fn Plan.unlimit(edit self, name: Str) {
-  claim every limit in old @limits { limit.name == name or @limits.has(limit) }
-
-  at = @limits.find_where(limit => limit.name == name)
-    else fail Refusal.unknown_name(Label { kind: :limit, name })
-  _ = @limits.remove(at)
 }

@@ -37,65 +37,3 @@ test "only rows with no feed can be removed" {
   plan.remove_rows(figure_of("pen=P4"))
   expect plan == small_plan()
 }
-
-test "a lock's name stays with its figure until it's unlocked" {
-  var plan = small_plan()
-  for _ in 0..2 { plan.lock("vet", figure_of("pen=P1")) }
-  expect plan.lock("vet", figure_of("pen=P2")) fails :name_taken("vet")
-  expect plan.locks == [Lock { name: "vet", figure: figure_of("pen=P1"), kg: 300 }]
-  plan.unlock("vet")
-  expect plan.unlock("vet") fails :unknown_name(_)
-}
-
-test "a limit can get new bounds, but not a new figure" {
-  var plan = small_plan()
-  silo = Limit { name: "silo", figure: figure_of("pen=P1"), max: 500 }
-  plan.limit(Limit { ..silo, min: 10 })
-  plan.limit(silo)
-  expect plan.limit(Limit { ..silo, figure: Figure.all() }) fails :name_taken("silo")
-  expect plan.limits == [silo]
-  plan.unlimit("silo")
-  expect plan.unlimit("silo") fails :unknown_name(_)
-}
-
-table Term   | typed: Str {
-  first_pen  | "pen=P1"
-  second_pen | "pen=P2"
-  site       | "site=Nordvik"
-  march      | "month=2027-03"
-}
-
-// Every way to type a figure with up to three terms, repeats included.
-fn spellings() -> List<List<Term>> {
-  var found: List<List<Term>> = [[]]
-  for _ in 0..3 {
-    found = [[]] + found.flat_map(terms => Term.all.map(term => terms + [term]))
-  }
-
-  found
-}
-
-fn figure_with(terms: [Term]) -> Figure {
-  figure_of(if terms.is_empty() { "all" } else { terms.map(term => term.typed).join(",") })
-}
-
-test "a name is refused just for a figure with other values, and a repeat changes nothing" {
-  for first in spellings() {
-    var plan = small_plan()
-    plan.lock("vet", figure_with(first))
-    plan.limit(Limit { name: "silo", figure: figure_with(first), max: 5000 })
-    before = copy plan
-    for second in spellings() {
-      again = Limit { name: "silo", figure: figure_with(second), max: 5000 }
-      if Term.all.all(term => first.has(term) == second.has(term)) {
-        expect plan.lock("vet", again.figure) succeeds
-        expect plan.limit(again) succeeds
-      } else {
-        expect plan.lock("vet", again.figure) fails :name_taken("vet")
-        expect plan.limit(again) fails :name_taken("silo")
-      }
-
-      expect plan == before
-    }
-  }
-}

@@ -1,4 +1,5 @@
 import random
+import ./guards
 import ./plan { Limit, Measure }
 import ./samples { figure_of, plan_of, row_of, small_plan }
 import ./worlds { World, mask_encloses, in_mask }
@@ -51,8 +52,8 @@ test "an empty row stays empty, unless the change is shared some other way" {
 
 test "locked cells and subtotals stay, even one that reaches beyond the total" {
   var plan = small_plan()
-  plan.lock("vet", figure_of("pen=P1"))
-  plan.lock("cell", figure_of("pen=P3,week=2027-W09"))
+  guards.lock(edit plan, "vet", figure_of("pen=P1"))
+  guards.lock(edit plan, "cell", figure_of("pen=P3,week=2027-W09"))
   expect edited(plan, march(1900)) == "100 100 100, 200 400 400, 300 300 600"
   expect edited(plan, march(499))
     == "the free rows can take month=2027-03 no lower than 500 kg, because of lock 'vet', lock 'cell'"
@@ -60,8 +61,8 @@ test "locked cells and subtotals stay, even one that reaches beyond the total" {
 
 test "a locked total can only be set to what it is" {
   var plan = small_plan()
-  plan.lock("year", Figure.all())
-  plan.lock("order", figure_of("month=2027-03"))
+  guards.lock(edit plan, "year", Figure.all())
+  guards.lock(edit plan, "order", figure_of("month=2027-03"))
   expect edited(plan, march(1201)) == "month=2027-03 is fixed by lock 'order'"
   expect set_total(edit plan, march(1200)) == []
 }
@@ -77,15 +78,15 @@ test "a hold that crosses a lock or another hold, or misses the total, is refuse
     == "hold 'pen=P2' and hold 'week=2027-W09' overlap without nesting"
   expect edited(plan, march(1300, ["week=2027-W08"]))
     == "hold 'week=2027-W08' has none of this edit's rows"
-  plan.lock("vet", figure_of("pen=P1"))
+  guards.lock(edit plan, "vet", figure_of("pen=P1"))
   expect edited(plan, march(1300, ["week=2027-W09"]))
     == "lock 'vet' and hold 'week=2027-W09' overlap without nesting"
 }
 
 test "nested limits pass on what they can't take, and count their rows outside the total" {
   var plan = small_plan()
-  plan.limit(Limit { name: "barge", figure: figure_of("pen=P2,pen=P3"), max: 1600 })
-  plan.limit(Limit { name: "feeder", figure: figure_of("pen=P3"), min: 890, max: 920 })
+  guards.limit(edit plan, Limit { name: "barge", figure: figure_of("pen=P2,pen=P3"), max: 1600 })
+  guards.limit(edit plan, Limit { name: "feeder", figure: figure_of("pen=P3"), min: 890, max: 920 })
   expect edited(plan, march(1500)) == "100 200 200, 200 240 240, 300 310 310"
   expect edited(plan, march(890)) == "100 50 50, 200 100 100, 300 295 295"
   expect edited(plan, march(1301, ["pen=P1"]))
@@ -106,9 +107,9 @@ fn rebalanced(figure: Str, kg: Int, holds: [Str] = []) -> Request {
 
 test "a rebalance stays in the smallest lock around the total, and skips the locks inside that" {
   var plan = small_plan()
-  plan.lock("year", Figure.all())
-  plan.lock("order", figure_of("month=2027-03"))
-  plan.lock("vet", figure_of("month=2027-03,pen=P2"))
+  guards.lock(edit plan, "year", Figure.all())
+  guards.lock(edit plan, "order", figure_of("month=2027-03"))
+  guards.lock(edit plan, "vet", figure_of("month=2027-03,pen=P2"))
   expect edited(plan, rebalanced("pen=P2,week=2027-W09", 250))
     == "100 100 100, 200 250 150, 300 300 300"
   expect edited(plan, rebalanced("pen=P1,week=2027-W09", 30))
@@ -122,13 +123,13 @@ test "a hold can be rebalanced too, unless it crosses a lock around the total" {
   var plan = small_plan()
   request = rebalanced("pen=P1,week=2027-W09", 120, ["pen=P1"])
   expect edited(plan, request) == "90 120 90, 200 200 200, 300 300 300"
-  plan.lock("order", figure_of("month=2027-03"))
+  guards.lock(edit plan, "order", figure_of("month=2027-03"))
   expect edited(plan, request) == "lock 'order' and hold 'pen=P1' overlap without nesting"
 }
 
 test "repeating a rebalance changes nothing, even with a hold outside the total" {
   var plan = small_plan()
-  plan.lock("order", figure_of("month=2027-03"))
+  guards.lock(edit plan, "order", figure_of("month=2027-03"))
   request = rebalanced("pen=P1,month=2027-03", 220, ["pen=P2"])
   expect set_total(edit plan, request).size == 4
   expect set_total(edit plan, request) == []
@@ -136,30 +137,41 @@ test "repeating a rebalance changes nothing, even with a hold outside the total"
 
 test "a full limit around a rebalance is no obstacle, and nor is a full one that splits both sides" {
   var plan = small_plan()
-  plan.lock("order", figure_of("month=2027-03"))
-  plan.limit(Limit { name: "silo", figure: Figure.all(), min: 1800, max: 1800 })
+  guards.lock(edit plan, "order", figure_of("month=2027-03"))
+  guards.limit(edit plan, Limit { name: "silo", figure: Figure.all(), min: 1800, max: 1800 })
   expect edited(plan, rebalanced("week=2027-W09", 660)) == "100 110 90, 200 220 180, 300 330 270"
-  plan.limit(Limit { name: "feeder", figure: figure_of("pen=P3"), max: 900 })
+  guards.limit(edit plan, Limit { name: "feeder", figure: figure_of("pen=P3"), max: 900 })
   expect edited(plan, rebalanced("week=2027-W09", 660)) == "100 110 90, 200 220 180, 300 330 270"
 }
 
 test "a limit between a rebalanced total and its lock counts just its own net change" {
   var plan = small_plan()
-  plan.lock("order", figure_of("month=2027-03"))
+  guards.lock(edit plan, "order", figure_of("month=2027-03"))
   (min, max, expected) = each(
     (0, 670, "100 90 90, 200 180 180, 300 390 270"),
     (600, 9999, "100 90 90, 200 180 180, 300 390 270"),
     (0, 630, "100 95 95, 200 190 190, 300 390 240"),
     (600, 600, "100 100 100, 200 200 200, 300 390 210"),
   )
-  plan.limit(Limit { name: "feeder", figure: figure_of("pen=P3,month=2027-03"), min, max })
+  guards.limit(edit plan, Limit {
+    name: "feeder",
+    figure: figure_of("pen=P3,month=2027-03"),
+    min,
+    max,
+  })
+
   expect edited(plan, rebalanced("pen=P3,week=2027-W09", 390)) == expected
 }
 
 test "a rebalance stops once the limit around it is full and has no other feed to give" {
   var plan = small_plan()
-  plan.lock("order", figure_of("month=2027-03"))
-  plan.limit(Limit { name: "feeder", figure: figure_of("pen=P3,month=2027-03"), max: 630 })
+  guards.lock(edit plan, "order", figure_of("month=2027-03"))
+  guards.limit(edit plan, Limit {
+    name: "feeder",
+    figure: figure_of("pen=P3,month=2027-03"),
+    max: 630,
+  })
+
   expect edited(plan, rebalanced("pen=P3,week=2027-W09", 631))
     == "the free rows can take pen=P3,week=2027-W09 no higher than 630 kg, because of limit 'feeder'"
 }
@@ -167,8 +179,8 @@ test "a rebalance stops once the limit around it is full and has no other feed t
 test "a fallow pen outside a full limit doesn't stop a rebalance inside it" {
   var plan = small_plan()
   _ = set_total(edit plan, Request { figure: figure_of("pen=P1"), kg: 0 })
-  plan.lock("order", figure_of("month=2027-03"))
-  plan.limit(Limit { name: "barge", figure: figure_of("pen=P2,pen=P3"), max: 1500 })
+  guards.lock(edit plan, "order", figure_of("month=2027-03"))
+  guards.limit(edit plan, Limit { name: "barge", figure: figure_of("pen=P2,pen=P3"), max: 1500 })
   expect edited(plan, rebalanced("week=2027-W09", 550)) == "0 0 0, 200 220 180, 300 330 270"
 }
 
@@ -179,13 +191,18 @@ test "a refusal names the limits that tie the two sides" {
     row_of("P2", 9, 100),
     row_of("P2", 10, 100),
   ])
-  plan.lock("order", Figure.all())
-  plan.limit(Limit { name: "feeder", figure: figure_of("pen=P1,week=2027-W10"), max: 110 })
-  plan.limit(Limit { name: "barge", figure: figure_of("week=2027-W09"), max: 205 })
+  guards.lock(edit plan, "order", Figure.all())
+  guards.limit(edit plan, Limit {
+    name: "feeder",
+    figure: figure_of("pen=P1,week=2027-W10"),
+    max: 110,
+  })
+
+  guards.limit(edit plan, Limit { name: "barge", figure: figure_of("week=2027-W09"), max: 205 })
   expect edited(plan, rebalanced("pen=P1", 316))
     == "the free rows can take pen=P1 no higher than 315 kg, because of limit 'feeder', limit 'barge'"
-  plan.unlimit("barge")
-  plan.limit(Limit { name: "order", figure: figure_of("week=2027-W10"), min: 193 })
+  guards.unlimit(edit plan, "barge")
+  guards.limit(edit plan, Limit { name: "order", figure: figure_of("week=2027-W10"), min: 193 })
   expect edited(plan, rebalanced("pen=P1", 318))
     == "the free rows can take pen=P1 no higher than 317 kg, because of limit 'feeder', limit 'order'"
 }

@@ -3,6 +3,7 @@
 // parts from what `show` prints, and types them as a planner would.
 import random
 import ./figure { Dimension, Figure, Key }
+import ./guards
 import ./plan { Limit, Lock, Measure, Plan, Quantity, Row }
 import ./refusal { Label, Refusal }
 import ./report
@@ -82,8 +83,8 @@ fn Rule.new(edit rng: random.Rng, name: Str, plan: Plan) -> Rule {
 
 fn Rule.add_to(self, edit plan: Plan) {
   (name, figure) = (@label.name, typed(@terms))
-  if @label.kind is :lock { return plan.lock(name, figure, @each) }
-  plan.limit(Limit { name, figure, min: @min, max: @max, each: @each })
+  if @label.kind is :lock { return guards.lock(edit plan, name, figure, @each) }
+  guards.limit(edit plan, Limit { name, figure, min: @min, max: @max, each: @each })
 }
 
 // Each one's name is what a refusal should call its part.

@@ -2,6 +2,7 @@ import random
 import server/scenarios { write_file }
 import ./commands { failure, printed, with_farm, with_plan }
 import ./figure { Dimension }
+import ./guards
 import ./plan { Limit, Measure, Plan, Row }
 import ./random_plans { random_plan }
 import ./rules
@@ -62,9 +63,9 @@ test "a pen may take a name that only other sites have" {
 fn guarded(take edited: Plan, is_lock: Bool, typed: Str, each: [Dimension] = []) -> Plan {
   figure = figure_of(typed)
   if is_lock {
-    edited.lock("it", figure, each)
+    guards.lock(edit edited, "it", figure, each)
   } else {
-    edited.limit(Limit { name: "it", figure, min: 1, max: 99, each })
+    guards.limit(edit edited, Limit { name: "it", figure, min: 1, max: 99, each })
   }
 
   edited
@@ -181,7 +182,7 @@ fn model_guards_both(rows: [Row], figures: [Figure], rename: Rename) -> Bool {
 }
 
 // What each part of each lock and limit has to keep, with the keys that `key_of` gives its rows.
-fn guards(given: Plan, key_of: fn(Row) -> Key) -> List<Text> {
+fn guarded_rows(given: Plan, key_of: fn(Row) -> Key) -> List<Text> {
   (rules.locked_parts(given) + rules.limited_parts(given))
     .map(guard => {
       keys = guard.part.rows.map(at => key_of(given.rows[at])).sorted()
@@ -218,7 +219,8 @@ fn checked_rename(edit edited: Plan, rename: Rename) -> Text {
 
   expect edited.rows == before.rows.map(row => model_row(row, rename)).sorted_by(row => row.key)
   expect rules.verify(edited) succeeds
-  expect guards(edited, row => row.key) == guards(before, row => model_row(row, rename).key)
+  expect guarded_rows(edited, row => row.key)
+    == guarded_rows(before, row => model_row(row, rename).key)
   "done"
 }
 

@@ -1,3 +1,4 @@
+import ./guards
 import ./plan { Limit }
 import ./samples { figure_of, plan_of, row_of, small_plan }
 
@@ -8,36 +9,36 @@ fn verdict(plan: Plan) -> Text {
 
 test "locks may nest, coincide or lie apart, but two that cross are named" {
   var plan = small_plan()
-  plan.lock("cell", figure_of("pen=P1,week=2027-W09"))
-  plan.lock("march", figure_of("month=2027-03"))
-  plan.lock("march again", figure_of("week=2027-W09,week=2027-W10"))
-  plan.lock("apart", figure_of("pen=P2,month=2027-02"))
+  guards.lock(edit plan, "cell", figure_of("pen=P1,week=2027-W09"))
+  guards.lock(edit plan, "march", figure_of("month=2027-03"))
+  guards.lock(edit plan, "march again", figure_of("week=2027-W09,week=2027-W10"))
+  guards.lock(edit plan, "apart", figure_of("pen=P2,month=2027-02"))
   expect verdict(plan) == "ok"
-  plan.unlock("march again")
-  plan.lock("vet", figure_of("pen=P1"))
+  guards.unlock(edit plan, "march again")
+  guards.lock(edit plan, "vet", figure_of("pen=P1"))
   expect verdict(plan) == "lock 'march' and lock 'vet' overlap without nesting"
 }
 
 test "a new row can't make two locks cross, even if it has no feed" {
   var plan = plan_of([row_of("P1", 8, 5), row_of("P2", 9, 5)])
-  plan.lock("vet", figure_of("pen=P1"))
-  plan.lock("march", figure_of("month=2027-03"))
+  guards.lock(edit plan, "vet", figure_of("pen=P1"))
+  guards.lock(edit plan, "march", figure_of("month=2027-03"))
   plan.put_rows([row_of("P1", 9, 0)], [])
   expect verdict(plan) == "lock 'vet' and lock 'march' overlap without nesting"
 }
 
 test "a limit may cross a lock, but not another limit" {
   var plan = small_plan()
-  plan.lock("vet", figure_of("pen=P1"))
-  plan.limit(Limit { name: "barge", figure: figure_of("week=2027-W09"), max: 600 })
+  guards.lock(edit plan, "vet", figure_of("pen=P1"))
+  guards.limit(edit plan, Limit { name: "barge", figure: figure_of("week=2027-W09"), max: 600 })
   expect verdict(plan) == "ok"
-  plan.limit(Limit { name: "feeder", figure: figure_of("pen=P2"), max: 600 })
+  guards.limit(edit plan, Limit { name: "feeder", figure: figure_of("pen=P2"), max: 600 })
   expect verdict(plan) == "limit 'barge' and limit 'feeder' overlap without nesting"
 }
 
 test "a locked subtotal can't change, though its rows may trade" {
   var plan = small_plan()
-  plan.lock("vet", figure_of("pen=P1"))
+  guards.lock(edit plan, "vet", figure_of("pen=P1"))
   plan.put_rows([row_of("P1", 11, 30)], [])
   expect verdict(plan) == "lock 'vet' is fixed at 300 kg, but would be 330 kg"
   plan.put_rows([row_of("P1", 10, 70)], [])
@@ -46,7 +47,7 @@ test "a locked subtotal can't change, though its rows may trade" {
 
 test "a figure may reach its limits but not pass them" {
   var plan = small_plan()
-  plan.limit(Limit { name: "silo", figure: figure_of("pen=P1"), min: 290, max: 310 })
+  guards.limit(edit plan, Limit { name: "silo", figure: figure_of("pen=P1"), min: 290, max: 310 })
   (kg, expected) = each(
     (89, "limit 'silo' needs at least 290 kg, but would have 289 kg"),
     (90, "ok"),
@@ -60,7 +61,7 @@ test "a figure may reach its limits but not pass them" {
 
 test "a locked part with feed can't just vanish" {
   var locked = small_plan()
-  locked.lock("order", Figure.all(), [:pen])
+  guards.lock(edit locked, "order", Figure.all(), [:pen])
   var plan = plan_of(locked.rows[..6])
   plan.locks = locked.locks
   expect verdict(plan) == "lock 'order' is fixed at 1800 kg, but would be 900 kg"

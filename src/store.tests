@@ -1,4 +1,5 @@
 import system { FakeDisk }
+import ./guards
 import ./refusal { Refusal }
 import ./samples { figure_of, plan_of, row_of, small_plan }
 
@@ -13,7 +14,7 @@ fn put(next: Plan) -> Outcome {
 
 fn locked_plan() -> Plan {
   var plan = small_plan()
-  plan.lock("vet", figure_of("pen=P1"))
+  guards.lock(edit plan, "vet", figure_of("pen=P1"))
   plan
 }
 

@@ -3,6 +3,7 @@
 import random
 import ./exact_shares { Fraction, level_of, positions_of, poured, rounded }
 import ./figure { Figure }
+import ./guards
 import ./plan { Limit, Measure, Plan, Quantity, Row }
 import ./planner { Basis, Request }
 import ./refusal { Label, Refusal }
@@ -111,10 +112,10 @@ fn World.everything(self) -> Int { (1 << @amounts.size) - 1 }
 
 pub fn World.plan(self) -> Plan {
   var plan = plan_of(List.filled_by(@amounts.size, pen => @row(pen)))
-  for at, mask in @locks { plan.lock("{at}", figure_for(mask)) }
+  for at, mask in @locks { guards.lock(edit plan, "{at}", figure_for(mask)) }
   for at, bound in @bounds {
     figure = figure_for(bound.mask)
-    plan.limit(Limit { name: "{at}", figure, min: bound.min, max: bound.max })
+    guards.limit(edit plan, Limit { name: "{at}", figure, min: bound.min, max: bound.max })
   }
 
   plan
