@@ -4,13 +4,10 @@ import io
 import system
 import ./figure { BadFigure, Dimension, Figure, Name, first_invisible, read_name }
 import ./guards
-import ./plan {
-  Limit, Plan, are_guards_renamed, brings_no_names, has_same_kilograms, is_imported, is_removed,
-  is_renamed, kg_of,
-}
+import ./plan { Limit, Plan, brings_no_names, has_same_kilograms, is_imported, is_removed, kg_of }
 import ./planner { Basis, Edit, Request }
 import ./refusal { Refusal, View }
-import ./renaming { Named, Rename }
+import ./renaming { Named, Rename, are_guards_renamed, is_renamed }
 import ./report
 import ./rules
 import ./sharing { Kg }
@@ -116,7 +113,7 @@ fn run(folder: Path, command: Command) -> Text {
         any Plan.put_rows(edited) returned _ { edited == saved.plan }
       }
       :remove(_) => any Plan.remove_rows(edited) returned _ { edited == saved.plan }
-      :rename(_, _, _, _) => any Plan.rename(edited) returned _ { edited == saved.plan }
+      :rename(_, _, _, _) => any renaming.apply(edited) returned _ { edited == saved.plan }
       :set(_, _, _) => any planner.set_total(edited) returned _ { edited == saved.plan }
       :lock(_, _, _) => any guards.lock(edited) returned _ { edited == saved.plan }
       :unlock(_) => any guards.unlock(edited) returned _ { edited == saved.plan }
@@ -315,7 +312,7 @@ fn parse_row_name(typed: Str) -> Name {
 }
 
 fn rename(folder: Path, wanted: Rename) -> Text {
-  commit(folder, "rename {wanted}", (edit plan) => plan.rename(wanted))
+  commit(folder, "rename {wanted}", (edit plan) => renaming.apply(edit plan, wanted))
 }
 
 fn show(folder: Path, figure: Figure, options: ShowOptions) -> Text {

@@ -1,13 +1,9 @@
 // The feed plan: its rows, and the locks and limits on their figures. These methods just make the
 // change that they're asked for, and rules.stet decides whether the result may be saved.
 import bytes { Bytes }
-import ./figure {
-  Dimension, Figure, Key, Member, Name, first_invisible, has_invisible, is_visible, meets,
-}
-import ./guards
+import ./figure { Dimension, Figure, Key, Name, first_invisible, is_visible, meets }
 import ./nesting { has_no_repeats }
 import ./refusal { Label, Refusal }
-import ./renaming { Rename }
 import ./sharing { Kg }
 
 pub type Quantity = Decimal(6)
@@ -258,6 +254,14 @@ pub fn Plan.put_measures(edit self, rows: [Row], measure_names: [Name]) {
   }
 }
 
+pub fn Plan.replace_rows(edit self, take rows: List<Row>) {
+  proved require has_no_key_twice(rows)
+  claim is_permutation(@rows, rows)
+
+  sort_by_key(edit rows)
+  @rows = rows
+}
+
 fn sort_by_key(edit rows: List<Row>) {
   proved require has_no_key_twice(rows)
   claim is_permutation(rows, old rows) and is_in_order(rows)
@@ -319,199 +323,4 @@ pub fn Plan.remove_rows(edit self, figure: Figure) {
   proof keys_rise(@rows)
   @rows.retain(row => not figure.covers(row.key))
   prove is_in_order(@rows)
-}
-
-// The same rows are there afterward, with their kilograms and measures, under their new keys.
-pub spec fn is_renamed(before: [Row], rename: Rename, after: [Row]) -> Bool {
-  is_permutation(after, before.map(row => Row { ..row, key: rename.new_key(row.key) }))
-}
-
-// Whether `now` has just the rows that `was` had before a rename, and splits them in the same way.
-pub spec fn follows(
-  rows: [Row],
-  rename: Rename,
-  was: Figure,
-  now: Figure,
-  each: [Dimension],
-) -> Bool {
-  opaque
-  every row in rows { meets(rename.new_key(row.key), now) == meets(row.key, was) }
-    and every a in rows {
-      every b in rows {
-        if meets(a.key, was) and meets(b.key, was) {
-          (a.key.members(each) == b.key.members(each))
-            == (rename.new_key(a.key).members(each) == rename.new_key(b.key).members(each))
-        }
-      }
-    }
-}
-
-// Whether `now` covers all that `was` did of each pen that a pen's rename leaves alone, even in a
-// week or with a feed that it has no row for yet.
-pub spec fn stays_on_other_pens(rows: [Row], rename: Rename, was: Figure, now: Figure) -> Bool {
-  opaque
-  rename.dimension is not :pen or every row in rows {
-    every key: Key {
-      is_same_pen = key.site == row.key.site and key.pen == row.key.pen
-      if is_same_pen and not rename.covers(key) and meets(key, was) { meets(key, now) }
-    }
-  }
-}
-
-// Each lock and limit keeps its name, its value or bounds, its rows, its parts and its other pens.
-pub spec fn are_guards_renamed(before: Plan, rename: Rename, after: Plan) -> Bool {
-  after.locks.size == before.locks.size
-    and after.limits.size == before.limits.size
-    and every at, was in before.locks {
-      now = after.locks[at]
-      (now.name, now.kg, now.each) == (was.name, was.kg, was.each)
-        and follows(before.rows, rename, was.figure, now.figure, was.each)
-        and stays_on_other_pens(before.rows, rename, was.figure, now.figure)
-    }
-    and every at, was in before.limits {
-      now = after.limits[at]
-      now == Limit { ..was, figure: now.figure }
-        and follows(before.rows, rename, was.figure, now.figure, was.each)
-        and stays_on_other_pens(before.rows, rename, was.figure, now.figure)
-    }
-}
-
-// Whether a rename would give rows a name that others have already.
-pub spec fn merges(rows: [Row], rename: Rename) -> Bool {
-  any other in rows {
-    match rename.dimension {
-      :site => other.key.site == rename.to
-      :feed => other.key.feed == rename.to
-      :pen => other.key.pen == rename.to
-        and any row in rows { rename.covers(row.key) and row.key.site == other.key.site }
-    }
-  }
-}
-
-// Gives rows a new name, and takes their locks and limits with them.
-pub fn Plan.rename(edit self, rename: Rename) {
-  claim if succeeds { is_renamed(old @rows, rename, @rows) }
-  claim if succeeds { are_guards_renamed(old self, rename, self) }
-  claim if succeeds and rename.to != rename.from {
-    not merges(old @rows, rename) and not has_invisible(rename.to)
-  }
-
-  if not @rows.any(row => rename.covers(row.key)) { fail Refusal.nothing_to_rename(rename) }
-  if rename.to == rename.from { return }
-  if first_invisible(rename.to) is some(c) { fail Refusal.invisible_name(rename.to, c) }
-  verify_unused(@rows, rename)
-
-  var rows = @rows.map(row => Row { ..row, key: rename.new_key(row.key) })
-  var locks = @locks.map(lock => {
-    label = Label { kind: :lock, name: lock.name }
-    Lock { ..lock, figure: follow(@rows, rows, rename, label, lock.figure, lock.each) }
-  })
-
-  limits = @limits.map(limit => {
-    label = Label { kind: :limit, name: limit.name }
-    Limit { ..limit, figure: follow(@rows, rows, rename, label, limit.figure, limit.each) }
-  })
-
-  sort_by_key(edit rows)
-  @rows = rows
-
-  // Each part has the rows that it had, so it comes to its locked value under its new figure.
-  for edit lock in locks {
-    lock.parts = guards.parts_to_lock(self, lock.figure, lock.each)
-  }
-
-  (@locks, @limits) = (locks, limits)
-}
-
-// The figure that a lock or a limit needs after a rename, to have the same rows in the same parts.
-// It keeps the old name if the new one would bring it other rows.
-fn follow(
-  before: [Row],
-  after: [Row],
-  rename: Rename,
-  label: Label,
-  figure: Figure,
-  each: [Dimension],
-) -> Figure {
-  proved require after == before.map(row => Row { ..row, key: rename.new_key(row.key) })
-  claim if succeeds { follows(before, rename, figure, result, each) }
-  claim if succeeds { stays_on_other_pens(before, rename, figure, result) }
-
-  renamed = rename.new_figure(figure)
-  takes_new_name = has_same_parts(before, figure, after, renamed, each)
-  if not takes_new_name and not has_same_parts(before, figure, after, figure, each) {
-    fail Refusal.regrouped(label)
-  }
-
-  if before.first_where(row => rename.leaves_behind(row.key, figure)) is some(row) {
-    fail Refusal.guards_both(label, row.key.pen, row.key.site)
-  }
-
-  if takes_new_name { renamed } else { figure }
-}
-
-// `before` and `after` have the same rows at the same positions, but for their names.
-fn has_same_parts(
-  before: [Row],
-  was: Figure,
-  after: [Row],
-  now: Figure,
-  each: [Dimension],
-) -> Bool {
-  proved require after.size == before.size
-  claim if result {
-    every at, row in before { meets(after[at].key, now) == meets(row.key, was) }
-  }
-
-  claim if result {
-    every a in 0..before.size {
-      every b in 0..before.size {
-        if meets(before[a].key, was) and meets(before[b].key, was) {
-          (before[a].key.members(each) == before[b].key.members(each))
-            == (after[a].key.members(each) == after[b].key.members(each))
-        }
-      }
-    }
-  }
-
-  var went_to = Map<List<Member>, List<Member>>(), came_from = Map<List<Member>, List<Member>>()
-  for at, row in before {
-    invariant every done in 0..at {
-      meets(after[done].key, now) == meets(before[done].key, was)
-        and if meets(before[done].key, was) and not each.is_empty() {
-          went_to.get(before[done].key.members(each)) == after[done].key.members(each)
-            and came_from.get(after[done].key.members(each)) == before[done].key.members(each)
-        }
-    }
-
-    is_covered = was.covers(row.key)
-    if is_covered != now.covers(after[at].key) { return false }
-    if not is_covered or each.is_empty() { continue }
-    (from, to) = (row.key.members(each), after[at].key.members(each))
-    if went_to.get_or_insert(from, to) != to { return false }
-    if came_from.get_or_insert(to, from) != from { return false }
-  }
-
-  true
-}
-
-// A pen's name has to be free only at the sites where it's renamed.
-fn verify_unused(rows: [Row], rename: Rename) {
-  claim fails == merges(rows, rename)
-
-  var sites = Set<Name>()
-  for at, row in rows {
-    invariant every site: Name {
-      sites.has(site)
-        == any done in rows[..at] { rename.covers(done.key) and done.key.site == site }
-    }
-
-    if rename.covers(row.key) { sites.add(row.key.site) }
-  }
-
-  for row in rows {
-    if rename.has_new_name(row.key) and (rename.dimension is not :pen or sites.has(row.key.site)) {
-      fail Refusal.in_use(rename, row.key.site)
-    }
-  }
 }

@@ -1,9 +1,7 @@
 import random
 import server/scenarios { write_file }
 import ./commands { failure, printed, with_farm, with_plan }
-import ./figure { Dimension }
-import ./guards
-import ./plan { Limit, Measure, Plan, Row }
+import ./plan { Measure }
 import ./random_plans { random_plan }
 import ./rules
 import ./samples { figure_of, plan_of, row_of }
@@ -23,7 +21,7 @@ fn farm() -> Plan {
 }
 
 fn renamed(take edited: Plan, dimension: Named, from: Str, to: Str, site: Name? = none) -> Plan {
-  edited.rename(Rename { dimension, from, to, site })
+  apply(edit edited, Rename { dimension, from, to, site })
   edited
 }
 
@@ -206,7 +204,7 @@ fn random_rename(edit rng: random.Rng) -> Rename {
 // Renames, compares the result with the model's, and says how it ended.
 fn checked_rename(edit edited: Plan, rename: Rename) -> Text {
   before = copy edited
-  edited.rename(rename) catch refusal {
+  apply(edit edited, rename) catch refusal {
     expect edited == before
     return match refusal {
       :nothing_to_rename(_) => "no row"
