@@ -43,7 +43,7 @@ pub type Refusal =
   | nothing_to_rename(Rename)
   | in_use(Rename, site: Name)
   | regrouped(Label)
-  | guards_both(Label, pen: Name, other_site: Name)
+  | on_other_pen(Label, pen: Name, other_site: Name)
 
 pub Refusal is Shown {
   fn text(self) -> Text {
@@ -82,7 +82,7 @@ pub Refusal is Shown {
       }
       :regrouped(label) =>
         "this would change which rows {label} adds up, so un{label.kind.name} it first"
-      :guards_both(label, pen, site) =>
+      :on_other_pen(label, pen, site) =>
         "{label} is also on pen '{pen}' at site '{site}', so un{label.kind.name} it first"
     }
   }

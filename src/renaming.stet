@@ -80,7 +80,7 @@ fn Rename.new_figure(self, figure: Figure) -> Figure {
   claim every key: Key {
     if @dimension is :pen
         and not @covers(key)
-        and not @leaves_behind(key, figure)
+        and not @is_on_other_pen(figure, key)
         and meets(key, figure) {
       meets(key, result)
     }
@@ -96,9 +96,9 @@ fn Rename.new_figure(self, figure: Figure) -> Figure {
   Figure { conditions }
 }
 
-// Whether the key's pen keeps the old name at another site, while the figure names that pen and
-// takes in both sites. No one name would then do for the figure, whatever rows it has.
-fn Rename.leaves_behind(self, key: Key, figure: Figure) -> Bool {
+// Whether a figure is on the renamed pen and on the key's pen too, which keeps the old name at
+// another site. Neither name would then do for the figure, whatever rows it has.
+fn Rename.is_on_other_pen(self, figure: Figure, key: Key) -> Bool {
   site = @site else return false
   key.pen == @from
     and key.site != site
@@ -210,7 +210,8 @@ pub fn apply(edit plan: Plan, rename: Rename) {
 }
 
 // The figure that a lock or a limit needs after a rename, to have the same rows in the same parts.
-// It keeps the old name if the new one would bring it other rows.
+// It keeps the old name if the new one would bring it other rows. The rename is refused if neither
+// name will do, or if the figure is also on another site's pen that keeps the old name.
 fn follow(
   before: [Row],
   after: [Row],
@@ -229,8 +230,8 @@ fn follow(
     fail Refusal.regrouped(label)
   }
 
-  if before.first_where(row => rename.leaves_behind(row.key, figure)) is some(row) {
-    fail Refusal.guards_both(label, row.key.pen, row.key.site)
+  if before.first_where(row => rename.is_on_other_pen(figure, row.key)) is some(row) {
+    fail Refusal.on_other_pen(label, row.key.pen, row.key.site)
   }
 
   if takes_new_name { renamed } else { figure }

@@ -125,9 +125,9 @@ test "a limit with no rows keeps the old name if the new one would bring it some
 test "a figure that's on a pen at two sites refuses its rename at one, whatever rows it has" {
   site = each("A", "B")
   both = guarded(farm(), each(true, false), "pen=P1,pen=P3")
-  expect renamed(both, :pen, "P1", "P3", site: "A") fails :guards_both(_, "P1", "B")
+  expect renamed(both, :pen, "P1", "P3", site: "A") fails :on_other_pen(_, "P1", "B")
   idle = with_idle_limit(each("pen=P1,feed=Y", "site=B,site=A,pen=P1,year=2028"))
-  expect renamed(idle, :pen, "P1", "P4", site) fails :guards_both(_, "P1", _)
+  expect renamed(idle, :pen, "P1", "P4", site) fails :on_other_pen(_, "P1", _)
   expect renamed(idle, :pen, "P1", "P1", site) == idle
   expect renamed(idle, :pen, "P1", "P4") succeeds
 }
@@ -163,11 +163,11 @@ fn model_ending(rows: [Row], figures: [Figure], rename: Rename) -> Text {
   })
 
   if is_taken { return "in use" }
-  if model_guards_both(rows, figures, rename) { "guards both" } else { "done" }
+  if model_is_on_other_pen(rows, figures, rename) { "on other pen" } else { "done" }
 }
 
 // Whether some figure names the old pen, and takes in its site and another that has such a pen.
-fn model_guards_both(rows: [Row], figures: [Figure], rename: Rename) -> Bool {
+fn model_is_on_other_pen(rows: [Row], figures: [Figure], rename: Rename) -> Bool {
   site = rename.site else return false
   others = rows.filter(row => row.key.pen == rename.from and row.key.site != site)
   figures.any(guarded_figure => {
@@ -210,7 +210,7 @@ fn checked_rename(edit edited: Plan, rename: Rename) -> Text {
       :nothing_to_rename(_) => "no row"
       :in_use(_, _) => "in use"
       :regrouped(_) => "regrouped"
-      :guards_both(_, _, _) => "guards both"
+      :on_other_pen(_, _, _) => "on other pen"
       else => refusal.text()
     }
   }
@@ -241,7 +241,7 @@ test "renames in random plans match the model, and every lock and limit keeps it
       )
       ended = checked_rename(edit edited, rename)
       if ended == "regrouped" {
-        expect (expected == "done" or expected == "guards both") and (splits_or_joins or names_new)
+        expect (expected == "done" or expected == "on other pen") and (splits_or_joins or names_new)
       } else {
         expect ended == expected
       }
