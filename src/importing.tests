@@ -1,6 +1,29 @@
 import server/scenarios { run_command, write_file }
 import ./commands { failure, farm_csv, printed, with_farm, with_no_plan, with_plan }
+import ./samples { row_of }
 
+test "rows are added in order, and a replaced row keeps its other measures" {
+  fish = Measure { name: "fish", value: 9 }
+  var plan = Plan.empty()
+  first = Row { ..row_of("P2", 9, 5), measures: [fish, Measure { name: "biomass", value: 1.5 }] }
+  put_rows(edit plan, [first], ["fish", "biomass"])
+  put_rows(
+    edit plan,
+    [row_of("P3", 9, 1), row_of("P2", 9, 7), row_of("P1", 9, 2)],
+    ["biomass"],
+    allows_new_names: true,
+  )
+  expect plan.rows
+    == [row_of("P1", 9, 2), Row { ..row_of("P2", 9, 7), measures: [fish] }, row_of("P3", 9, 1)]
+}
+
+test "a replaced measure keeps its place, and a new one goes last" {
+  [a, b, c] = ["a", "b", "c"].map(name => Measure { name, value: 1 }) else panic("there are three")
+  new_a = Measure { ..a, value: 2 }
+  expect merged([a, b], [c, new_a], ["c", "a"]) == [new_a, b, c]
+}
+
+// The rest run the command itself.
 test "imported rows are shown as totals and exported again" with scenarios {
   with_farm(() => {
     expect printed("export") == farm_csv.trim_end()

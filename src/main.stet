@@ -4,7 +4,8 @@ import io
 import system
 import ./figure { BadFigure, Dimension, Figure, Name, first_invisible, read_name }
 import ./guards
-import ./plan { Limit, Plan, brings_no_names, has_same_kilograms, is_imported, is_removed, kg_of }
+import ./importing { brings_no_names, has_same_kilograms, is_imported }
+import ./plan { Limit, Plan, is_removed, kg_of }
 import ./planner { Basis, Edit, Request }
 import ./refusal { Refusal, View }
 import ./renaming { Named, Rename, are_guards_renamed, is_renamed }
@@ -108,9 +109,9 @@ fn run(folder: Path, command: Command) -> Text {
   claim before store.save(_, saved) {
     match command {
       :import_rows(_, options) => if options.measures_only {
-        any Plan.put_measures(edited) returned _ { edited == saved.plan }
+        any importing.put_measures(edited) returned _ { edited == saved.plan }
       } else {
-        any Plan.put_rows(edited) returned _ { edited == saved.plan }
+        any importing.put_rows(edited) returned _ { edited == saved.plan }
       }
       :remove(_) => any Plan.remove_rows(edited) returned _ { edited == saved.plan }
       :rename(_, _, _, _) => any renaming.apply(edited) returned _ { edited == saved.plan }
@@ -250,14 +251,14 @@ fn import_rows(folder: Path, file: cli.File, options: ImportOptions) -> Text {
 
   imported = read_sheet(file, reads_kg: true)
   commit_import(folder, imported, options.revision, (edit plan) => {
-    plan.put_rows(imported.rows, imported.measure_names, options.new_names)
+    importing.put_rows(edit plan, imported.rows, imported.measure_names, options.new_names)
   })
 }
 
 fn import_measures(folder: Path, file: cli.File, exported: Int?) -> Text {
   imported = read_sheet(file, reads_kg: false)
   commit_import(folder, imported, exported, (edit plan) => {
-    plan.put_measures(imported.rows, imported.measure_names)
+    importing.put_measures(edit plan, imported.rows, imported.measure_names)
   })
 }
 

@@ -1,6 +1,7 @@
 import random
 import server/scenarios { write_file }
 import ./commands { failure, farm_csv, new_pen_csv, printed, with_farm, with_plan }
+import ./importing
 import ./planner { Basis, Request }
 import ./random_plans { gist, random_plan, random_rows, random_terms, separately, typed, verdict }
 import ./samples { figure_of, small_plan }
@@ -68,7 +69,7 @@ test "an import is refused just as if each part, old or new, had a separate lock
     (plan, made) = random_plan(edit rng)
     for _ in 0..5 {
       var imported = copy plan
-      imported.put_rows(random_rows(edit rng, 24), ["fish"], allows_new_names: true)
+      importing.put_rows(edit imported, random_rows(edit rng, 24), ["fish"], allows_new_names: true)
       expect verdict(imported) == verdict(separately(made, imported.rows))
       verdicts.increment(verdict(imported) == "ok")
     }

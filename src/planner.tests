@@ -1,5 +1,6 @@
 import random
 import ./guards
+import ./importing
 import ./plan { Limit, Measure }
 import ./samples { figure_of, plan_of, row_of, small_plan }
 import ./worlds { World, mask_encloses, in_mask }
@@ -31,7 +32,7 @@ test "a change can be shared evenly, or by a measure" {
     row.measures.push(Measure { name: "fish", value: if row.key.pen == "P1" { 1.5 } else { 0.5 } })
   }
 
-  plan.put_rows(measured, ["fish"])
+  importing.put_rows(edit plan, measured, ["fish"])
   expect edited(plan, Request { ..march(1280, ["pen=P3"]), basis: :measure("fish") })
     == "100 130 130, 200 210 210, 300 300 300"
   expect edited(plan, Request { ..march(1280), basis: :measure("fish") })

@@ -1,4 +1,5 @@
 import ./guards
+import ./importing
 import ./plan { Limit }
 import ./samples { figure_of, plan_of, row_of, small_plan }
 
@@ -23,7 +24,7 @@ test "a new row can't make two locks cross, even if it has no feed" {
   var plan = plan_of([row_of("P1", 8, 5), row_of("P2", 9, 5)])
   guards.lock(edit plan, "vet", figure_of("pen=P1"))
   guards.lock(edit plan, "march", figure_of("month=2027-03"))
-  plan.put_rows([row_of("P1", 9, 0)], [])
+  importing.put_rows(edit plan, [row_of("P1", 9, 0)], [])
   expect verdict(plan) == "lock 'vet' and lock 'march' overlap without nesting"
 }
 
@@ -39,9 +40,9 @@ test "a limit may cross a lock, but not another limit" {
 test "a locked subtotal can't change, though its rows may trade" {
   var plan = small_plan()
   guards.lock(edit plan, "vet", figure_of("pen=P1"))
-  plan.put_rows([row_of("P1", 11, 30)], [])
+  importing.put_rows(edit plan, [row_of("P1", 11, 30)], [])
   expect verdict(plan) == "lock 'vet' is fixed at 300 kg, but would be 330 kg"
-  plan.put_rows([row_of("P1", 10, 70)], [])
+  importing.put_rows(edit plan, [row_of("P1", 10, 70)], [])
   expect verdict(plan) == "ok"
 }
 
@@ -55,7 +56,7 @@ test "a figure may reach its limits but not pass them" {
     (111, "limit 'silo' allows at most 310 kg, but would have 311 kg"),
     (Int.max_value(), "the whole plan can't have more than 9223372036854775807 kg"),
   )
-  plan.put_rows([row_of("P1", 9, kg)], [])
+  importing.put_rows(edit plan, [row_of("P1", 9, kg)], [])
   expect verdict(plan) == expected
 }
 

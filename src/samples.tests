@@ -1,5 +1,6 @@
 // Plans and rows that several modules' tests use.
 import ./figure { Figure, Key }
+import ./importing
 import ./plan { Plan, Row }
 import ./week { Week }
 
@@ -24,6 +25,6 @@ pub fn small_plan() -> Plan {
 
 pub fn plan_of(take rows: List<Row>) -> Plan {
   var plan = Plan.empty()
-  plan.put_rows(rows, [])
+  importing.put_rows(edit plan, rows, [])
   plan
 }
