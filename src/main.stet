@@ -12,7 +12,7 @@ import ./renaming { Named, Rename, are_guards_renamed, is_renamed }
 import ./report
 import ./rules
 import ./sharing { Kg }
-import ./sheet { Sheet }
+import ./sheet
 import ./store
 
 // No command writes a file except through the store, which checks the rules before it saves.
@@ -202,11 +202,7 @@ fn run(folder: Path, command: Command) -> Text {
       store.create(folder)
       "Made an empty plan.\n"
     }
-    :import_rows(file, options) => if options.measures_only {
-      import_measures(folder, file, options.revision)
-    } else {
-      import_rows(folder, file, options)
-    }
+    :import_rows(file, options) => import_rows(folder, file, options)
     :export => sheet.format(store.load(folder).plan.rows)
     :remove(figure) => remove(folder, Figure.parse(figure))
     :rename(dimension, from, to, options) =>
@@ -226,9 +222,10 @@ fn run(folder: Path, command: Command) -> Text {
   }
 }
 
-fn commit<E>(folder: Path, summary: Str, make: fn(edit Plan) fails E) -> Text {
-  report.outcome(store.change(folder, (edit plan, _) => {
-    make(edit plan)
+// `make` gets the latest plan and its revision.
+fn commit<E>(folder: Path, summary: Str, make: fn(edit Plan, Size) fails E) -> Text {
+  report.outcome(store.change(folder, (edit plan, revision) => {
+    make(edit plan, revision)
     summary
   }))
 }
@@ -237,49 +234,34 @@ data BadInput { message: Text }
 
 fn import_rows(folder: Path, file: cli.File, options: ImportOptions) -> Text {
   claim before store.save(_, saved) {
-    last sheet.parse returned parsed
-      and last store.load returned loaded
-      and is_imported(loaded.plan.rows, parsed.rows, saved.plan.rows)
+    if not options.measures_only {
+      last sheet.parse returned parsed
+        and last store.load returned loaded
+        and is_imported(loaded.plan.rows, parsed.rows, saved.plan.rows)
+    }
   }
 
   // It succeeds without saving only if the plan has those rows already.
-  claim if succeeds {
+  claim if succeeds and not options.measures_only {
     last sheet.parse returned parsed
       and last store.load returned loaded
       and (store.save returned _ or is_imported(loaded.plan.rows, parsed.rows, loaded.plan.rows))
   }
 
-  imported = read_sheet(file, reads_kg: true)
-  commit_import(folder, imported, options.revision, (edit plan) => {
-    importing.put_rows(edit plan, imported.rows, imported.measure_names, options.new_names)
-  })
-}
-
-fn import_measures(folder: Path, file: cli.File, exported: Int?) -> Text {
-  imported = read_sheet(file, reads_kg: false)
-  commit_import(folder, imported, exported, (edit plan) => {
-    importing.put_measures(edit plan, imported.rows, imported.measure_names)
-  })
-}
-
-fn read_sheet(file: cli.File, reads_kg: Bool) -> Sheet {
   text = io.read_text(file.path()) catch e { fail BadInput { message: "{e.unquoted()}" } }
-  sheet.parse(text, reads_kg) catch sheet.BadSheet(e) {
+  imported = sheet.parse(text, reads_kg: not options.measures_only) catch sheet.BadSheet(e) {
     fail BadInput { message: "{file.text()}: {e}" }
   }
-}
 
-fn commit_import<E>(
-  folder: Path,
-  imported: Sheet,
-  exported: Int?,
-  put: fn(edit Plan) fails E,
-) -> Text {
-  report.outcome(store.change(folder, (edit plan, revision) => {
-    verify_revision(exported, revision, :export)
-    put(edit plan)
-    "import {imported.rows.size.with_noun("row", "rows")}"
-  }))
+  summary = "import {imported.rows.size.with_noun("row", "rows")}"
+  commit(folder, summary, (edit plan, revision) => {
+    verify_revision(options.revision, revision, :export)
+    if options.measures_only {
+      importing.put_measures(edit plan, imported.rows, imported.measure_names)
+    } else {
+      importing.put_rows(edit plan, imported.rows, imported.measure_names, options.new_names)
+    }
+  })
 }
 
 fn remove(folder: Path, figure: Figure) -> Text {
@@ -287,7 +269,7 @@ fn remove(folder: Path, figure: Figure) -> Text {
     last store.load returned loaded and is_removed(loaded.plan.rows, figure, saved.plan.rows)
   }
 
-  commit(folder, "remove {figure}", (edit plan) => plan.remove_rows(figure))
+  commit(folder, "remove {figure}", (edit plan, _) => plan.remove_rows(figure))
 }
 
 fn parse_rename(dimension: Named, from: Str, to: Str, options: RenameOptions) -> Rename {
@@ -313,7 +295,7 @@ fn parse_row_name(typed: Str) -> Name {
 }
 
 fn rename(folder: Path, wanted: Rename) -> Text {
-  commit(folder, "rename {wanted}", (edit plan) => renaming.apply(edit plan, wanted))
+  commit(folder, "rename {wanted}", (edit plan, _) => renaming.apply(edit plan, wanted))
 }
 
 fn show(folder: Path, figure: Figure, options: ShowOptions) -> Text {
@@ -359,7 +341,7 @@ fn shown_writes(take plan: Plan, request: Request) -> Text {
   report.writes(edited.plan, request, edited.writes)
 }
 
-fn preview_edit(folder: Path, request: Request, previewed: Int?) -> Text {
+fn preview_edit(folder: Path, request: Request, expected_revision: Int?) -> Text {
   claim never uses files except [files.read]
   claim if succeeds {
     last store.load returned loaded
@@ -368,13 +350,13 @@ fn preview_edit(folder: Path, request: Request, previewed: Int?) -> Text {
 
   snapshot = store.load(folder)
   revision = snapshot.revision()
-  verify_revision(previewed, revision, :preview)
+  verify_revision(expected_revision, revision, :preview)
   shown_writes(snapshot.plan, request) + report.previewed(revision)
 }
 
 // The writes depend only on the plan and the request, so at the same revision they're the ones that
 // were previewed.
-fn commit_edit(folder: Path, request: Request, previewed: Int?) -> Text {
+fn commit_edit(folder: Path, request: Request, expected_revision: Int?) -> Text {
   // An edit that's refused writes nothing.
   claim before io.save(_, _, _) { planner.set_total returned _ }
 
@@ -394,7 +376,7 @@ fn commit_edit(folder: Path, request: Request, previewed: Int?) -> Text {
 
   var written = ""
   outcome = store.change(folder, (edit plan, revision) => {
-    verify_revision(previewed, revision, :preview)
+    verify_revision(expected_revision, revision, :preview)
     writes = planner.set_total(edit plan, request)
     written = report.writes(plan, request, writes)
     "set {report.edit_summary(plan, request, writes)}"
@@ -403,8 +385,8 @@ fn commit_edit(folder: Path, request: Request, previewed: Int?) -> Text {
   written + report.outcome(outcome)
 }
 
-fn verify_revision(seen: Int?, revision: Size, view: View) {
-  if seen is some(expected) and expected != revision {
+fn verify_revision(expected_revision: Int?, revision: Size, view: View) {
+  if expected_revision is some(expected) and expected != revision {
     fail Refusal.stale(view, expected, revision)
   }
 }
@@ -416,11 +398,11 @@ fn parse_name(typed: Str) -> Name {
 fn lock(folder: Path, name: Name, figure: Figure, options: LockOptions) -> Text {
   each = parse_each(options.each)
   summary = "lock '{name}' on {figure}{report.for_each(each)}"
-  commit(folder, summary, (edit plan) => guards.lock(edit plan, name, figure, each))
+  commit(folder, summary, (edit plan, _) => guards.lock(edit plan, name, figure, each))
 }
 
 fn unlock(folder: Path, name: Name) -> Text {
-  commit(folder, "unlock '{name}'", (edit plan) => guards.unlock(edit plan, name))
+  commit(folder, "unlock '{name}'", (edit plan, _) => guards.unlock(edit plan, name))
 }
 
 fn limit(folder: Path, name: Name, figure: Figure, bounds: Bounds) -> Text {
@@ -434,12 +416,12 @@ fn limit(folder: Path, name: Name, figure: Figure, bounds: Bounds) -> Text {
   commit(
     folder,
     "limit '{name}' on {figure}, {rule}",
-    (edit plan) => guards.limit(edit plan, wanted),
+    (edit plan, _) => guards.limit(edit plan, wanted),
   )
 }
 
 fn unlimit(folder: Path, name: Name) -> Text {
-  commit(folder, "unlimit '{name}'", (edit plan) => guards.unlimit(edit plan, name))
+  commit(folder, "unlimit '{name}'", (edit plan, _) => guards.unlimit(edit plan, name))
 }
 
 table Exit       | code: u8 {
@@ -453,8 +435,10 @@ fn stop(exit: Exit, message: Str) -> u8 {
   io.report(exit.code, "feedplan: {system.unquoted_line(message)}")
 }
 
-// In a Path, /./ is a marker, and the store would make one by adding to a folder that ends in `/.`.
-// One that's already in the argument is read as a plain slash, so the slash is added here.
+// A Path gives /./ a special meaning: the name after it came from data, and has to stay inside the
+// folder before it. The store adds a slash to the folder, which would turn `farm/.` into `farm/./`,
+// and with no name after it, that's invalid. But when a Setting becomes a Path, a /./ that it has
+// already is read as a plain slash. So adding the slash to the Setting first makes it `farm/`.
 fn folder_path(folder: cli.File) -> Path {
   if not folder.text().ends_with("/.") { return folder.path() }
   with_slash: system.Setting = "{folder.setting()}/"

@@ -35,7 +35,7 @@ pub type Refusal =
   | idle_hold(Label)
   | no_measure(Key, name: Text)
   | cannot_absorb(Shortfall)
-  | stale(View, seen: Int, revision: Size)
+  | stale(View, expected_revision: Int, revision: Size)
   | unknown_row(Key)
   | new_name(Named, Name, row: Key)
   | invisible(row: Text, Char)
@@ -64,8 +64,8 @@ pub Refusal is Shown {
       :idle_hold(label) => "{label} has none of this edit's rows"
       :no_measure(key, name) => "the row {key} has no '{name}' to share by"
       :cannot_absorb(shortfall) => shortfall.text()
-      :stale(view, seen, revision) =>
-        "the plan is at revision {revision}, not {seen}, so {view.name} again"
+      :stale(view, expected_revision, revision) =>
+        "the plan is at revision {revision}, not {expected_revision}, so {view.name} again"
       :unknown_row(key) => "the plan has no row {key}, and --measures-only adds none"
       :new_name(dimension, name, row) => {
         place = if dimension is :pen { " at site '{row.site}'" } else { "" }
