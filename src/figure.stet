@@ -24,37 +24,12 @@ pub data Key { site: Name, pen: Name, week: Week, feed: Name }
 pub Key is Ordered, Bytes
 
 pub Key is Shown {
-  fn text(self) -> Text { "site={@site},pen={@pen},week={@week},feed={@feed}" }
+  fn text(self) -> Text { key_text(@site, @pen, @week.text(), @feed) }
 }
 
-// These can't be seen, so a name that has one looks like another name.
-fn is_invisible(c: Char) -> Bool {
-  c is '\u{ad}' | '\u{200b}'..='\u{200f}' | '\u{202a}'..='\u{202e}' | '\u{2060}' | '\u{feff}'
-}
-
-pub spec fn has_invisible(text: Str) -> Bool {
-  any c in text.chars { is_invisible(c) }
-}
-
-pub spec fn is_visible(key: Key) -> Bool {
-  opaque
-  not (has_invisible(key.site) or has_invisible(key.pen) or has_invisible(key.feed))
-}
-
-pub fn first_invisible(text: Str) -> Char? {
-  claim (result is not none) == has_invisible(text)
-
-  for c in text.chars {
-    if is_invisible(c) { return c }
-  }
-
-  none
-}
-
-pub fn Key.first_invisible(self) -> Char? {
-  claim (result is none) == is_visible(self)
-
-  first_invisible(@site) else first_invisible(@pen) else first_invisible(@feed)
+// How a message names a row, even one whose cells don't make a valid Key.
+pub fn key_text(site: Str, pen: Str, week: Str, feed: Str) -> Text {
+  "site={site},pen={pen},week={week},feed={feed}"
 }
 
 pub type Dimension = site | pen | feed | week | month | year

@@ -1,5 +1,6 @@
 // Puts the rows of an import into a plan, unless they'd bring it a name that it shouldn't gain.
-import ./figure { Key, Name, is_visible }
+import ./figure { Key, Name }
+import ./invisible { adds_only_visible }
 import ./plan { Measure, Plan, Row, has_no_key_twice }
 import ./refusal { Refusal }
 
@@ -47,7 +48,7 @@ pub fn put_rows(
     == (adds_only_visible(old plan.rows, rows)
       and (allows_new_names or brings_no_names(old plan.rows, rows)))
 
-  verify_visible(plan, rows)
+  invisible.verify_new_rows(plan, rows)
   if not allows_new_names { verify_known_names(plan.rows, rows) }
   var added = List<Row>()
   for done, row in take rows {
@@ -74,23 +75,6 @@ pub fn put_rows(
   }
 
   plan.add_rows(added)
-}
-
-// Whether each row with an invisible character in its key was there before.
-spec fn adds_only_visible(before: [Row], after: [Row]) -> Bool {
-  every row in after {
-    is_visible(row.key) or any had in before { had.key == row.key }
-  }
-}
-
-fn verify_visible(plan: Plan, rows: [Row]) {
-  claim succeeds == adds_only_visible(plan.rows, rows)
-
-  for row in rows {
-    if row.key.first_invisible() is some(c) and plan.position_of(row.key) is none {
-      fail Refusal.invisible(row.key.text(), c)
-    }
-  }
 }
 
 fn verify_known_names(known: [Row], rows: [Row]) {
@@ -139,7 +123,7 @@ pub fn put_measures(edit plan: Plan, rows: [Row], measure_names: [Name]) {
     any row in old plan.rows { row.key == given.key }
   }
 
-  verify_visible(plan, rows)  // This says why a row that looks familiar is unknown.
+  invisible.verify_new_rows(plan, rows)  // This says why a row that looks familiar is unknown.
   for row in rows {
     at = plan.position_of(row.key) else fail Refusal.unknown_row(row.key)
     plan.set_measures(at, merged(plan.rows[at].measures, row.measures, measure_names))

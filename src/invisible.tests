@@ -33,6 +33,18 @@ test "a new row is refused for each invisible character, wherever it is in a nam
   })
 }
 
+test "a direction mark is refused as it's read, and a zero-width space once the plan is known"
+    with scenarios {
+  with_farm(() => {
+    write_row_with("200E", 1, mark => "P1{mark}")
+    expect failure("import x.csv --revision 9", 1).ends_with("U+200E")
+    expect failure("rename pen P9 P1\u{200e}", 1).starts_with("the name 'P1")
+    write_row_with("200B", 1, space => "P1{space}")
+    expect failure("import x.csv --revision 9", 1).ends_with("so export again")
+    expect failure("rename pen P9 P1\u{200b}", 1) == "there is no pen 'P9'"
+  })
+}
+
 test "the characters next to the invisible ones are allowed in a name" with scenarios {
   with_farm(() => {
     for code in "00AC 00AE 200A 2010 202F 205F 2061 FEFE FF00".words() {

@@ -2,9 +2,10 @@
 import cli
 import io
 import system
-import ./figure { BadFigure, Dimension, Figure, Name, first_invisible, read_name }
+import ./figure { BadFigure, Dimension, Figure, Name, read_name }
 import ./guards
 import ./importing { brings_no_names, has_same_kilograms, is_imported }
+import ./invisible
 import ./plan { Limit, Plan, is_removed, kg_of }
 import ./planner { Basis, Edit, Request }
 import ./refusal { Refusal, View }
@@ -285,13 +286,10 @@ fn parse_rename(dimension: Named, from: Str, to: Str, options: RenameOptions) ->
   }
 }
 
-// Reads a site, a pen or a feed as an import does, which refuses a direction mark as invisible.
+// Reads a site, a pen or a feed as an import does.
 fn parse_row_name(typed: Str) -> Name {
   text = sheet.cell_text(typed)
-  parse_name(text) catch bad {
-    invisible = first_invisible(text) else fail bad
-    fail Refusal.invisible_name(text, invisible)
-  }
+  invisible.read_name(text, () => :name(text)) else fail not_a_name(text)
 }
 
 fn rename(folder: Path, wanted: Rename) -> Text {
@@ -391,9 +389,9 @@ fn verify_revision(expected_revision: Int?, revision: Size, view: View) {
   }
 }
 
-fn parse_name(typed: Str) -> Name {
-  read_name(typed) else fail BadInput { message: "'{typed}' isn't a name" }
-}
+fn parse_name(typed: Str) -> Name { read_name(typed) else fail not_a_name(typed) }
+
+fn not_a_name(typed: Str) -> BadInput { BadInput { message: "'{typed}' isn't a name" } }
 
 fn lock(folder: Path, name: Name, figure: Figure, options: LockOptions) -> Text {
   each = parse_each(options.each)

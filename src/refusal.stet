@@ -19,6 +19,16 @@ pub Label is Shown {
 // How the user saw the revision that a command names.
 pub type View = preview | export
 
+// What has an invisible character: a row of an import, or a name in a rename.
+pub type Culprit = new_row(Text) | name(Text)
+
+fn Culprit.text(self) -> Text {
+  match self {
+    :new_row(row) => "the new row {row}"
+    :name(name) => "the name '{name}'"
+  }
+}
+
 pub type Refusal =
   | no_rows(Figure)
   | unused_member(Figure, Member)
@@ -38,8 +48,7 @@ pub type Refusal =
   | stale(View, expected_revision: Int, revision: Size)
   | unknown_row(Key)
   | new_name(Named, Name, row: Key)
-  | invisible(row: Text, Char)
-  | invisible_name(Text, Char)
+  | invisible(Culprit, Char)
   | nothing_to_rename(Rename)
   | in_use(Rename, site: Name)
   | regrouped(Label)
@@ -72,8 +81,7 @@ pub Refusal is Shown {
         "the {dimension.name} '{name}' is new{place}, in the row {row}. "
           + "If that's what you mean, add --new-names"
       }
-      :invisible(row, c) => "the new row {row} has the invisible character {code_point(c)}"
-      :invisible_name(name, c) => "the name '{name}' has the invisible character {code_point(c)}"
+      :invisible(culprit, c) => "{culprit.text()} has the invisible character {code_point(c)}"
       :nothing_to_rename(rename) =>
         "there is no {rename.dimension.name} '{rename.from}'{rename.place()}"
       :in_use(rename, site) => {

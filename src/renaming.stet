@@ -1,6 +1,7 @@
 // Gives a site, a pen or a feed a new name, in a plan's rows and in its locks and limits.
-import ./figure { Dimension, Figure, Key, Member, Name, first_invisible, has_invisible, meets }
+import ./figure { Dimension, Figure, Key, Member, Name, meets }
 import ./guards
+import ./invisible { has_invisible }
 import ./plan { Limit, Lock, Plan, Row }
 import ./refusal { Label, Refusal }
 
@@ -185,7 +186,7 @@ pub fn apply(edit plan: Plan, rename: Rename) {
 
   if not plan.rows.any(row => rename.covers(row.key)) { fail Refusal.nothing_to_rename(rename) }
   if rename.to == rename.from { return }
-  if first_invisible(rename.to) is some(c) { fail Refusal.invisible_name(rename.to, c) }
+  invisible.verify_name(rename.to, () => :name(rename.to))
   verify_unused(plan.rows, rename)
 
   rows = plan.rows.map(row => Row { ..row, key: rename.new_key(row.key) })

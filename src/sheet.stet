@@ -2,9 +2,9 @@
 // column is a measure.
 import csv
 import unicode
-import ./figure { Key, Name, first_invisible, read_name }
+import ./figure { Key, Name, key_text, read_name }
+import ./invisible
 import ./plan { Measure, Quantity, Row, has_no_key_twice }
-import ./refusal { Refusal }
 import ./sharing { Kg }
 import ./week { Week }
 
@@ -90,14 +90,14 @@ fn read_row(reader: csv.Reader, measure_names: [Name], reads_kg: Bool) -> Row {
   Row { key, kg, measures }
 }
 
-// A direction mark, or an invisible character by itself, is in no name and so in no plan. Its row
-// is refused as any new row with an invisible character is.
 fn read_name_cell(reader: csv.Reader, column: Str) -> Name {
-  read_cell(reader, column, "a name", read_name) catch bad {
-    invisible = first_invisible(cell(reader, column)) else fail bad
-    row = ["site", "pen", "week", "feed"].map(each => "{each}={cell(reader, each)}").join(",")
-    fail Refusal.invisible(row, invisible)
-  }
+  read_cell(reader, column, "a name", text => {
+    invisible.read_name(text, () => :new_row(written_key(reader)))
+  })
+}
+
+fn written_key(reader: csv.Reader) -> Text {
+  key_text(cell(reader, "site"), cell(reader, "pen"), cell(reader, "week"), cell(reader, "feed"))
 }
 
 fn read_quantity(text: Str) -> Quantity? {
@@ -111,11 +111,11 @@ fn cell(reader: csv.Reader, column: Str) -> Text {
 
 pub fn cell_text(written: Str) -> Text { csv.unescape_formula(written).trim() }
 
-fn read_cell<T: Owned>(
+fn read_cell<T: Owned, E>(
   reader: csv.Reader,
   column: Str,
   expected: Str,
-  convert: fn(Str) -> T?,
+  convert: fn(Str) -> T? fails E,
 ) -> T {
   text = cell(reader, column)
   convert(text)
