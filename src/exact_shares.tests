@@ -1,6 +1,6 @@
 // A slow model of sharing, in exact fractions. It's written from the rules in NOTES.md, and uses
 // none of the code in sharing.stet.
-import ./sharing { Cap, Part }
+import ./sharing { Cap, Recipient }
 
 // A fraction in its lowest terms.
 pub data Fraction { top: Int, bottom: Int } where bottom > 0
@@ -20,22 +20,25 @@ fn Fraction.whole(self) -> Int { @top / @bottom }
 
 fn Fraction.remainder(self) -> Fraction { Fraction(@top % @bottom, @bottom) }
 
-pub fn level_of(parts: [Size], levels: [Fraction]) -> Fraction {
+pub fn level_of(recipients: [Size], levels: [Fraction]) -> Fraction {
   var sum = Fraction(0)
-  for at in parts { sum = sum.plus(levels[at]) }
+  for at in recipients { sum = sum.plus(levels[at]) }
   sum
 }
 
-pub fn positions_of(parts: [Part]) -> List<Size> { List.filled_by(parts.size, at => at) }
+pub fn positions_of(recipients: [Recipient]) -> List<Size> {
+  List.filled_by(recipients.size, at => at)
+}
 
-// Pours into all the open parts at once, and closes each part or cap as it fills. It stops early if
-// they all close.
-pub fn poured(parts: [Part], caps: [Cap], amount: Int) -> List<Fraction> {
-  var vessels = caps + [Cap { parts: positions_of(parts), room: amount }]
-  for at, part in parts { vessels.push(Cap { parts: [at], room: part.room }) }
-  var levels = List.filled(parts.size, Fraction(0)), speeds = parts.map(part => Int(part.weight))
+// Pours into all the open recipients at once, and closes each recipient or cap as it fills. It
+// stops early if they all close.
+pub fn poured(recipients: [Recipient], caps: [Cap], amount: Int) -> List<Fraction> {
+  var vessels = caps + [Cap { recipients: positions_of(recipients), room: amount }]
+  for at, recipient in recipients { vessels.push(Cap { recipients: [at], room: recipient.room }) }
+  var levels = List.filled(recipients.size, Fraction(0))
+  var speeds = recipients.map(recipient => Int(recipient.weight))
   loop {
-    var filling = vessels.filter(vessel => vessel.parts.any(at => speeds[at] > 0))
+    var filling = vessels.filter(vessel => vessel.recipients.any(at => speeds[at] > 0))
     filling.sort_with((a, b) => {
       time_to_fill(a, levels, speeds).is_below(time_to_fill(b, levels, speeds))
     })
@@ -46,32 +49,32 @@ pub fn poured(parts: [Part], caps: [Cap], amount: Int) -> List<Fraction> {
       level = level.plus(Fraction(speeds[at] * time.top, time.bottom))
     }
 
-    for at in next.parts { speeds[at] = 0 }
+    for at in next.recipients { speeds[at] = 0 }
   }
 }
 
 fn time_to_fill(vessel: Cap, levels: [Fraction], speeds: [Int]) -> Fraction {
-  level = level_of(vessel.parts, levels)
+  level = level_of(vessel.recipients, levels)
   Fraction(
     vessel.room * level.bottom - level.top,
-    level.bottom * vessel.parts.sum(at => speeds[at]),
+    level.bottom * vessel.recipients.sum(at => speeds[at]),
   )
 }
 
 // Tries every way of rounding the exact shares up or down, and returns the first that fits. They're
 // tried in the order that favors the largest remainder, then the next largest, and so on.
-pub fn rounded(parts: [Part], caps: [Cap], amount: Int) -> List<Int> {
-  exact = poured(parts, caps, amount)
-  var ranked = positions_of(parts).filter(at => exact[at].bottom > 1)
+pub fn rounded(recipients: [Recipient], caps: [Cap], amount: Int) -> List<Int> {
+  exact = poured(recipients, caps, amount)
+  var ranked = positions_of(recipients).filter(at => exact[at].bottom > 1)
   ranked.sort_with((a, b) => exact[b].remainder().is_below(exact[a].remainder()))
-  reached = caps.filter(cap => level_of(cap.parts, exact) == Fraction(cap.room))
+  reached = caps.filter(cap => level_of(cap.recipients, exact) == Fraction(cap.room))
 
   for choice in reverse 0..(1 << ranked.size) {
     var shares = exact.map(share => share.whole())
     for rank, at in ranked { shares[at] += (choice >> (ranked.size - 1 - rank)) & 1 }
     fits = shares.sum() == amount
-      and caps.all(cap => cap.parts.sum(at => shares[at]) <= cap.room)
-      and reached.all(cap => cap.parts.sum(at => shares[at]) == cap.room)
+      and caps.all(cap => cap.recipients.sum(at => shares[at]) <= cap.room)
+      and reached.all(cap => cap.recipients.sum(at => shares[at]) == cap.room)
     if fits { return shares }
   }
 

@@ -1,45 +1,50 @@
 // Shares an amount on each of two sides that move opposite ways, under nested bounds on how far
-// one side gets ahead of the other.
+// one side gets ahead of the other. This is a rebalance: the first side is the edited total's free
+// rows, and the second is the other free rows of the lock around it. Each tie is a limit, whose
+// figure changes by the difference between what the two sides take among its rows.
 //
-// The first side is shared first, and a part is held back only if no sharing of the second could
-// make up for it. The second then makes up for just those whole shares. On each side, the parts
-// take the same rate per unit of weight as far as they can, and are rounded as a pool's are.
+// The first side is shared first, and a recipient is held back only if no sharing of the second
+// could make up for it. The second then makes up for just those whole shares. On each side, the
+// recipients take the same rate per unit of weight as far as they can, and are rounded as a pool's
+// are.
 part of sharing
 
-// Among these parts, the first side may take at most `lead` more than the second, and at most `lag`
-// less. The second side's parts are numbered after the first's.
-pub data Tie { parts: List<Size>, lead: Kg, lag: Kg }
+// Among these recipients, the first side may take at most `lead` more than the second, and at most
+// `lag` less. The second side's recipients are numbered after the first's.
+pub data Tie { recipients: List<Size>, lead: Kg, lag: Kg }
 
-// A tie's place in the tree. The root has every part, and neither side may lead in it.
+// A tie's place in the tree. The root has every recipient, and neither side may lead in it.
 data Branch { outer: Size?, position: Size?, lead: Kg, lag: Kg }
 
-// Each branch is listed before those inside it. `homes` has the smallest one around each part.
+// Each branch is listed before those inside it. `homes` has the smallest one around each recipient.
 pub type Exchange { first: Pool, second: Pool, branches: List<Branch>, homes: List<Size> }
 
-// Only the pools' parts count, and not their caps. Fails if the ties don't nest.
+// Only the pools' recipients count, and not their caps. Fails if the ties don't nest.
 pub fn Exchange.new(take first: Pool, take second: Pool, ties: [Tie]) -> Exchange {
   claim if succeeds {
-    result.part_counts() == (first.part_count(), second.part_count())
+    result.recipient_counts() == (first.recipient_count(), second.recipient_count())
   }
 
-  count = first.parts.size + second.parts.size
+  count = first.recipients.size + second.recipients.size
   order = positions(ties.size)
-    .filter(at => not ties[at].parts.is_empty())
-    .sorted_by(at => -ties[at].parts.size)
-  nested = nesting.arrange([positions(count)] + order.map(at => ties[at].parts), count)
+    .filter(at => not ties[at].recipients.is_empty())
+    .sorted_by(at => -ties[at].recipients.size)
+  nested = nesting.arrange([positions(count)] + order.map(at => ties[at].recipients), count)
   var branches: List<Branch> = [Branch { outer: none, position: none, lead: 0, lag: 0 }]
   for position in order {
     outer = nested.around_set[branches.size]
     branches.push(Branch { outer, position, lead: ties[position].lead, lag: ties[position].lag })
   }
 
-  homes = nested.around_item.map(home => home else panic("the root has every part"))
+  homes = nested.around_item.map(home => home else panic("the root has every recipient"))
   Exchange { first, second, branches, homes }
 }
 
 fn positions(count: Size) -> List<Size> { List.filled_by(count, at => at) }
 
-pub spec fn Exchange.part_counts(self) -> (Int, Int) { (@first.part_count(), @second.part_count()) }
+pub spec fn Exchange.recipient_counts(self) -> (Int, Int) {
+  (@first.recipient_count(), @second.recipient_count())
+}
 
 // The most that both sides can share out.
 pub fn Exchange.capacity(self) -> Kg { @first_ledger().capacity(@first, @first.takers()) }
@@ -50,8 +55,8 @@ pub fn Exchange.full_ties(self) -> List<Size> {
   loads = ledger.loads_at_most(@first, @first.takers())
   var is_stopped = List<Bool>(), full = List<Size>()
   for at, branch in @branches {
-    // If the parts around a branch are stopped and its own aren't, the first side lags there by all
-    // that it may. If just its own are stopped, it leads by all that it may.
+    // If the recipients around a branch are stopped and its own aren't, the first side lags there
+    // by all that it may. If just its own are stopped, it leads by all that it may.
     is_outer_stopped = branch.outer is some(outer) and is_stopped[outer]
     account = ledger.accounts[at]
     is_stopped.push(
@@ -63,9 +68,9 @@ pub fn Exchange.full_ties(self) -> List<Size> {
   full.sorted()
 }
 
-// Returns the shares of the first side's parts, and of the second's.
+// Returns the shares of the first side's recipients, and of the second's.
 pub fn Exchange.share(self, amount: Kg) -> (List<Kg>, List<Kg>) {
-  claim (result.0.size, result.1.size) == @part_counts()
+  claim (result.0.size, result.1.size) == @recipient_counts()
   claim result.0.sum() == amount and result.1.sum() == amount
 
   if amount > @capacity() { panic("callers ask for no more than the capacity") }
@@ -75,29 +80,31 @@ pub fn Exchange.share(self, amount: Kg) -> (List<Kg>, List<Kg>) {
 }
 
 fn Exchange.first_ledger(self) -> Ledger {
-  count = @first.parts.size
-  most: List<Kg> = @second.parts.map(part => if part.can_take() { part.room } else { 0 })
+  count = @first.recipients.size
+  most: List<Kg> =
+    @second.recipients.map(recipient => if recipient.can_take() { recipient.room } else { 0 })
   Ledger(@branches, @homes[..count], @homes[count..], most)
 }
 
 fn Exchange.second_ledger(self, first_shares: [Kg]) -> Ledger {
-  count = @first.parts.size
+  count = @first.recipients.size
   mirrored = @branches.map(branch => Branch { ..branch, lead: branch.lag, lag: branch.lead })
   Ledger(mirrored, @homes[count..], @homes[..count], first_shares)
 }
 
 // How much more one side may take in a branch. The first `allowance` of that is made up for by
-// opposite parts that can't help anyone outside the branch, so it doesn't count in the outer one.
+// opposite recipients that can't help anyone outside the branch, so it doesn't count in the outer
+// one.
 data Account { outer: Size?, room: i128, allowance: i128 }
 
-// What's left for one side to take, with an account for each branch and a home for each part.
+// What's left for one side to take, with an account for each branch and a home for each recipient.
 data Ledger { accounts: List<Account>, homes: List<Size> }
 
-// `opposite` is the most that each part of the opposite side may move.
+// `opposite` is the most that each recipient of the opposite side may move.
 fn Ledger.new(branches: [Branch], homes: [Size], opposite_homes: [Size], opposite: [Kg]) -> Ledger {
   // What the opposite side can make up for in each branch, without help from outside it.
   var cover = List.filled(branches.size, i128(0))
-  for part, home in opposite_homes { cover[home] += opposite[part] }
+  for recipient, home in opposite_homes { cover[home] += opposite[recipient] }
   for at, branch in reverse branches {
     if branch.outer is some(outer) { cover[outer] += min(cover[at], i128(branch.lag)) }
   }
@@ -111,8 +118,8 @@ fn Ledger.new(branches: [Branch], homes: [Size], opposite_homes: [Size], opposit
   Ledger { accounts, homes }
 }
 
-fn Ledger.record(edit self, part: Size, kg: Kg) {
-  var next: Size? = @homes[part], counted = i128(kg)
+fn Ledger.record(edit self, recipient: Size, kg: Kg) {
+  var next: Size? = @homes[recipient], counted = i128(kg)
   while next is some(at) and counted > 0 {
     edit account = @accounts[at]
     allowed = min(counted, account.allowance)
@@ -123,8 +130,8 @@ fn Ledger.record(edit self, part: Size, kg: Kg) {
   }
 }
 
-fn Ledger.has_room_for(self, part: Size) -> Bool {
-  var account = @accounts[@homes[part]]
+fn Ledger.has_room_for(self, recipient: Size) -> Bool {
+  var account = @accounts[@homes[recipient]]
   while account.room > 0 and account.allowance == 0 and account.outer is some(outer) {
     account = @accounts[outer]
   }
@@ -152,11 +159,16 @@ fn Account.spills(self, load: Demand, rate: Rate) -> Bool {
   @room > @allowance and load.exceeds(@allowance, rate)
 }
 
-// What some parts ask of each branch, where the branches inside it pass on only what they have room
-// for.
-fn Ledger.loads(self, parts: [Size], rate: Rate, demand_of: fn(Size) -> Demand) -> List<Demand> {
+// What some recipients ask of each branch, where the branches inside it pass on only what they have
+// room for.
+fn Ledger.loads(
+  self,
+  recipients: [Size],
+  rate: Rate,
+  demand_of: fn(Size) -> Demand,
+) -> List<Demand> {
   var loads = List.filled(@accounts.size, Demand {})
-  for part in parts { loads[@homes[part]].add(demand_of(part)) }
+  for recipient in recipients { loads[@homes[recipient]].add(demand_of(recipient)) }
   for at, account in reverse @accounts {
     load = loads[at]
     if account.outer is some(outer) and account.spills(load, rate) {
@@ -168,26 +180,26 @@ fn Ledger.loads(self, parts: [Size], rate: Rate, demand_of: fn(Size) -> Demand) 
   loads
 }
 
-// The loads when each of the parts asks for all that it may take.
-fn Ledger.loads_at_most(self, pool: Pool, parts: [Size]) -> List<i128> {
+// The loads when each of the recipients asks for all that it may take.
+fn Ledger.loads_at_most(self, pool: Pool, recipients: [Size]) -> List<i128> {
   any_rate = Rate { kg: 0, per_weight: 1 }
-  @loads(parts, any_rate, part => Demand { full_kg: pool.parts[part].room })
+  @loads(recipients, any_rate, recipient => Demand { full_kg: pool.recipients[recipient].room })
     .map(load => load.full_kg)
 }
 
-fn Ledger.capacity(self, pool: Pool, parts: [Size]) -> Kg {
-  var kg = parts.sum(part => i128(pool.parts[part].room))
-  for at, load in @loads_at_most(pool, parts) { kg -= max(load - @accounts[at].room, 0) }
+fn Ledger.capacity(self, pool: Pool, recipients: [Size]) -> Kg {
+  var kg = recipients.sum(recipient => i128(pool.recipients[recipient].room))
+  for at, load in @loads_at_most(pool, recipients) { kg -= max(load - @accounts[at].room, 0) }
   Int(kg)
 }
 
-// Splits parts into layers, by which branch would be full if they all took the same rate. Each but
-// the last ends up with all that it can take after the earlier ones.
-fn Ledger.layers(self, pool: Pool, parts: [Size], rate: Rate) -> List<List<Size>> {
-  loads = @loads(parts, rate, part => pool.part_demand(part, rate))
+// Splits recipients into layers, by which branch would be full if they all took the same rate. Each
+// but the last ends up with all that it can take after the earlier ones.
+fn Ledger.layers(self, pool: Pool, recipients: [Size], rate: Rate) -> List<List<Size>> {
+  loads = @loads(recipients, rate, recipient => pool.recipient_demand(recipient, rate))
 
-  // The full branch that each one's parts go with. An overfull one has to lower its rate, so those
-  // that spill into it may not stay full, and go with it.
+  // The full branch that each one's recipients go with. An overfull one has to lower its rate, so
+  // those that spill into it may not stay full, and go with it.
   var stops = List<Size?>()
   for at, account in @accounts {
     around = if account.outer is some(outer) and account.spills(loads[at], rate) {
@@ -202,32 +214,36 @@ fn Ledger.layers(self, pool: Pool, parts: [Size], rate: Rate) -> List<List<Size>
   }
 
   var stopped = List.filled(@accounts.size, List<Size>()), rest = List<Size>()
-  for part in parts {
-    if stops[@homes[part]] is some(stop) { stopped[stop].push(part) } else { rest.push(part) }
+  for recipient in recipients {
+    if stops[@homes[recipient]] is some(stop) {
+      stopped[stop].push(recipient)
+    } else {
+      rest.push(recipient)
+    }
   }
 
   (stopped.reversed() + [rest]).filter(layer => not layer.is_empty())
 }
 
 fn Ledger.share(take self, pool: Pool, amount: Kg) -> List<Kg> {
-  claim result.size == pool.part_count() and result.sum() == amount
+  claim result.size == pool.recipient_count() and result.sum() == amount
 
-  var shares: List<Kg> = List.filled(pool.parts.size, 0)
+  var shares: List<Kg> = List.filled(pool.recipients.size, 0)
   @fill(pool, pool.takers(), amount, edit shares)
   shares
 }
 
-// Shares `amount` among some parts. This is the decomposition algorithm for a polymatroid.
-fn Ledger.fill(edit self, pool: Pool, parts: [Size], amount: Kg, edit shares: List<Kg>) {
+// Shares `amount` among some recipients. This is the decomposition algorithm for a polymatroid.
+fn Ledger.fill(edit self, pool: Pool, recipients: [Size], amount: Kg, edit shares: List<Kg>) {
   claim shares.size == old shares.size and shares.sum() == (old shares).sum() + amount
 
-  group = Group { position: 0, room: amount, parts, groups: [] }
+  group = Group { position: 0, room: amount, recipients, groups: [] }
   rate = pool.rate_for(group, amount)
   @tighten()
-  var layers = @layers(pool, parts, rate)
+  var layers = @layers(pool, recipients, rate)
   if layers.size <= 1 {
     var rounding = pool.give_rounded_down(group, rate, edit shares)
-    for part in parts { @record(part, shares[part]) }
+    for recipient in recipients { @record(recipient, shares[recipient]) }
     @pass_over(edit rounding, amount)
     return rounding.round_up(amount, edit shares)
   }
@@ -244,28 +260,32 @@ fn Ledger.fill(edit self, pool: Pool, parts: [Size], amount: Kg, edit shares: Li
   @fill(pool, last, left, edit shares)
 }
 
-// Gives some parts all that they can take, and returns how much that was. They get a pool and a
-// ledger of their own, since there may be as many layers as branches.
-fn Ledger.fill_to_capacity(edit self, pool: Pool, parts: [Size], edit shares: List<Kg>) -> Kg {
+// Gives some recipients all that they can take, and returns how much that was. They get a pool and
+// a ledger of their own, since there may be as many layers as branches.
+fn Ledger.fill_to_capacity(edit self, pool: Pool, recipients: [Size], edit shares: List<Kg>) -> Kg {
   claim shares.size == old shares.size and shares.sum() == (old shares).sum() + result
 
-  own_pool = Pool(parts.map(part => pool.parts[part]), []) catch _ { panic("it has no caps") }
-  own_ledger = @around(parts)
+  own_pool = Pool(recipients.map(recipient => pool.recipients[recipient]), []) catch _ {
+    panic("it has no caps")
+  }
+
+  own_ledger = @around(recipients)
   amount = own_ledger.capacity(own_pool, own_pool.takers())
   own_shares = own_ledger.share(own_pool, amount)
   for at, kg in own_shares {
-    shares[parts[at]] += kg
-    @record(parts[at], kg)
+    shares[recipients[at]] += kg
+    @record(recipients[at], kg)
   }
 
   amount
 }
 
-// Just the accounts around some parts, with those parts numbered in the order that they're listed.
-fn Ledger.around(self, parts: [Size]) -> Ledger {
+// Just the accounts around some recipients, with those recipients numbered in the order that
+// they're listed.
+fn Ledger.around(self, recipients: [Size]) -> Ledger {
   var found = Set<Size>()
-  for part in parts {
-    var next: Size? = @homes[part]
+  for recipient in recipients {
+    var next: Size? = @homes[recipient]
     while next is some(at) and not found.has(at) {
       found.add(at)
       next = @accounts[at].outer
@@ -281,7 +301,7 @@ fn Ledger.around(self, parts: [Size]) -> Ledger {
     })
   }
 
-  Ledger { accounts, homes: parts.map(part => numbers[@homes[part]]) }
+  Ledger { accounts, homes: recipients.map(recipient => numbers[@homes[recipient]]) }
 }
 
 // Records a spare kilogram for each of the largest remainders that has room, up to `amount` in all,
@@ -293,8 +313,8 @@ fn Ledger.pass_over(edit self, edit rounding: Rounding, amount: Kg) {
   rounding.rank()
   var spare = amount - rounding.given
   for edit remainder in rounding.remainders {
-    if spare > 0 and @has_room_for(remainder.part) {
-      @record(remainder.part, 1)
+    if spare > 0 and @has_room_for(remainder.recipient) {
+      @record(remainder.recipient, 1)
       spare -= 1
     } else {
       remainder.size = 0

@@ -7,7 +7,7 @@ import ./parts { are_parts_of, is_part }
 import ./plan { Lock, Plan, Row, kg_of }
 import ./refusal { Label, Refusal, Shortfall }
 import ./rules { Bounded, Region }
-import ./sharing { Cap, Exchange, Kg, Part, Pool, Tie, Weight }
+import ./sharing { Cap, Exchange, Kg, Pool, Recipient, Tie, Weight }
 
 // What the change is shared in proportion to.
 pub type Basis = amounts | even | measure(Text)
@@ -313,7 +313,7 @@ fn splits_both(limit: Bounded, side: Selection, opposite: Selection) -> Bool {
 
 // The rows that can take a share.
 fn movable(plan: Plan, rows: [Size], direction: Direction, basis: Basis) -> Selection {
-  Selection(plan, rows.filter(at => part_for(plan.rows[at], direction, basis).can_take()))
+  Selection(plan, rows.filter(at => recipient_for(plan.rows[at], direction, basis).can_take()))
 }
 
 // How a limit holds back one side. Usually it caps the side's rows that it covers. But if it has
@@ -322,8 +322,8 @@ fn movable(plan: Plan, rows: [Size], direction: Direction, basis: Basis) -> Sele
 data Restraint { limit: read Bounded, has_opposite_side: Bool = false }
 
 fn Restraint.cap(self, rows: Selection, direction: Direction) -> Cap {
-  parts = if @has_opposite_side { rows.outside(@limit) } else { rows.inside(@limit) }
-  Cap { parts, room: room_in(@limit, @heading(direction)) }
+  recipients = if @has_opposite_side { rows.outside(@limit) } else { rows.inside(@limit) }
+  Cap { recipients, room: room_in(@limit, @heading(direction)) }
 }
 
 // Which way the limit's figure goes when the side goes in `direction`.
@@ -352,7 +352,7 @@ data TiedSides { exchange: Exchange, limits: List<Label>, weightless_rows: Int }
 // Returns none unless a limit splits both sides, since each can be shared by itself until then.
 fn tied_sides(plan: Plan, limits: [Bounded], own: Side, others: Side) -> TiedSides? {
   claim if result is some(tied) {
-    tied.exchange.part_counts() == (own.pool.part_count(), others.pool.part_count())
+    tied.exchange.recipient_counts() == (own.pool.recipient_count(), others.pool.recipient_count())
   }
 
   moving_own = Selection(plan, own.moving_rows())
@@ -371,7 +371,7 @@ fn tied_sides(plan: Plan, limits: [Bounded], own: Side, others: Side) -> TiedSid
 // `direction` is the way that the total's own rows go.
 fn tie_for(limit: Bounded, rows: Selection, direction: Direction) -> Tie {
   lag = room_in(limit, direction.opposite())
-  Tie { parts: rows.inside(limit), lead: room_in(limit, direction), lag }
+  Tie { recipients: rows.inside(limit), lead: room_in(limit, direction), lag }
 }
 
 fn TiedSides.reach(self) -> Reach {
@@ -434,8 +434,8 @@ fn locks_and_holds(plan: Plan, request: Request) -> List<Region> {
   locks + holds
 }
 
-// Returns the part of each region that's among `rows`, unless that's all of them. Nothing else
-// moves, so only those parts have to nest.
+// Trims each region to the rows that it has among `rows`, and leaves it out if that's all of them.
+// Nothing else moves, so only the trimmed regions have to nest.
 fn cut_down(regions: [Region], rows: [Size], row_count: Size) -> List<Region> {
   proved require has_no_repeats(rows) and every region in regions { has_no_repeats(region.rows) }
   claim if succeeds {
@@ -443,9 +443,11 @@ fn cut_down(regions: [Region], rows: [Size], row_count: Size) -> List<Region> {
   }
 
   wanted = Set.of(rows)
-  var parts = List<Region>()
+  var trimmed = List<Region>()
   for done, region in regions {
-    invariant every at in rows { is_in_any(parts, at) == is_fixed(regions[..done], rows, at) }
+    invariant every at in rows {
+      is_in_any(trimmed, at) == is_fixed(regions[..done], rows, at)
+    }
 
     shared = region.rows.filter(at => wanted.has(at))
     proof as_many_means_all(shared, rows)
@@ -453,12 +455,12 @@ fn cut_down(regions: [Region], rows: [Size], row_count: Size) -> List<Region> {
     if shared.is_empty() {
       if region.label.kind is :hold { fail Refusal.idle_hold(region.label) }
     } else if shared.size < rows.size {
-      parts.push(Region { label: region.label, rows: shared })
+      trimmed.push(Region { label: region.label, rows: shared })
     }
   }
 
-  rules.verify_nesting(parts, row_count)
-  parts
+  rules.verify_nesting(trimmed, row_count)
+  trimmed
 }
 
 fn rows_outside(regions: [Region], rows: [Size]) -> List<Size> {
@@ -480,7 +482,8 @@ fn Direction.opposite(self) -> Direction {
   if self is :up { :down } else { :up }
 }
 
-// Free rows that all move the same way. The pool has a part for each row and a cap for each limit.
+// Free rows that all move the same way. The pool has a recipient for each row and a cap for each
+// limit.
 data Side {
   rows: List<Size>,
   direction: Direction,
@@ -497,33 +500,35 @@ fn Side.new(
   restraints: [Restraint],
 ) -> Side {
   claim if succeeds {
-    result.rows == rows and result.direction == direction and result.pool.part_count() == rows.size
+    result.rows == rows
+      and result.direction == direction
+      and result.pool.recipient_count() == rows.size
   }
 
-  parts = rows.map(at => part_for(plan.rows[at], direction, basis))
+  recipients = rows.map(at => recipient_for(plan.rows[at], direction, basis))
   selection = Selection(plan, rows)
   var caps = List<Cap>(), limits = List<Label>()
   for restraint in restraints {
     cap = restraint.cap(selection, direction)
-    if has_bound(restraint.limit, restraint.heading(direction)) and not cap.parts.is_empty() {
+    if has_bound(restraint.limit, restraint.heading(direction)) and not cap.recipients.is_empty() {
       caps.push(cap)
       limits.push(restraint.limit.label)
     }
   }
 
-  weightless_rows = parts.count(part => part.weight == 0 and part.room > 0)
-  pool = Pool(parts, caps) catch _ { panic("a saved plan's limits nest") }
+  weightless_rows = recipients.count(recipient => recipient.weight == 0 and recipient.room > 0)
+  pool = Pool(recipients, caps) catch _ { panic("a saved plan's limits nest") }
   Side { rows, direction, pool, limits, weightless_rows }
 }
 
-fn part_for(row: Row, direction: Direction, basis: Basis) -> Part {
+fn recipient_for(row: Row, direction: Direction, basis: Basis) -> Recipient {
   weight: Weight = match basis {
     :amounts => row.kg
     :even => 1
     :measure(name) => (row.measure(name) else fail Refusal.no_measure(row.key, name)).units
   }
 
-  Part { weight, room: room(row.kg, 0, none, direction) }
+  Recipient { weight, room: room(row.kg, 0, none, direction) }
 }
 
 fn has_bound(limit: Bounded, direction: Direction) -> Bool {
@@ -550,7 +555,7 @@ fn Side.reach(self) -> Reach {
   Reach { kg: @pool.capacity(), full_limits, weightless_rows: @weightless_rows }
 }
 
-fn Side.moving_rows(self) -> List<Size> { @pool.takers().map(part => @rows[part]) }
+fn Side.moving_rows(self) -> List<Size> { @pool.takers().map(at => @rows[at]) }
 
 fn Side.writes(self, plan: Plan, shares: [Kg]) -> List<Write> {
   proved require has_no_repeats(@rows) and shares.size == @rows.size
@@ -558,11 +563,11 @@ fn Side.writes(self, plan: Plan, shares: [Kg]) -> List<Write> {
   claim net_change(result) == @direction.sign * shares.sum()
 
   var writes = List<Write>()
-  for part, share in shares {
-    invariant every write in writes { @rows[..part].has(write.row) }
-    invariant net_change(writes) == @direction.sign * shares[..part].sum()
+  for at, share in shares {
+    invariant every write in writes { @rows[..at].has(write.row) }
+    invariant net_change(writes) == @direction.sign * shares[..at].sum()
 
-    row = @rows[part]
+    row = @rows[at]
     before = plan.rows[row].kg
     if share > 0 {
       writes.push(Write { row, before, after: before + @direction.sign * share })

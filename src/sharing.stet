@@ -1,9 +1,9 @@
 // Shares out whole kilograms in proportion to weights, under nested caps.
 //
-// Every part takes the same rate per unit of weight, until it or a cap around it is full. A full
-// cap shares its room among its own parts in the same way, at a lower rate. So a cap that isn't
-// reached makes no difference. Exact shares are rounded down, and the kilograms that are left go to
-// the largest remainders that the caps have room for.
+// Every recipient takes the same rate per unit of weight, until it or a cap around it is full. A
+// full cap shares its room among its own recipients in the same way, at a lower rate. So a cap that
+// isn't reached makes no difference. Exact shares are rounded down, and the kilograms that are left
+// go to the largest remainders that the caps have room for.
 part netting, proofs/sharing
 
 import ./nesting
@@ -11,30 +11,30 @@ import ./nesting
 pub type Kg = Int where it >= 0
 pub type Weight = Int where it >= 0
 
-// `room` is the most that the part may take. One with no weight takes nothing.
-pub data Part { weight: Weight, room: Kg }
+// `room` is the most that the recipient may take. One with no weight takes nothing.
+pub data Recipient { weight: Weight, room: Kg }
 
-pub fn Part.can_take(self) -> Bool { @weight > 0 and @room > 0 }
+pub fn Recipient.can_take(self) -> Bool { @weight > 0 and @room > 0 }
 
-// The most that some parts may take between them.
-pub data Cap { parts: List<Size>, room: Kg }
+// The most that some recipients may take between them.
+pub data Cap { recipients: List<Size>, room: Kg }
 
-// A cap's place in the tree. It lists just the parts and groups that are directly inside it.
-data Group { position: Size, room: Kg, parts: List<Size>, groups: List<Group> }
+// A cap's place in the tree. It lists just the recipients and groups that are directly inside it.
+data Group { position: Size, room: Kg, recipients: List<Size>, groups: List<Group> }
 
-// The root has every part, and position 0. The caps follow in the order that they were given.
-pub type Pool { parts: List<Part>, root: Group }
+// The root has every recipient, and position 0. The caps follow in the order that they were given.
+pub type Pool { recipients: List<Recipient>, root: Group }
 
 // Fails if the caps don't nest.
-pub fn Pool.new(take parts: List<Part>, caps: [Cap]) -> Pool {
-  claim if succeeds { result.part_count() == parts.size }
+pub fn Pool.new(take recipients: List<Recipient>, caps: [Cap]) -> Pool {
+  claim if succeeds { result.recipient_count() == recipients.size }
 
-  everything = Cap { parts: List.filled_by(parts.size, at => at), room: Int.max_value() }
+  everything = Cap { recipients: List.filled_by(recipients.size, at => at), room: Int.max_value() }
   all_caps = [everything] + caps
-  nested = nesting.arrange(all_caps.map(cap => cap.parts), parts.size)
-  parts_in = directly_inside(nested.around_item, all_caps.size)
+  nested = nesting.arrange(all_caps.map(cap => cap.recipients), recipients.size)
+  recipients_in = directly_inside(nested.around_item, all_caps.size)
   caps_in = directly_inside(nested.around_set, all_caps.size)
-  Pool { parts, root: Group(0, all_caps, parts_in, caps_in) }
+  Pool { recipients, root: Group(0, all_caps, recipients_in, caps_in) }
 }
 
 // Given the cap around each thing, returns the things that are directly inside each cap.
@@ -47,15 +47,20 @@ fn directly_inside(around: [Size?], cap_count: Size) -> List<List<Size>> {
   inside
 }
 
-fn Group.new(position: Size, caps: [Cap], parts_in: [List<Size>], caps_in: [List<Size>]) -> Group {
-  groups = caps_in[position].map(inner => Group(inner, caps, parts_in, caps_in))
-  Group { position, room: caps[position].room, parts: parts_in[position], groups }
+fn Group.new(
+  position: Size,
+  caps: [Cap],
+  recipients_in: [List<Size>],
+  caps_in: [List<Size>],
+) -> Group {
+  groups = caps_in[position].map(inner => Group(inner, caps, recipients_in, caps_in))
+  Group { position, room: caps[position].room, recipients: recipients_in[position], groups }
 }
 
-pub spec fn Pool.part_count(self) -> Int { @parts.size }
+pub spec fn Pool.recipient_count(self) -> Int { @recipients.size }
 
 pub fn Pool.takers(self) -> List<Size> {
-  positions(@parts.size).filter(at => @parts[at].can_take())
+  positions(@recipients.size).filter(at => @recipients[at].can_take())
 }
 
 // The most that can be shared out.
@@ -63,8 +68,8 @@ pub fn Pool.capacity(self) -> Kg { @capacity_of(@root) }
 
 fn Pool.capacity_of(self, group: Group) -> Kg {
   var inside: i128 = 0
-  for part in group.parts {
-    if @parts[part].weight > 0 { inside += @parts[part].room }
+  for recipient in group.recipients {
+    if @recipients[recipient].weight > 0 { inside += @recipients[recipient].room }
   }
 
   for inner in group.groups { inside += @capacity_of(inner) }
@@ -87,25 +92,26 @@ fn Pool.full_caps_in(self, group: Group) -> List<Size> {
   full
 }
 
-// Returns each part's share of `amount`.
+// Returns each recipient's share of `amount`.
 pub fn Pool.share(self, amount: Kg) -> List<Kg> {
-  claim result.size == @part_count() and result.sum() == amount
+  claim result.size == @recipient_count() and result.sum() == amount
 
   if amount > @capacity() { panic("callers ask for no more than the capacity") }
 
-  var shares: List<Kg> = List.filled(@parts.size, 0)
+  var shares: List<Kg> = List.filled(@recipients.size, 0)
   @fill(@root, amount, edit shares)
   shares
 }
 
-// What a part lost when its share was rounded down. Only those at the same rate can be compared.
-data Remainder { part: Size, size: i128 }
+// What a recipient lost when its share was rounded down. Only those at the same rate can be
+// compared.
+data Remainder { recipient: Size, size: i128 }
 
-// What some parts were given when their shares were rounded down, and those that may round up.
+// What some recipients were given when their shares were rounded down, and those that may round up.
 data Rounding { given: Kg = 0, remainders: List<Remainder> = [] }
 
 fn Rounding.rank(edit self) {
-  @remainders.sort_by(remainder => (-remainder.size, remainder.part))
+  @remainders.sort_by(remainder => (-remainder.size, remainder.recipient))
 }
 
 // Keeps the largest remainders, and only as many as can round up within `room`.
@@ -129,11 +135,11 @@ fn Rounding.round_up(take self, amount: Kg, edit shares: List<Kg>) {
   for done, remainder in @remainders {
     invariant shares.sum() == (old shares).sum() + done
 
-    shares[remainder.part] += 1
+    shares[remainder.recipient] += 1
   }
 }
 
-// Shares `amount` among the parts inside a group.
+// Shares `amount` among the recipients inside a group.
 fn Pool.fill(self, group: Group, amount: Kg, edit shares: List<Kg>) {
   claim shares.size == old shares.size and shares.sum() == (old shares).sum() + amount
 
@@ -147,16 +153,16 @@ fn Pool.give_rounded_down(self, group: Group, rate: Rate, edit shares: List<Kg>)
   claim result.brackets(@exact_inside(group, rate), rate)
 
   var rounding = Rounding {}
-  for done, part in group.parts {
+  for done, recipient in group.recipients {
     invariant shares.size == old shares.size and shares.sum() == (old shares).sum() + rounding.given
-    invariant rounding.brackets(group.parts[..done].sum(at => @exact_share(at, rate)), rate)
+    invariant rounding.brackets(group.recipients[..done].sum(at => @exact_share(at, rate)), rate)
 
-    demand = @part_demand(part, rate)
+    demand = @recipient_demand(recipient, rate)
     kg = Int(demand.rounded_down(rate))
-    shares[part] += kg
+    shares[recipient] += kg
     rounding.given += kg
     size = demand.remainder(rate)
-    if size > 0 { rounding.remainders.push(Remainder { part, size }) }
+    if size > 0 { rounding.remainders.push(Remainder { recipient, size }) }
   }
 
   for done, inner in group.groups {
@@ -179,8 +185,8 @@ fn Pool.give_rounded_down(self, group: Group, rate: Rate, edit shares: List<Kg>)
 // An exact fraction: so many kilograms for so much weight.
 data Rate { kg: i128, per_weight: i128 } where per_weight > 0
 
-// What some parts take at a rate: `full_kg` for those that can take no more, and the rate times
-// `weight` for the others.
+// What some recipients take at a rate: `full_kg` for those that can take no more, and the rate
+// times `weight` for the others.
 data Demand { full_kg: i128 = 0, weight: i128 = 0 }
 
 fn Demand.rounded_down(self, rate: Rate) -> i128 {
@@ -207,10 +213,10 @@ fn Demand.add(edit self, other: Demand) {
   @weight += other.weight
 }
 
-fn Pool.part_demand(self, part: Size, rate: Rate) -> Demand {
-  claim result.exact(rate) == @exact_share(part, rate)
+fn Pool.recipient_demand(self, recipient: Size, rate: Rate) -> Demand {
+  claim result.exact(rate) == @exact_share(recipient, rate)
 
-  Demand { weight: @parts[part].weight }.capped(@parts[part].room, rate)
+  Demand { weight: @recipients[recipient].weight }.capped(@recipients[recipient].room, rate)
 }
 
 // Leaves out the group's own cap.
@@ -218,10 +224,10 @@ fn Pool.demand_inside(self, group: Group, rate: Rate) -> Demand {
   claim result.exact(rate) == @exact_inside(group, rate)
 
   var demand = Demand {}
-  for done, part in group.parts {
-    invariant demand.exact(rate) == group.parts[..done].sum(at => @exact_share(at, rate))
+  for done, recipient in group.recipients {
+    invariant demand.exact(rate) == group.recipients[..done].sum(at => @exact_share(at, rate))
 
-    demand.add(@part_demand(part, rate))
+    demand.add(@recipient_demand(recipient, rate))
   }
 
   for done, inner in group.groups {
@@ -233,8 +239,8 @@ fn Pool.demand_inside(self, group: Group, rate: Rate) -> Demand {
   demand
 }
 
-// Finds the rate at which a group's parts take exactly `amount`. Each round offers what the full
-// ones can't take to the others, so the rate only rises, and a round that fills nothing is the
+// Finds the rate at which a group's recipients take exactly `amount`. Each round offers what the
+// full ones can't take to the others, so the rate only rises, and a round that fills nothing is the
 // last.
 fn Pool.rate_for(self, group: Group, amount: Kg) -> Rate {
   claim amount * result.per_weight

@@ -8,7 +8,7 @@ import ./plan { Limit, Measure, Plan, Quantity, Row }
 import ./planner { Basis, Request }
 import ./refusal { Label, Refusal }
 import ./samples { figure_of, plan_of, row_of }
-import ./sharing { Cap, Part }
+import ./sharing { Cap, Recipient }
 
 const pen_count = 5
 const most_pens = 8
@@ -284,8 +284,8 @@ fn added(amounts: [Int], changes: [Int]) -> List<Int> {
   List.filled_by(amounts.size, pen => amounts[pen] + changes[pen])
 }
 
-fn World.parts(self, side: Side) -> List<Part> {
-  List.filled_by(@amounts.size, pen => Part {
+fn World.recipients(self, side: Side) -> List<Recipient> {
+  List.filled_by(@amounts.size, pen => Recipient {
     weight: if in_mask(side.mask, pen) { @weight(pen) } else { 0 },
     room: if side.step > 0 { @change().abs() } else { @amounts[pen] },
   })
@@ -293,10 +293,13 @@ fn World.parts(self, side: Side) -> List<Part> {
 
 // Each pen's share of the change, or none if the side can't take it all.
 fn World.shares(self, side: Side, caps: [Cap]) -> List<Int>? {
-  parts = @parts(side)
+  recipients = @recipients(side)
   amount = @change().abs()
-  if level_of(positions_of(parts), poured(parts, caps, amount)) != Fraction(amount) { return none }
-  rounded(parts, caps, amount)
+  if level_of(positions_of(recipients), poured(recipients, caps, amount)) != Fraction(amount) {
+    return none
+  }
+
+  rounded(recipients, caps, amount)
 }
 
 fn Side.moved(self, amounts: [Int], shares: [Int]) -> List<Int> {
@@ -315,7 +318,8 @@ pub fn World.shared_out(self) -> List<Int>? {
 
 // How far each of some pens could move, but for the limits.
 fn World.rooms(self, side: Side, mask: Int) -> List<Int> {
-  @parts(Side { ..side, mask }).map(part => if part.weight > 0 { Int(part.room) } else { 0 })
+  @recipients(Side { ..side, mask })
+    .map(recipient => if recipient.weight > 0 { Int(recipient.room) } else { 0 })
 }
 
 // Caps every set of a side's pens at the most that the opposite side could make up for.
@@ -323,7 +327,7 @@ fn World.caps_against(self, side: Side, opposite: [Int]) -> List<Cap> {
   movable = @movable(side)
   sets = List.filled_by(movable + 1, mask => Int(mask)).filter(mask => mask_encloses(movable, mask))
   sets.map(mask => Cap {
-    parts: pens_in(mask).map(pen => Size(pen)),
+    recipients: pens_in(mask).map(pen => Size(pen)),
     room: @most_traded(side.step, @rooms(side, mask), opposite),
   })
 }
@@ -383,5 +387,5 @@ fn World.cap_on(self, side: Side, bound: Bound) -> Cap? {
   is_rising = @effect(side, try pens.first(), bound) > 0
   sum = sum_in(bound.mask, @amounts)
   room = if is_rising { bound.max - sum } else { sum - bound.min }
-  Cap { parts: pens.map(pen => Size(pen)), room }
+  Cap { recipients: pens.map(pen => Size(pen)), room }
 }

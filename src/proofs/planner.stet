@@ -94,7 +94,7 @@ spec fn are_sides_of(plan: Plan, total: Figure, sides: [Side]) -> Bool {
     and (sides.size == 1 or sides[1].direction != sides[0].direction)
     and every position, side in sides {
       has_no_repeats(side.rows)
-        and side.pool.part_count() == side.rows.size
+        and side.pool.recipient_count() == side.rows.size
         and every at in side.rows {
           at < plan.rows.size and meets(plan.rows[at].key, total) == (position == 0)
         }

@@ -6,21 +6,21 @@ spec fn Demand.exact(self, rate: Rate) -> Int { @full_kg * rate.per_weight + @we
 
 spec fn Pool.exact_share(self, at: Size, rate: Rate) -> Int {
   opaque
-  part = @parts.get(at) else return 0
-  min(part.weight * rate.kg, part.room * rate.per_weight)
+  recipient = @recipients.get(at) else return 0
+  min(recipient.weight * rate.kg, recipient.room * rate.per_weight)
 }
 
-// What the parts inside a group take, if its own cap is left out.
+// What the recipients inside a group take, if its own cap is left out.
 spec fn Pool.exact_inside(self, group: Group, rate: Rate) -> Int {
-  group.parts.sum(at => @exact_share(at, rate))
+  group.recipients.sum(at => @exact_share(at, rate))
     + group.groups.sum(inner => min(@exact_inside(inner, rate), inner.room * rate.per_weight))
 }
 
-// The same, for the group's own parts and its first `count` inner groups.
+// The same, for the group's own recipients and its first `count` inner groups.
 spec fn Pool.exact_so_far(self, group: Group, count: Int, rate: Rate) -> Int {
   require 0 <= count <= group.groups.size
 
-  group.parts.sum(at => @exact_share(at, rate)) + group.groups[..count].sum(
+  group.recipients.sum(at => @exact_share(at, rate)) + group.groups[..count].sum(
     inner => min(@exact_inside(inner, rate), inner.room * rate.per_weight)
   )
 }
