@@ -36,7 +36,7 @@ type Command =
   | set(figure: Text, kg: Kg, SetOptions)  // preview or commit a new value for a total
   | lock(name: Text, figure: Text, LockOptions)  // keep a figure as it is
   | unlock(name: Text)  // remove a lock
-  | limit(name: Text, figure: Text, Bounds)  // keep a figure within bounds
+  | limit(name: Text, figure: Text, LimitOptions)  // keep a figure within bounds
   | unlimit(name: Text)  // remove a limit
   | locks(ListOptions)  // list the locks and limits
   | history  // list the changes so far
@@ -78,13 +78,13 @@ data LockOptions {
 
 LockOptions is cli.Cli { each as "--each DIMENSIONS" }
 
-data Bounds {
+data LimitOptions {
   min: Kg?,          // the least that the figure may be
   max: Kg?,          // the most that the figure may be
   each: List<Text>,  // limit each part of the figure, as in --each pen,week
 } where min is not none or max is not none, "--min or --max is needed"
 
-Bounds is cli.Cli {
+LimitOptions is cli.Cli {
   min as "--min KG", max as "--max KG", each as "--each DIMENSIONS"
 }
 
@@ -212,7 +212,7 @@ fn run(folder: Path, command: Command) -> Text {
     :set(figure, kg, options) => set(folder, Figure.parse(figure), kg, options)
     :lock(name, figure, options) => lock(folder, parse_name(name), Figure.parse(figure), options)
     :unlock(name) => unlock(folder, parse_name(name))
-    :limit(name, figure, bounds) => limit(folder, parse_name(name), Figure.parse(figure), bounds)
+    :limit(name, figure, options) => limit(folder, parse_name(name), Figure.parse(figure), options)
     :unlimit(name) => unlimit(folder, parse_name(name))
     :locks(options) => if options.reached {
       report.reached_limits(store.load(folder).plan)
@@ -403,9 +403,9 @@ fn unlock(folder: Path, name: Name) -> Text {
   commit(folder, "unlock '{name}'", (edit plan, _) => guards.unlock(edit plan, name))
 }
 
-fn limit(folder: Path, name: Name, figure: Figure, bounds: Bounds) -> Text {
-  each = parse_each(bounds.each)
-  wanted = Limit { name, figure, min: bounds.min else 0, max: bounds.max, each }
+fn limit(folder: Path, name: Name, figure: Figure, options: LimitOptions) -> Text {
+  each = parse_each(options.each)
+  wanted = Limit { name, figure, min: options.min else 0, max: options.max, each }
   if wanted.max is some(max) and wanted.min > max {
     fail BadInput { message: "--min is above --max" }
   }

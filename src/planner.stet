@@ -6,7 +6,7 @@ import ./nesting { has_no_repeats, is_inside }
 import ./parts { are_parts_of, is_part }
 import ./plan { Lock, Plan, Row, kg_of }
 import ./refusal { Label, Refusal, Shortfall }
-import ./rules { Bounded, Region }
+import ./rules { Limited, Region }
 import ./sharing { Cap, Exchange, Kg, Pool, Recipient, Tie, Weight }
 
 // What the change is shared in proportion to.
@@ -250,7 +250,7 @@ fn Scope.sides(
   self,
   plan: Plan,
   request: Request,
-  limits: [Bounded],
+  limits: [Limited],
   direction: Direction,
 ) -> List<Side> {
   proved require has_no_repeats(@free)
@@ -293,21 +293,21 @@ fn Selection.new(plan: Plan, rows: [Size]) -> Selection {
   Selection { size: rows.size, numbers }
 }
 
-fn Selection.inside(self, limit: Bounded) -> List<Size> {
+fn Selection.inside(self, limit: Limited) -> List<Size> {
   limit.part.rows.filter_map(at => @numbers[at])
 }
 
-fn Selection.outside(self, limit: Bounded) -> List<Size> {
+fn Selection.outside(self, limit: Limited) -> List<Size> {
   inside = Set.of(@inside(limit))
   numbers: List<Size> = List.filled_by(@size, number => number)
   numbers.filter(number => not inside.has(number))
 }
 
-fn Selection.is_covered_by(self, limit: Bounded) -> Bool { @inside(limit).size == @size }
+fn Selection.is_covered_by(self, limit: Limited) -> Bool { @inside(limit).size == @size }
 
-fn Selection.is_split_by(self, limit: Bounded) -> Bool { 0 < @inside(limit).size < @size }
+fn Selection.is_split_by(self, limit: Limited) -> Bool { 0 < @inside(limit).size < @size }
 
-fn splits_both(limit: Bounded, side: Selection, opposite: Selection) -> Bool {
+fn splits_both(limit: Limited, side: Selection, opposite: Selection) -> Bool {
   side.is_split_by(limit) and opposite.is_split_by(limit)
 }
 
@@ -319,7 +319,7 @@ fn movable(plan: Plan, rows: [Size], direction: Direction, basis: Basis) -> Sele
 // How a limit holds back one side. Usually it caps the side's rows that it covers. But if it has
 // the whole opposite side, those rows just cancel, and it caps the rest: each kilogram that they
 // take moves its figure the opposite way.
-data Restraint { limit: read Bounded, has_opposite_side: Bool = false }
+data Restraint { limit: read Limited, has_opposite_side: Bool = false }
 
 fn Restraint.cap(self, rows: Selection, direction: Direction) -> Cap {
   recipients = if @has_opposite_side { rows.outside(@limit) } else { rows.inside(@limit) }
@@ -333,7 +333,7 @@ fn Restraint.heading(self, direction: Direction) -> Direction {
 
 // The restraints on one side of a rebalance, given the rows that can move on each side. A limit
 // that has all of this side is left to the other. One that splits both restrains neither by itself.
-fn restraints_on(limits: [Bounded], side: Selection, opposite: Selection) -> List<Restraint> {
+fn restraints_on(limits: [Limited], side: Selection, opposite: Selection) -> List<Restraint> {
   var restraints = List<Restraint>()
   for limit in limits {
     if side.is_covered_by(limit) or splits_both(limit, side, opposite) { continue }
@@ -350,7 +350,7 @@ fn restraints_on(limits: [Bounded], side: Selection, opposite: Selection) -> Lis
 data TiedSides { exchange: Exchange, limits: List<Label>, weightless_rows: Int }
 
 // Returns none unless a limit splits both sides, since each can be shared by itself until then.
-fn tied_sides(plan: Plan, limits: [Bounded], own: Side, others: Side) -> TiedSides? {
+fn tied_sides(plan: Plan, limits: [Limited], own: Side, others: Side) -> TiedSides? {
   claim if result is some(tied) {
     tied.exchange.recipient_counts() == (own.pool.recipient_count(), others.pool.recipient_count())
   }
@@ -369,7 +369,7 @@ fn tied_sides(plan: Plan, limits: [Bounded], own: Side, others: Side) -> TiedSid
 }
 
 // `direction` is the way that the total's own rows go.
-fn tie_for(limit: Bounded, rows: Selection, direction: Direction) -> Tie {
+fn tie_for(limit: Limited, rows: Selection, direction: Direction) -> Tie {
   lag = room_in(limit, direction.opposite())
   Tie { recipients: rows.inside(limit), lead: room_in(limit, direction), lag }
 }
@@ -531,15 +531,15 @@ fn recipient_for(row: Row, direction: Direction, basis: Basis) -> Recipient {
   Recipient { weight, room: room(row.kg, 0, none, direction) }
 }
 
-fn has_bound(limit: Bounded, direction: Direction) -> Bool {
+fn has_bound(limit: Limited, direction: Direction) -> Bool {
   match direction {
-    :up => limit.max is not none
-    :down => limit.min > 0
+    :up => limit.rule.max is not none
+    :down => limit.rule.min > 0
   }
 }
 
-fn room_in(limit: Bounded, direction: Direction) -> Kg {
-  room(limit.part.kg, limit.min, limit.max, direction)
+fn room_in(limit: Limited, direction: Direction) -> Kg {
+  room(limit.part.kg, limit.rule.min, limit.rule.max, direction)
 }
 
 // How far an amount can move before it meets a bound.

@@ -181,12 +181,14 @@ fn model_is_on_other_pen(rows: [Row], figures: [Figure], rename: Rename) -> Bool
 
 // What each part of each lock and limit has to keep, with the keys that `key_of` gives its rows.
 fn guarded_rows(given: Plan, key_of: fn(Row) -> Key) -> List<Text> {
-  (rules.locked_parts(given) + rules.limited_parts(given))
-    .map(guard => {
-      keys = guard.part.rows.map(at => key_of(given.rows[at])).sorted()
-      "{guard.label.kind.name} {guard.label.name} {guard.min} {guard.max else -1} {keys}"
-    })
-    .sorted()
+  keys = given.rows.map(row => key_of(row))
+  locks = rules.locked_parts(given).map(lock => described(lock, "{lock.rule}", keys))
+  limits = rules.limited_parts(given).map(limit => described(limit, "{limit.rule}", keys))
+  (locks + limits).sorted()
+}
+
+fn described<Rule>(guard: rules.Guarded<Rule>, rule: Str, keys: [Key]) -> Text {
+  "{guard.label.kind.name} {guard.label.name} {rule} {guard.part.rows.map(at => keys[at]).sorted()}"
 }
 
 fn random_rename(edit rng: random.Rng) -> Rename {

@@ -3,7 +3,7 @@ import unicode
 import ./figure { Dimension, Figure, Key }
 import ./plan { Plan }
 import ./planner { Request, Write }
-import ./rules { Bounded }
+import ./rules { Limited }
 import ./sharing { Kg }
 import ./store { Outcome }
 
@@ -67,15 +67,16 @@ pub fn locks_and_limits(plan: Plan) -> Text {
 // The limits and parts that have no room left.
 pub fn reached_limits(plan: Plan) -> Text {
   lines: List<List<Text>> = rules.limited_parts(plan).filter(is_reached).map(limit => {
-    [limit.label.name, limit.part.figure.text(), bounds(limit.min, limit.max), "{limit.part.kg}"]
+    rule = bounds(limit.rule.min, limit.rule.max)
+    [limit.label.name, limit.part.figure.text(), rule, "{limit.part.kg}"]
   })
 
   if lines.is_empty() { return "No limit is reached.\n" }
   table_of(["name", "figure", "rule"], ["kg"], lines)
 }
 
-fn is_reached(limit: Bounded) -> Bool {
-  limit.part.kg == limit.max or (limit.min > 0 and limit.part.kg == limit.min)
+fn is_reached(limit: Limited) -> Bool {
+  limit.part.kg == limit.rule.max or (limit.rule.min > 0 and limit.part.kg == limit.rule.min)
 }
 
 pub fn bounds(min: Kg, max: Kg?) -> Text {

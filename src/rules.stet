@@ -110,7 +110,9 @@ pub fn verify(plan: Plan) {
 
   locks = locked_parts(plan)
   for lock in locks {
-    if lock.part.kg != lock.min { fail Refusal.lock_broken(lock.label, lock.min, lock.part.kg) }
+    if lock.part.kg != lock.rule.kg {
+      fail Refusal.lock_broken(lock.label, lock.rule.kg, lock.part.kg)
+    }
   }
 
   // No command removes a part that has feed, but only the whole figure would show it if one did.
@@ -124,32 +126,38 @@ pub fn verify(plan: Plan) {
   limits = limited_parts(plan)
   for limit in limits {
     kg = limit.part.kg
-    if kg < limit.min { fail Refusal.below_limit(limit.label, limit.min, kg) }
-    if limit.max is some(max) and kg > max { fail Refusal.above_limit(limit.label, max, kg) }
+    if kg < limit.rule.min { fail Refusal.below_limit(limit.label, limit.rule.min, kg) }
+    if limit.rule.max is some(max) and kg > max { fail Refusal.above_limit(limit.label, max, kg) }
   }
 
   verify_parts_nest(plan, locks)
   verify_parts_nest(plan, limits)
 }
 
-// A figure or a part as it now stands, and the bounds that a lock or a limit puts on it.
-pub data Bounded { label: Label, part: Subtotal, min: Kg, max: Kg? }
+// A figure or a part as it now stands, and the rule that a lock or a limit puts on it.
+pub data Guarded<Rule> { label: Label, part: Subtotal, rule: Rule }
 
-pub fn Bounded.region(self) -> Region { Region { label: @label, rows: @part.rows } }
+pub data LockedValue { kg: Kg }
+pub data Bounds { min: Kg, max: Kg? }
+
+pub type Locked = Guarded<LockedValue>
+pub type Limited = Guarded<Bounds>
+
+pub fn Guarded.region(self) -> Region { Region { label: @label, rows: @part.rows } }
 
 pub spec fn locks_have_parts(plan: Plan) -> Bool {
   opaque
   every lock in plan.locks { are_parts_of(plan.rows, lock.figure, lock.each) }
 }
 
-spec fn stands_for_lock(plan: Plan, lock: Lock, bounded: Bounded) -> Bool {
-  is_part(plan.rows, lock.figure, lock.each, bounded.part.figure)
-    and bounded.label == lock.label(bounded.part.figure)
-    and bounded.min == locked_kg(lock, bounded.part.figure)
+spec fn stands_for_lock(plan: Plan, lock: Lock, found: Locked) -> Bool {
+  is_part(plan.rows, lock.figure, lock.each, found.part.figure)
+    and found.label == lock.label(found.part.figure)
+    and found.rule.kg == locked_kg(lock, found.part.figure)
 }
 
 // The locks in their order, with each part as if it had a lock of its own.
-pub fn locked_parts(plan: Plan) -> List<Bounded> {
+pub fn locked_parts(plan: Plan) -> List<Locked> {
   claim locks_have_parts(plan)
   claim every found in result {
     has_subtotal(plan, found.part) and any lock in plan.locks { stands_for_lock(plan, lock, found) }
@@ -168,7 +176,7 @@ pub fn locked_parts(plan: Plan) -> List<Bounded> {
   plan.locks.flat_map(lock => parts_of_lock(plan, lock))
 }
 
-fn parts_of_lock(plan: Plan, lock: Lock) -> List<Bounded> {
+fn parts_of_lock(plan: Plan, lock: Lock) -> List<Locked> {
   claim are_parts_of(plan.rows, lock.figure, lock.each)
   claim every found in result {
     has_subtotal(plan, found.part) and stands_for_lock(plan, lock, found)
@@ -183,7 +191,7 @@ fn parts_of_lock(plan: Plan, lock: Lock) -> List<Bounded> {
   values = locked_values(lock)
   parts.split(plan, lock.figure, lock.each).map(part => {
     kg = if lock.each.is_empty() { lock.kg } else { values.get(part.figure) else 0 }
-    Bounded { label: lock.label(part.figure), part, min: kg, max: kg }
+    Locked { label: lock.label(part.figure), part, rule: LockedValue { kg } }
   })
 }
 
@@ -195,14 +203,14 @@ fn locked_values(lock: Lock) -> Map<Figure, Kg> {
   Map.of(lock.parts, part => (part.figure, part.kg))
 }
 
-spec fn stands_for_limit(plan: Plan, limit: Limit, bounded: Bounded) -> Bool {
-  is_part(plan.rows, limit.figure, limit.each, bounded.part.figure)
-    and bounded.label == limit.label(bounded.part.figure)
-    and (bounded.min, bounded.max) == (limit.min, limit.max)
+spec fn stands_for_limit(plan: Plan, limit: Limit, found: Limited) -> Bool {
+  is_part(plan.rows, limit.figure, limit.each, found.part.figure)
+    and found.label == limit.label(found.part.figure)
+    and (found.rule.min, found.rule.max) == (limit.min, limit.max)
 }
 
 // The limits in their order, with each part as if it had a limit of its own.
-pub fn limited_parts(plan: Plan) -> List<Bounded> {
+pub fn limited_parts(plan: Plan) -> List<Limited> {
   claim every found in result {
     has_subtotal(plan, found.part)
       and any limit in plan.limits { stands_for_limit(plan, limit, found) }
@@ -221,7 +229,7 @@ pub fn limited_parts(plan: Plan) -> List<Bounded> {
   plan.limits.flat_map(limit => parts_of_limit(plan, limit))
 }
 
-fn parts_of_limit(plan: Plan, limit: Limit) -> List<Bounded> {
+fn parts_of_limit(plan: Plan, limit: Limit) -> List<Limited> {
   claim every found in result {
     has_subtotal(plan, found.part) and stands_for_limit(plan, limit, found)
   }
@@ -232,12 +240,12 @@ fn parts_of_limit(plan: Plan, limit: Limit) -> List<Bounded> {
     }
   }
 
-  parts.split(plan, limit.figure, limit.each).map(part => {
-    Bounded { label: limit.label(part.figure), part, min: limit.min, max: limit.max }
-  })
+  rule = Bounds { min: limit.min, max: limit.max }
+  parts.split(plan, limit.figure, limit.each)
+    .map(part => { Limited { label: limit.label(part.figure), part, rule } })
 }
 
-fn verify_parts_nest(plan: Plan, named: [Bounded]) {
+fn verify_parts_nest<Rule>(plan: Plan, named: [Guarded<Rule>]) {
   proved require every each in named { has_subtotal(plan, each.part) }
   claim if succeeds {
     every a in named {
