@@ -7,10 +7,11 @@ import ./guards
 import ./importing { brings_no_names, has_same_kilograms, is_imported }
 import ./invisible
 import ./plan { Limit, Plan, is_removed, kg_of }
-import ./planner { Basis, Edit, Request }
+import ./planner { Edit }
 import ./refusal { Refusal, View }
 import ./renaming { Named, Rename, are_guards_renamed, is_renamed }
 import ./report
+import ./request { Basis, Request }
 import ./rules
 import ./sharing { Kg }
 import ./sheet

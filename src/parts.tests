@@ -2,8 +2,9 @@ import random
 import server/scenarios { write_file }
 import ./commands { failure, farm_csv, new_pen_csv, printed, with_farm, with_plan }
 import ./importing
-import ./planner { Basis, Request }
+import ./planner
 import ./random_plans { gist, random_plan, random_rows, random_terms, separately, typed, verdict }
+import ./request { Basis, Request }
 import ./samples { figure_of, small_plan }
 
 fn parts_of(plan: Plan, figure: Str, each: [Dimension]) -> List<Text> {

@@ -2,7 +2,8 @@
 import unicode
 import ./figure { Dimension, Figure, Key }
 import ./plan { Plan }
-import ./planner { Request, Write }
+import ./planner { Write }
+import ./request { Request }
 import ./rules { Limited }
 import ./sharing { Kg }
 import ./store { Outcome }

@@ -5,8 +5,8 @@ import ./exact_shares { Fraction, level_of, positions_of, poured, rounded }
 import ./figure { Figure }
 import ./guards
 import ./plan { Limit, Measure, Plan, Quantity, Row }
-import ./planner { Basis, Request }
 import ./refusal { Label, Refusal }
+import ./request { Basis, Request }
 import ./samples { figure_of, plan_of, row_of }
 import ./sharing { Cap, Recipient }
 
