@@ -38,38 +38,59 @@ pub spec fn may_move(plan: Plan, request: Request, key: Key) -> Bool {
   } and if is_enclosed(plan, request) { request.rebalance } else { meets(key, request.figure) }
 }
 
-// The rows that an edit may move. They're the total's own, or when it rebalances, those of the
-// smallest lock or hold around the total.
-pub data Scope {
-  free: List<Size>,
-  fixed: List<Label>,  // the locks and holds that keep the rest of those rows as they are
-  is_balanced: Bool,   // whether the free rows have to keep their sum
+// The rows that an edit may move. It rebalances just if it has `others`, even if that list is
+// empty.
+pub data FreeRows {
+  own: List<Size>,      // those of the total
+  others: List<Size>?,  // the rest of those in the smallest lock or hold around the total
+  fixed: List<Label>,   // the locks and holds that keep more rows from being free
 }
 
-pub fn Scope.new(plan: Plan, request: Request, total_rows: [Size]) -> Scope {
+// Whether these are all the rows that may move inside the total, or else all those outside it.
+spec fn is_side(plan: Plan, request: Request, rows: [Size], is_own: Bool) -> Bool {
+  has_no_repeats(rows) and every at in rows { at < plan.rows.size } and every at, row in plan.rows {
+    rows.has(at) == (may_move(plan, request, row.key) and meets(row.key, request.figure) == is_own)
+  }
+}
+
+pub spec fn are_free_rows(plan: Plan, request: Request, free: FreeRows) -> Bool {
+  (free.others is not none) == is_enclosed(plan, request)
+    and is_side(plan, request, free.own, true)
+    and is_side(plan, request, free.others else [], false)
+}
+
+pub fn FreeRows.new(plan: Plan, request: Request, total_rows: [Size]) -> FreeRows {
   proved require plan.are_rows_of(request.figure, total_rows) and total_rows.size > 0
   claim if succeeds {
-    result.is_balanced == is_enclosed(plan, request)
-      and rules.locks_have_parts(plan)
-      and has_no_repeats(result.free)
-      and every at in result.free {
-        at < plan.rows.size and (result.is_balanced or meets(plan.rows[at].key, request.figure))
-      }
-      and every at, row in plan.rows { result.free.has(at) == may_move(plan, request, row.key) }
+    are_free_rows(plan, request, result) and rules.locks_have_parts(plan)
   }
 
   regions = locks_and_holds(plan, request)
-  var rows = copy total_rows, is_balanced = false
-  if smallest_around(regions, rows, plan.rows.size) is some(around) {
-    if around.rows.size == rows.size { fail Refusal.total_locked(request.figure, around.label) }
-    if not request.rebalance { fail Refusal.inside_lock(request.figure, around.label) }
-    (rows, is_balanced) = (around.rows, true)
+  around = smallest_around(regions, total_rows, plan.rows.size)
+  var rows = copy total_rows
+  if around is some(outer) {
+    if outer.rows.size == rows.size { fail Refusal.total_locked(request.figure, outer.label) }
+    if not request.rebalance { fail Refusal.inside_lock(request.figure, outer.label) }
+    rows = outer.rows
   }
 
-  fixed = cut_down(regions, rows, plan.rows.size)
-  free = rows_outside(fixed, rows)
-  proof regions_decide_what_may_move(plan, request, regions, total_rows, rows, is_balanced)
-  Scope { free, fixed: fixed.map(region => region.label), is_balanced }
+  inner = cut_down(regions, rows, plan.rows.size)
+  free = rows_outside(inner, rows)
+  fixed = inner.map(region => region.label)
+  proof regions_decide_what_may_move(plan, request, regions, total_rows, rows, around is not none)
+  if around is none { return FreeRows { own: free, others: none, fixed } }
+
+  own = side_of(plan, request, free, is_own: true)
+  others = side_of(plan, request, free, is_own: false)
+  FreeRows { own, others, fixed }
+}
+
+fn side_of(plan: Plan, request: Request, free: [Size], is_own: Bool) -> List<Size> {
+  proved require has_no_repeats(free) and every at in free { at < plan.rows.size }
+  proved require every at, row in plan.rows { free.has(at) == may_move(plan, request, row.key) }
+  claim is_side(plan, request, result, is_own)
+
+  free.filter(at => request.figure.covers(plan.rows[at].key) == is_own)
 }
 
 fn locks_and_holds(plan: Plan, request: Request) -> List<Region> {

@@ -19,13 +19,15 @@ data Branch { outer: Size?, position: Size?, lead: Kg, lag: Kg }
 // Each branch is listed before those inside it. `homes` has the smallest one around each recipient.
 pub type Exchange { first: Pool, second: Pool, branches: List<Branch>, homes: List<Size> }
 
-// Only the pools' recipients count, and not their caps. Fails if the ties don't nest.
-pub fn Exchange.new(take first: Pool, take second: Pool, ties: [Tie]) -> Exchange {
-  claim if succeeds {
-    result.recipient_counts() == (first.recipient_count(), second.recipient_count())
-  }
+// Fails if the ties don't nest.
+pub fn Exchange.new(
+  take first: List<Recipient>,
+  take second: List<Recipient>,
+  ties: [Tie],
+) -> Exchange {
+  claim if succeeds { result.recipient_counts() == (first.size, second.size) }
 
-  count = first.recipients.size + second.recipients.size
+  count = first.size + second.size
   order = positions(ties.size)
     .filter(at => not ties[at].recipients.is_empty())
     .sorted_by(at => -ties[at].recipients.size)
@@ -37,7 +39,7 @@ pub fn Exchange.new(take first: Pool, take second: Pool, ties: [Tie]) -> Exchang
   }
 
   homes = nested.around_item.map(home => home else panic("the root has every recipient"))
-  Exchange { first, second, branches, homes }
+  Exchange { first: Pool.uncapped(first), second: Pool.uncapped(second), branches, homes }
 }
 
 fn positions(count: Size) -> List<Size> { List.filled_by(count, at => at) }
@@ -265,10 +267,7 @@ fn Ledger.fill(edit self, pool: Pool, recipients: [Size], amount: Kg, edit share
 fn Ledger.fill_to_capacity(edit self, pool: Pool, recipients: [Size], edit shares: List<Kg>) -> Kg {
   claim shares.size == old shares.size and shares.sum() == (old shares).sum() + result
 
-  own_pool = Pool(recipients.map(recipient => pool.recipients[recipient]), []) catch _ {
-    panic("it has no caps")
-  }
-
+  own_pool = Pool.uncapped(recipients.map(at => pool.recipients[at]))
   own_ledger = @around(recipients)
   amount = own_ledger.capacity(own_pool, own_pool.takers())
   own_shares = own_ledger.share(own_pool, amount)

@@ -2,6 +2,7 @@ import random
 import ./guards
 import ./importing
 import ./plan { Limit, Measure }
+import ./request { Basis }
 import ./samples { figure_of, plan_of, row_of, small_plan }
 import ./worlds { World, mask_encloses, in_mask }
 

@@ -2,10 +2,10 @@
 import unicode
 import ./figure { Dimension, Figure, Key }
 import ./plan { Plan }
-import ./planner { Write }
 import ./request { Request }
 import ./rules { Limited }
 import ./sharing { Kg }
+import ./spread { Write }
 import ./store { Outcome }
 
 // A figure's total, after its subtotals if there are dimensions to group by.

@@ -37,6 +37,12 @@ pub fn Pool.new(take recipients: List<Recipient>, caps: [Cap]) -> Pool {
   Pool { recipients, root: Group(0, all_caps, recipients_in, caps_in) }
 }
 
+fn Pool.uncapped(take recipients: List<Recipient>) -> Pool {
+  all = positions(recipients.size)
+  root = Group { position: 0, room: Int.max_value(), recipients: all, groups: [] }
+  Pool { recipients, root }
+}
+
 // Given the cap around each thing, returns the things that are directly inside each cap.
 fn directly_inside(around: [Size?], cap_count: Size) -> List<List<Size>> {
   var inside = List.filled(cap_count, List<Size>())

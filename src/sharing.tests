@@ -101,15 +101,11 @@ test "shares add up, fit every cap, and are the model's to the kilogram" {
   for _ in 0..5000 { check_random_pool(edit rng, weight_count) }
 }
 
-fn exchange_of(first: [Recipient], second: [Recipient], ties: [Tie]) -> Exchange {
-  Exchange(Pool(first, []), Pool(second, []), ties)
-}
-
 fn with_rooms(rooms: [Int]) -> List<Recipient> { rooms.map(room => Recipient { weight: 1, room }) }
 
 test "the second side gives way to a tie, and the first only when the second can't" {
   ties = [Tie { recipients: [0, 2], lead: 10, lag: 99 }]
-  exchange = exchange_of(uncapped([3, 1]), with_rooms([50, 50]), ties)
+  exchange = Exchange(uncapped([3, 1]), with_rooms([50, 50]), ties)
   expect exchange.share(20) == ([15, 5], [10, 10])
   expect exchange.share(60) == ([45, 15], [35, 25])
   expect exchange.share(100) == ([60, 40], [50, 50])
@@ -117,14 +113,14 @@ test "the second side gives way to a tie, and the first only when the second can
 
 test "what only a tie's own recipients can use is kept for them" {
   ties = [Tie { recipients: [0, 2], lead: 99, lag: 10 }]
-  exchange = exchange_of(uncapped([1, 9]), with_rooms([50, 20]), ties)
+  exchange = Exchange(uncapped([1, 9]), with_rooms([50, 20]), ties)
   expect exchange.share(30) == ([3, 27], [13, 17])
   expect exchange.share(60) == ([30, 30], [40, 20])
 }
 
 test "a spare kilogram passes over a recipient that the other side can't make up for" {
   ties = [Tie { recipients: [0, 1, 5], lead: 0, lag: 0 }]
-  exchange = exchange_of(uncapped([1, 1, 1, 1, 1]), with_rooms([1, 9]), ties)
+  exchange = Exchange(uncapped([1, 1, 1, 1, 1]), with_rooms([1, 9]), ties)
   expect exchange.share(2) == ([1, 0, 1, 0, 0], [1, 1])
 }
 
@@ -134,9 +130,9 @@ test "the ties that stop an exchange from taking more are known" {
     Tie { recipients: [1, 4], lead: 99, lag: 7 },
     Tie { recipients: [], lead: 0, lag: 0 },
   ]
-  leading = exchange_of(with_rooms([99, 2, 1]), with_rooms([10, 50, 50]), ties)
+  leading = Exchange(with_rooms([99, 2, 1]), with_rooms([10, 50, 50]), ties)
   expect leading.capacity() == 18 and leading.full_ties() == [0]
-  lagging = exchange_of(with_rooms([99, 2, 99]), with_rooms([10, 50, 50]), ties)
+  lagging = Exchange(with_rooms([99, 2, 99]), with_rooms([10, 50, 50]), ties)
   expect lagging.capacity() == 69 and lagging.full_ties() == [1]
 }
 
@@ -144,7 +140,7 @@ test "the largest amounts and weights are exchanged exactly" {
   most = Int.max_value()
   first = [Recipient { weight: most, room: most - 10 }, Recipient { weight: most, room: 10 }]
   ties = [Tie { recipients: [1, 2, 3], lead: most, lag: 3 }]
-  exchange = exchange_of(first, uncapped([most, most, 1]), ties)
+  exchange = Exchange(first, uncapped([most, most, 1]), ties)
   expect exchange.capacity() == most
   expect exchange.share(most) == ([most - 10, 10], [7, 6, most - 13])
 }
@@ -154,7 +150,7 @@ test "an exchange is quick even if thousands of its ties fill" {
   ties: List<Tie> =
     List.filled_by(count, at => Tie { recipients: [at, count + 1 + at], lead: 1, lag: 0 })
   first = uncapped(List.filled(count + 1, 1))
-  exchange = exchange_of(first, with_rooms(List.filled(count, 1) + [count + 5]), ties)
+  exchange = Exchange(first, with_rooms(List.filled(count, 1) + [count + 5]), ties)
   expect exchange.share(2 * count + 5)
     == (List.filled(count, 2) + [5], List.filled(count, 1) + [count + 5])
 }

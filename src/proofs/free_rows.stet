@@ -43,21 +43,21 @@ proof fn regions_decide_what_may_move(
   regions: [Region],
   total_rows: [Size],
   rows: [Size],
-  is_balanced: Bool,
+  rebalances: Bool,
 ) {
   require are_regions_of(plan, request, regions)
   require plan.are_rows_of(request.figure, total_rows) and is_inside(total_rows, rows)
   require every region in regions {
-    if is_inside(total_rows, region.rows) { is_balanced and is_inside(rows, region.rows) }
+    if is_inside(total_rows, region.rows) { rebalances and is_inside(rows, region.rows) }
   }
 
-  require if is_balanced {
+  require if rebalances {
     request.rebalance and any region in regions { region.rows == rows }
   } else {
     rows == total_rows
   }
 
-  claim is_balanced == is_enclosed(plan, request)
+  claim rebalances == is_enclosed(plan, request)
   claim every at, row in plan.rows {
     may_move(plan, request, row.key) == (rows.has(at) and not is_fixed(regions, rows, at))
   } by {

@@ -1,41 +1,6 @@
 // The lemmas behind the planner's claims.
 part of planner
 
-spec fn net_change(writes: [Write]) -> Int { writes.sum(write => write.after - write.before) }
-
-// How far the writes move a figure.
-spec fn change_in(rows: [Row], writes: [Write], figure: Figure) -> Int {
-  writes.sum(write => {
-    if write.row < rows.size and meets(rows[write.row].key, figure) {
-      write.after - write.before
-    } else {
-      0
-    }
-  })
-}
-
-// The first side's rows are in the total. If there's a second, its rows aren't, and go the other
-// way.
-spec fn are_sides_of(plan: Plan, total: Figure, sides: [Side]) -> Bool {
-  1 <= sides.size <= 2
-    and (sides.size == 1 or sides[1].direction != sides[0].direction)
-    and every position, side in sides {
-      has_no_repeats(side.rows)
-        and side.pool.recipient_count() == side.rows.size
-        and every at in side.rows {
-          at < plan.rows.size and meets(plan.rows[at].key, total) == (position == 0)
-        }
-    }
-}
-
-proof fn change_in_all_or_none(rows: [Row], writes: [Write], figure: Figure, is_inside_it: Bool) {
-  require every write in writes {
-    write.row < rows.size and meets(rows[write.row].key, figure) == is_inside_it
-  }
-
-  claim change_in(rows, writes, figure) == if is_inside_it { net_change(writes) } else { 0 }
-}
-
 // A lock or a hold has either all of the writes, which then cancel, or none of them.
 proof fn kept_figure_is_unchanged(plan: Plan, request: Request, writes: [Write], figure: Figure) {
   require is_kept(plan, request, figure)
