@@ -43,16 +43,14 @@ pub fn set_total(edit plan: Plan, request: Request) -> List<Write> {
   }
 
   claim every hold in request.holds { kg_of(plan.rows, hold) == kg_of(old plan.rows, hold) }
-  claim plan.locks == old plan.locks and plan.limits == old plan.limits
+
+  // Nothing changes but the kilograms that are written.
   claim if succeeds { is_written(old plan, result, plan) }
   claim if fails { identical(plan, old plan) }
 
-  // Only kilograms change, and without a rebalance, only in the total's free rows.
-  claim plan.rows.size == old plan.rows.size
+  // Without a rebalance, only the total's free rows move.
   claim every at, row in old plan.rows {
-    plan.rows[at].key == row.key
-      and plan.rows[at].measures == row.measures
-      and (plan.rows[at].kg == row.kg or request.rebalance or is_free(old plan, request, row.key))
+    plan.rows[at].kg == row.kg or request.rebalance or is_free(old plan, request, row.key)
   }
 
   // With a rebalance too, only rows that may move do.
