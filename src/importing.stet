@@ -40,8 +40,8 @@ pub fn put_rows(
 
   claim if succeeds { is_imported(old plan.rows, rows, plan.rows) }
 
-  // This is the only way that a plan gains a row, and a rename checks its new name, so a plan never
-  // gains a name with an invisible character.
+  // Only an import adds a row, and a rename checks its new name, so a plan never gains a name
+  // with an invisible character.
   claim adds_only_visible(old plan.rows, plan.rows)
   claim allows_new_names or brings_no_names(old plan.rows, plan.rows)
   claim succeeds

@@ -57,13 +57,14 @@ pub fn verify_new_rows(plan: Plan, rows: [Row]) {
   claim succeeds == adds_only_visible(plan.rows, rows)
 
   for row in rows {
-    if first_invisible_name(row.key) is some(name) and plan.position_of(row.key) is none {
+    if name_with_invisible(row.key) is some(name) and plan.position_of(row.key) is none {
       verify_name(name, () => :new_row(row.key.text()))
     }
   }
 }
 
-fn first_invisible_name(key: Key) -> Str? {
+// The first of a key's names that has an invisible character.
+fn name_with_invisible(key: Key) -> Str? {
   claim if result is some(name) {
     has_invisible(name) and not is_visible(key)
   } else {
