@@ -34,7 +34,7 @@ None.
 - Whether two figures nest depends on the rows that they have, and not on how they're written. Locks are refused when they first cross: when the second is made, when an import adds a row that makes them cross, or when an edit brings a hold. Two limits that cross are refused in the same way.
 - A lock may cut across the edited total, as a pen's whole year cuts across a site's March. A limit may cut across a lock.
 - A hold has to nest only among the rows of its edit, and is refused if it has none of them. But one that contains the whole total has to nest in the whole plan with the other locks and holds that do.
-- A limit has to be met when it's made. Giving its name and figure again replaces both of its bounds.
+- A limit has to be met when it's made.
 - Repeating a lock changes nothing. When a lock or a limit is given again, its figure's values and the dimensions of `--each` may come in any order, and keep the order that they first had. With other values or dimensions, its name is refused as in use for another figure.
 - A part whose rows are all removed is gone. Its lock or limit stays, even with no parts.
 - If parts don't nest, the refusal names the first lock, limit or part that crosses an earlier one, and the first of those that it crosses.

@@ -2,6 +2,32 @@
 import server/scenarios { read_file_bytes, write_file }
 import ./commands { failure, farm_csv, printed, raise_march, with_farm, with_plan }
 
+const readme_csv = """
+  site,pen,week,feed,kg
+  Nordvik,P1,2027-W09,Grower,1000
+  Nordvik,P2,2027-W09,Grower,1500
+  Nordvik,P3,2027-W09,Grower,2000
+  Nordvik,P3,2027-W10,Grower,1000
+  Nordvik,P4,2027-W09,Grower,3000
+  """
+
+test "the example in README.md prints what's shown there" with scenarios {
+  raise = "set site=Nordvik,month=2027-03 9700 --hold pen=P2"
+  writes = """
+    site     pen  week      feed    before  after  change
+    Nordvik  P3   2027-W09  Grower    2000   2600    +600
+    Nordvik  P3   2027-W10  Grower    1000   1300    +300
+    Nordvik  P4   2027-W09  Grower    3000   3300    +300
+    site=Nordvik,month=2027-03: 8500 -> 9700 kg, in 3 writes
+    """
+  with_plan(readme_csv, () => {
+    _ = printed("lock vet pen=P1")
+    _ = printed("limit feeder pen=P4 --max 3300")
+    expect printed(raise) == "{writes}\nThis is a preview. To write it, add: --commit --revision 3"
+    expect printed("{raise} --commit --revision 3") == "{writes}\nCommitted as revision 4."
+  })
+}
+
 test "a site's March is raised while two pens are held, first as a preview" with scenarios {
   writes = """
     site     pen  week      feed    before  after  change

@@ -1,5 +1,5 @@
-// A model of an edit, written from SPEC.md and NOTES.md. Its plans have one row for each of a few
-// pens, so that a figure can be any set of rows, written as a mask.
+// A model of an edit, written from SPEC.md, README.md and NOTES.md. Its plans have one row for each
+// of a few pens, so that a figure can be any set of rows, written as a mask.
 import random
 import ./exact_shares { Fraction, level_of, positions_of, poured, rounded }
 import ./figure { Figure }
