@@ -114,7 +114,6 @@ pub fn Plan.position_of(self, key: Key) -> Size? {
     every row in @rows { row.key != key }
   }
 
-  proof keys_rise(@rows)
   at = @rows.partition_point(row => row.key < key)
   if at < @rows.size and @rows[at].key == key { at } else { none }
 }

@@ -78,8 +78,6 @@ pub fn set_total(edit plan: Plan, request: Request) -> List<Write> {
   // Without a rebalance no lock or hold is around the total, so a row that may move is in none.
   prove every write in writes {
     request.rebalance or is_free(plan, request, plan.rows[write.row].key)
-  } by {
-    unfold may_move(plan, request, plan.rows[write.row].key)
   }
 
   apply(edit plan, writes)

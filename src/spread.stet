@@ -51,11 +51,7 @@ pub fn writes_for(plan: Plan, request: Request, free: FreeRows, change: Int) -> 
   amount = change.abs()
   limits = rules.limited_parts(plan)
   own = Side(plan, free.own, direction, request.basis)
-  other_rows = free.others else {
-    writes = own.writes(plan, share_alone(own, limits, amount))
-    proof change_in_all_or_none(plan.rows, writes, request.figure, true)
-    return writes
-  }
+  other_rows = free.others else return own.writes(plan, share_alone(own, limits, amount))
 
   others = Side(plan, other_rows, direction.opposite(), request.basis)
   (own_shares, other_shares) = if limits.any(limit => splits_both(limit, own, others)) {
